@@ -1,0 +1,205 @@
+// The pages of a tree file, as FORMAT.md describes them. Only `decode` can make a Page, so code
+// that holds one knows that its checksum passed.
+must not panic
+
+import crc
+
+pub const page_size = 4096
+pub const magic = "PFD1"
+pub const max_page_count = 0xffff_ffff
+
+// Where each field starts.
+pub const kind_at = 4
+pub const level_at = 5
+pub const count_at = 6
+pub const number_at = 8
+pub const previous_at = 12
+pub const next_at = 16
+pub const rank_at = 20
+pub const stamp_at = 24
+pub const low_at = 32
+pub const high_at = 40
+pub const body_at = 48
+pub const checksum_at = page_size - 4
+
+pub const header_kind: u8 = 1
+pub const node_kind: u8 = 2
+pub const free_kind: u8 = 3
+
+pub const pointer_size = 12  // A page number and a stamp.
+pub const child_size = 8 + pointer_size
+pub const record_overhead = 10  // A key and the size of its value.
+pub const max_children = (checksum_at - body_at) / child_size
+
+// The header's body.
+pub const root_at = body_at
+pub const free_list_at = root_at + pointer_size
+pub const page_count_at = free_list_at + pointer_size
+
+pub const key_end = Int.max_value()  // Every key is below this.
+
+pub type PageNumber = Int where 0 <= it <= max_page_count
+pub type Level = Int where 0 <= it <= 255
+
+// The keys from low up to high, but not high itself.
+pub data KeyRange { low: Int, high: Int } where 0 <= low < high
+
+pub const all_keys = KeyRange { low: 0, high: key_end }
+
+pub fn KeyRange.has(self, key: Int) -> Bool { @low <= key < @high }
+
+// A page's place in the file. A leaf is a node at level 0, and a branch is any other node. A free
+// page's rank is the length of the free list from that page to its end.
+pub type Role = header | node(level: Level, keys: KeyRange) | free(rank: PageNumber)
+
+// What a page says about itself. Only leaves have siblings, and 0 means that there's none.
+pub data Head {
+  number: PageNumber,
+  stamp: Int,
+  role: Role,
+  previous: PageNumber = 0,
+  next: PageNumber = 0,
+}
+
+// What one page expects of another: the header of the root and the first free page, a branch of
+// its children, and a free page of the next.
+pub data Link { page: PageNumber, stamp: Int, role: Role }
+
+pub fn Link.matches(self, target: Head) -> Bool { @stamp == target.stamp and @role == target.role }
+
+// Why a page can't be trusted. The checksum passed in all but the first three.
+pub type Defect =
+  | missing  // The file ends before the page does.
+  | blank
+  | torn
+  | misplaced(belongs_at: PageNumber)
+  | out_of_order(key: Int)
+  | out_of_range(key: Int)
+  | bad_layout
+
+// An intact page.
+pub type Page { pub readonly head: Head, pub readonly bytes: [u8] } where bytes.size == page_size
+  claim @bytes.load_le32(page_size - 4) == crc.crc32c(0, @bytes[..page_size - 4])
+
+// Checks the bytes that were read from page `number` of a file.
+pub fn decode(number: Int, bytes: [u8]) -> Page fails Defect {
+  claim if succeeds { result.bytes == bytes and result.head.number == number }
+
+  if bytes.size != page_size { fail Defect.missing }
+  if bytes.load_le32(checksum_at) != crc.crc32c(0, bytes[..checksum_at]) {
+    fail if bytes.all(byte => byte == 0) { Defect.blank } else { Defect.torn }
+  }
+
+  head = decode_head(bytes)
+  if head.number != number { fail Defect.misplaced(head.number) }
+  if (head.role is :header) != (number == 0) { fail Defect.bad_layout }
+  if head.role is :node(0, keys) {
+    scan_records(bytes, keys, (_, _) => {})
+  } else {
+    scan_links(bytes, head, _ => {})
+  }
+
+  Page { head, bytes }
+}
+
+// Reads the fields at the start of a page, without looking at its checksum.
+pub fn decode_head(bytes: [u8]) -> Head fails Defect {
+  if bytes.size < body_at { fail Defect.missing }
+  if not bytes.starts_with(magic) { fail Defect.bad_layout }
+  role: Role = match bytes[kind_at] {
+    page.header_kind => :header
+    page.node_kind =>
+      :node(bytes[level_at], key_range(int_at(bytes, low_at), int_at(bytes, high_at)))
+    page.free_kind if bytes.load_le32(rank_at) > 0 => :free(bytes.load_le32(rank_at))
+    else => fail Defect.bad_layout
+  }
+
+  Head {
+    number: bytes.load_le32(number_at),
+    stamp: int_at(bytes, stamp_at),
+    role,
+    previous: bytes.load_le32(previous_at),
+    next: bytes.load_le32(next_at),
+  }
+}
+
+// Calls visit with each record's key and value, in order. Only a leaf has any.
+pub inline fn Page.each_record<E>(self, visit: fn(Int, [u8]) fails E | Defect) fails E | Defect {
+  if @head.role is :node(0, keys) { scan_records(@bytes, keys, visit) }
+}
+
+// Returns the page's links, with a branch's in key order. A leaf has none.
+pub fn Page.links(self) -> List<Link> fails Defect {
+  var links = List<Link>()
+  scan_links(@bytes, @head, link => links.push(link))
+  links
+}
+
+// Returns how many pages the header says that the file has, or none for any other page.
+pub fn Page.file_page_count(self) -> PageNumber? {
+  if @head.role is :header { @bytes.load_le32(page_count_at) } else { none }
+}
+
+inline fn scan_records<E>(bytes: [u8], keys: KeyRange, visit: fn(Int, [u8]) fails E | Defect)
+    fails E | Defect {
+  require bytes.size == page_size
+
+  var at = body_at, last_key = -1
+  for _ in 0..bytes.load_le16(count_at) {
+    if at > checksum_at - record_overhead { fail Defect.bad_layout }
+    key = int_at(bytes, at)
+    end = at + record_overhead + Int(bytes.load_le16(at + 8))
+    if end > checksum_at { fail Defect.bad_layout }
+    if key <= last_key { fail Defect.out_of_order(key) }
+    if not keys.has(key) { fail Defect.out_of_range(key) }
+    visit(key, bytes[at + record_overhead..end])
+    (at, last_key) = (end, key)
+  }
+}
+
+fn scan_links(bytes: [u8], head: Head, visit: fn(Link)) fails Defect {
+  require bytes.size == page_size
+
+  match head.role {
+    :header => {
+      visit(link_at(bytes, root_at, head, :node(bytes[level_at], all_keys)))
+      free_count = bytes.load_le32(rank_at)
+      if free_count > 0 { visit(link_at(bytes, free_list_at, head, :free(free_count))) }
+    }
+    :free(rank) => if rank > 1 { visit(link_at(bytes, body_at, head, :free(rank - 1))) }
+    :node(level, keys) => if level > 0 {
+      count = Int(bytes.load_le16(count_at))
+      if not (1 <= count <= max_children) { fail Defect.bad_layout }
+      for index in 0..count {
+        at = body_at + index * child_size
+        low = int_at(bytes, at)
+        if not keys.has(low) { fail Defect.out_of_range(low) }
+        if index == 0 and low != keys.low { fail Defect.bad_layout }
+        high = if index + 1 < count { int_at(bytes, at + child_size) } else { keys.high }
+        if high <= low { fail Defect.out_of_order(high) }
+        visit(link_at(bytes, at + 8, head, :node(level - 1, key_range(low, high))))
+      }
+    }
+  }
+}
+
+fn link_at(bytes: [u8], at: Size, holder: Head, role: Role) -> Link fails Defect {
+  require at + pointer_size <= bytes.size
+
+  link = Link { page: bytes.load_le32(at), stamp: int_at(bytes, at + 4), role }
+
+  // No page can know of a write that came after its own.
+  if link.page == 0 or link.stamp > holder.stamp { fail Defect.bad_layout }
+  link
+}
+
+fn key_range(low: Int, high: Int) -> KeyRange fails Defect {
+  if 0 <= low < high { KeyRange { low, high } } else { fail Defect.bad_layout }
+}
+
+// Reads a key or a stamp, whose top bit has to be clear.
+inline fn int_at(bytes: [u8], at: Size) -> Int fails Defect {
+  require at + 8 <= bytes.size
+
+  Int.of(bytes.load_le64(at)) else fail Defect.bad_layout
+}
