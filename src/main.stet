@@ -3,14 +3,18 @@ import cli
 import io
 import random
 import system
+import ./checker
 import ./database { Fanout }
 import ./output
 import ./power_failure { TooFewWrites }
+import ./report
+import ./tree_file { Unusable }
 import ./workload
 
 // Makes, checks and rebuilds tree files that a power failure has damaged.
 type Command =
-  | make(Make)  // make a file, and damage it if asked to
+  | make(Make)                    // make a file, and damage it if asked to
+  | check(file: cli.File, Check)  // list a file's complaints under their root causes
 
 data Make {
   out: cli.File,            // the new file
@@ -22,6 +26,10 @@ data Make {
   seed: Int = 1,            // the same seed gives the same file
 }
 
+data Check {
+  all: Bool,  // list every cause and complaint, and not just the first of them
+}
+
 // Few enough that the pages can all be numbered.
 type Count = Int where 0 <= it <= 1_000_000_000
 
@@ -29,6 +37,7 @@ Command is cli.Cli
 Make is cli.Cli { out as "-o --out FILE" }
 
 const success: u8 = 0
+const damage_found: u8 = 1
 const trouble: u8 = 2
 
 fn make(options: Make, out: Path) -> u8 {
@@ -45,9 +54,17 @@ fn make(options: Make, out: Path) -> u8 {
   success
 }
 
+fn check_file(path: Path, options: Check) -> u8 {
+  found =
+    checker.diagnose(tree_file.open(path), if options.all { report.full } else { report.brief })
+  found.print()
+  if found.is_healthy() { success } else { damage_found }
+}
+
 fn run(command: Command) -> u8 {
   match command {
     :make(options) => make(options, options.out.path())
+    :check(file, options) => check_file(file.path(), options)
   }
 }
 
@@ -56,6 +73,8 @@ fn main() -> u8 {
   run(command) catch e {
     message = match e {
       io.Error(failure) => "{failure}"
+      Unusable(:not_a_tree_file) => "that isn't a tree file: none of its pages starts like one"
+      Unusable(:too_many_pages) => "that file has more pages than a tree file can number"
       TooFewWrites(failure) =>
         "the changes wrote only {failure.pages_written} pages, so raise --changes or damage fewer"
     }

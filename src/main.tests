@@ -1,5 +1,6 @@
 // These tests run the real main on a simulated machine.
-import server/scenarios { CommandResult, read_file, read_file_bytes, run_command }
+import server/scenarios { CommandResult, read_file, read_file_bytes, run_command, write_file }
+import ./samples { file_with, file_with_torn }
 
 const small = "--records 40 --changes 30 --fanout 4"
 
@@ -33,5 +34,31 @@ test "make refuses what it can't do" with scenarios {
       == refusal("the changes wrote only 2 pages, so raise --changes or damage fewer")
     expect run_command("make -o a --fanout 3").exit_code == 2
     expect read_file_bytes("a") is none
+  })
+}
+
+test "check says whether a file is healthy" with scenarios {
+  with_tool(() => {
+    write_file("good", file_with([]))
+    expect run_command("check good")
+      == CommandResult { stdout: "healthy: 7 pages, no complaints\n" }
+    write_file("bad", file_with_torn([2]))
+    expect run_command("check bad") == CommandResult { exit_code: 1, stdout: torn_leaf_report }
+  })
+}
+
+const torn_leaf_report = """
+  page 2 is torn: only part of a write reached it
+    page 2 fails its checksum
+  damaged: 7 pages, 1 complaint, 1 root cause
+
+  """
+
+test "check refuses what isn't a tree file" with scenarios {
+  with_tool(() => {
+    write_file("empty", "")
+    expect run_command("check {each("notes", "empty")}")
+      == refusal("that isn't a tree file: none of its pages starts like one")
+    expect run_command("check nothing") == refusal("\"nothing\": no such file or folder")
   })
 }

@@ -26,3 +26,42 @@ pub fn forged(original: [u8], at: Int, patch: [u8]) -> List<u8> {
   bytes.store_le32(4092, crc.crc32c(0, bytes[..4092]))
   bytes
 }
+
+// A healthy file, in which the change at stamp 9 wrote leaf 2:
+//
+//   header 0 ── branch 4 ─┬─ leaf 1, keys below 100
+//       │                 ├─ leaf 2, keys 100 to 199
+//       │                 └─ leaf 3, keys from 200
+//       └────── free 5 ── free 6
+pub fn healthy_pages() -> List<List<u8>> {
+  root = Link { page: 4, stamp: 9, role: node(1, 0, page.key_end) }
+  last_free = Link { page: 6, stamp: 2, role: :free(1) }
+  [
+    copy draft.header_page(9, 7, root, Link { page: 5, stamp: 3, role: :free(2) })[..],
+    leaf(Head { number: 1, stamp: 5, role: node(0, 0, 100), next: 2 }, [10, 20]),
+    leaf(middle_leaf, [110, 120]),
+    leaf(Head { number: 3, stamp: 7, role: node(0, 200, page.key_end), previous: 2 }, [210]),
+    branch(Head { number: 4, stamp: 9, role: root.role }, [(0, 1, 5), (100, 2, 9), (200, 3, 7)]),
+    copy draft.free_page(Head { number: 5, stamp: 3, role: :free(2) }, last_free)[..],
+    copy draft.free_page(Head { number: 6, stamp: 2, role: :free(1) }, none)[..],
+  ]
+}
+
+pub const middle_leaf = Head { number: 2, stamp: 9, role: node(0, 100, 200), previous: 1, next: 3 }
+
+// That file, with some of its pages replaced or added.
+pub fn file_with(replacements: [(Int, List<u8>)]) -> List<u8> {
+  var pages = healthy_pages()
+  for (number, bytes) in replacements {
+    if number == pages.size { pages.push(bytes) } else { pages[number] = bytes }
+  }
+
+  pages.flat_map(bytes => copy bytes)
+}
+
+// That file, with some of its pages torn.
+pub fn file_with_torn(numbers: [Int]) -> List<u8> {
+  var bytes = file_with([])
+  for number in numbers { bytes[number * 4096 + 4095] ^= 1 }
+  bytes
+}

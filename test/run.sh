@@ -16,3 +16,4 @@ expect_exit() {
 
 expect_exit 0 make -o healthy.db
 expect_exit 2 make -o healthy.db
+expect_exit 0 check healthy.db
