@@ -1,26 +1,117 @@
 // Finds what's wrong with a tree file, and which page is to blame for each complaint.
-import ./report { Complaint, Detail, Report, Verdict }
+//
+// Each check compares one page with another that it names, so none needs a picture of the tree in
+// memory. An intact page was right when it was written, so when two of them disagree, the older
+// one has missed a write.
+import bitset { BitSet }
+import ./complaint { Complaint }
+import ./page { Head, Link }
+import ./report { Detail, Report, Verdict }
+import ./trace
 import ./tree_file { TreeFile }
 
-type Checker { tree: read TreeFile, report: Report }
+// What came of following every link once.
+type Marks { has_broken_link: BitSet = BitSet.new() }
+
+type Checker {
+  tree: read TreeFile,
+  current: BitSet,
+  declared_page_count: Int?,  // What the header says, if it's current.
+  report: Report,
+}
 
 pub fn diagnose(tree: TreeFile, detail: Detail) -> Report {
   claim never uses files except [files.read]
 
-  var checker = Checker { tree, report: Report.new(tree.page_count(), detail) }
+  var marks = Marks {}
+  current = trace.current_pages(tree, (holder, link, target) => marks.add(holder, link, target))
+  for holder in tree.intact.iter() {
+    if current.has(holder) { continue }
+    for link in tree.links(holder) { marks.add(holder, link, tree.head(link.page)) }
+  }
+
+  declared_page_count = if current.has(0) { tree.declared_page_count() } else { none }
+  report = Report.new(tree.page_count(), detail)
+  var checker = Checker { tree, current, declared_page_count, report }
   checker.check_pages()
+  checker.check_header()
+  for holder in marks.has_broken_link.iter() { checker.check_links(tree.intact_head(holder)) }
   tree.confirm_unchanged()
   checker.report
 }
 
+fn Marks.add(edit self, holder: Int, link: Link, target: Head?) {
+  if not (target is some(head) and link.matches(head)) { @has_broken_link.add(holder) }
+}
+
 fn Checker.check_pages(edit self) {
   for number in 0..@tree.page_count() {
-    if @tree.defect(number) is some(defect) { @blame(number, :defective(number, defect)) }
+    if @tree.defect(number) is some(defect) { @complain(:defective(number, defect), number) }
   }
 }
 
-fn Checker.blame(edit self, culprit: Size, complaint: Complaint) {
-  verdict: Verdict = match @tree.defect(culprit) {
+fn Checker.check_header(edit self) {
+  header = @tree.head(0) else return
+  if @tree.newest_stamp is some(newest) and header.stamp < newest {
+    @complain(:header_behind(header.stamp, newest), 0)
+  }
+
+  declared = @tree.declared_page_count() else panic("the header is intact")
+  found = @tree.whole_page_count()
+  if declared > found {
+    @complain(:wrong_size(declared, found), found)
+  } else if declared < found {
+    // Either the header missed the file's growth, or a later write got as far as growing it.
+    culprit = if @current.has(0) and not @tree.intact.has(declared) {
+      declared
+    } else {
+      @if_stale(0)
+    }
+
+    @complain(:wrong_size(declared, found), culprit)
+  }
+}
+
+fn Checker.check_links(edit self, holder: Head) {
+  for link in @tree.links(holder.number) {
+    target = @tree.head(link.page) else {
+      @complain(:unusable_target(holder.number, link), @if_damaged(link.page))
+      continue
+    }
+
+    culprit = if target.stamp < link.stamp {
+      @if_stale(target.number)
+    } else if target.stamp > holder.stamp {
+      @if_stale(holder.number)
+    } else {
+      none
+    }
+
+    if target.stamp != link.stamp {
+      @complain(:wrong_stamp(holder.number, link, target.stamp), culprit)
+    }
+
+    if target.role != link.role {
+      @complain(:wrong_role(holder.number, link, target.role), culprit)
+    }
+  }
+}
+
+// Returns a page that isn't intact, unless it's past the end of the file and should be.
+fn Checker.if_damaged(self, number: Size) -> Size? {
+  is_beyond_header = @declared_page_count is some(declared) and number >= declared
+  if number >= @tree.page_count() and is_beyond_header { none } else { number }
+}
+
+// Returns a page that looks stale, unless it's known to be current.
+fn Checker.if_stale(self, number: Size) -> Size? {
+  if @current.has(number) { none } else { number }
+}
+
+// With no culprit, the complaint is one that no power failure could cause.
+fn Checker.complain(edit self, complaint: Complaint, culprit: Size?) {
+  number = culprit else return @report.add_unexplained(complaint)
+  verdict: Verdict = match @tree.defect(number) {
     none => :stale
     some(:torn) => :torn
     some(:blank) => :blank
@@ -29,5 +120,5 @@ fn Checker.blame(edit self, culprit: Size, complaint: Complaint) {
   }
 
   // All the pages past the end of the file are one cause.
-  @report.blame(min(culprit, @tree.whole_page_count()), verdict, complaint)
+  @report.blame(min(number, @tree.whole_page_count()), verdict, complaint)
 }

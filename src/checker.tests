@@ -1,6 +1,9 @@
 import io
 import system { FakeDisk }
-import ./samples { file_with, file_with_torn, forged, leaf, middle_leaf }
+import ./draft
+import ./samples {
+  branch, file_with, file_with_torn, forged, healthy_pages, leaf, middle_leaf, node,
+}
 
 with Fs, Disk, FileInfo, FileControl = FakeDisk.new()
 
@@ -14,6 +17,18 @@ fn causes(bytes: [u8]) -> List<(Int, Verdict)> {
   diagnose_bytes(bytes).causes
     .map((number, cause) => (number, cause.verdict))
     .sorted_by(cause => cause.0)
+}
+
+// The complaints under one root cause, or with none, those that nothing explains.
+fn complaints(bytes: [u8], culprit: Int?) -> List<Text> {
+  found = diagnose_bytes(bytes)
+  group = if culprit is some(number) {
+    found.causes.get(number)?.complaints
+  } else {
+    found.unexplained
+  }
+
+  (group else report.Group {}).kept.map(each => each.describe())
 }
 
 test "a healthy file draws no complaints" { expect diagnose_bytes(file_with([])).is_healthy() }
@@ -40,4 +55,64 @@ test "a file that's written to during the check is refused" {
   tree = tree_file.open("tree")
   io.open_to_write("tree").add("more")
   expect diagnose(tree, report.full) fails io.Error { reason: :changed, .. }
+}
+
+test "a leaf that's older than its parent expects is stale" {
+  bytes = file_with([(2, leaf(Head { ..middle_leaf, stamp: 4 }, [110]))])
+  expect causes(bytes) == [(2, :stale)]
+  expect complaints(bytes, 2) == ["page 4 expects page 2 to have stamp 9, but it has 4"]
+}
+
+test "a branch that's older than its child is stale" {
+  root = Head { number: 4, stamp: 7, role: node(1, 0, page.key_end) }
+  bytes = file_with([(4, branch(root, [(0, 1, 5), (100, 2, 4), (200, 3, 7)]))])
+  expect causes(bytes) == [(4, :stale)]
+  expect complaints(bytes, 4) == [
+    "page 0 expects page 4 to have stamp 9, but it has 7",
+    "page 4 expects page 2 to have stamp 4, but it has 9",
+  ]
+}
+
+test "a header that's older than another page is stale" {
+  root = Link { page: 4, stamp: 7, role: node(1, 0, page.key_end) }
+  bytes = file_with([(0, copy draft.header_page(7, 5, root, none)[..])])
+  expect causes(bytes) == [(0, :stale)]
+  expect complaints(bytes, 0) == [
+    "the header has stamp 7, but the file has writes up to 9",
+    "the header counts 5 pages, but the file has 7",
+    "page 0 expects page 4 to have stamp 7, but it has 9",
+  ]
+}
+
+test "a leaf that missed being freed is stale" {
+  old_leaf = Head { number: 6, stamp: 1, role: node(0, 0, page.key_end) }
+  bytes = file_with([(6, leaf(old_leaf, []))])
+  expect causes(bytes) == [(6, :stale)]
+  expect complaints(bytes, 6) == [
+    "page 5 expects page 6 to have stamp 2, but it has 1",
+    "page 5 expects page 6 to be the last free page, but it's the leaf for all keys",
+  ]
+}
+
+test "all that's missing from a short file is one root cause" {
+  whole_pages = each(1..7)
+  bytes = file_with([])[..whole_pages * 4096 + each(0, 1)]
+  expect causes(bytes) == [(whole_pages, :cut_off)] and complaints(bytes, none) == []
+}
+
+test "a wrong range with the right stamp isn't blamed on the power" {
+  bytes = file_with([(2, leaf(Head { ..middle_leaf, role: node(0, 100, 201) }, []))])
+  expect causes(bytes) == []
+  expect complaints(bytes, none).has(
+    "page 4 expects page 2 to be the leaf for keys 100 to 199, but it's the leaf for keys 100 to 200"
+  )
+}
+
+test "a free list that loops, or leaves the file, isn't either" {
+  looping = file_with([(5, forged(healthy_pages()[5], 48, [5, 0, 0, 0, 3]))])
+  expect complaints(looping, none)
+    .has("page 5 expects page 5 to be the last free page, but it's free page 2 from the end")
+  leaving = file_with([(5, forged(healthy_pages()[5], 48, [99]))])
+  expect complaints(leaving, none).has("page 5 can't reach the last free page at page 99")
+  expect causes(looping) == [] and causes(leaving) == []
 }

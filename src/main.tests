@@ -50,7 +50,8 @@ test "check says whether a file is healthy" with scenarios {
 const torn_leaf_report = """
   page 2 is torn: only part of a write reached it
     page 2 fails its checksum
-  damaged: 7 pages, 1 complaint, 1 root cause
+    page 4 can't reach the leaf for keys 100 to 199 at page 2
+  damaged: 7 pages, 2 complaints, 1 root cause
 
   """
 

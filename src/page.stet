@@ -48,9 +48,22 @@ pub const all_keys = KeyRange { low: 0, high: key_end }
 
 pub fn KeyRange.has(self, key: Int) -> Bool { @low <= key < @high }
 
+pub KeyRange is Shown {
+  fn text(self) -> Text {
+    match (@low, @high) {
+      (0, page.key_end) => "all keys"
+      (_, page.key_end) => "keys from {@low} up"
+      _ if @high - 1 == @low => "key {@low}"
+      _ => "keys {@low} to {@high - 1}"
+    }
+  }
+}
+
 // A page's place in the file. A leaf is a node at level 0, and a branch is any other node. A free
 // page's rank is the length of the free list from that page to its end.
 pub type Role = header | node(level: Level, keys: KeyRange) | free(rank: PageNumber)
+
+pub fn Role.is_leaf(self) -> Bool { self is :node(0, _) }
 
 // What a page says about itself. Only leaves have siblings, and 0 means that there's none.
 pub data Head {

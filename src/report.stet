@@ -1,8 +1,6 @@
 // Complaints about a file, grouped under the pages that explain them.
 import bitset { BitSet }
-import ./page { Defect }
-
-pub type Complaint = | defective(page: Int, defect: Defect)
+import ./complaint { Complaint }
 
 pub table Verdict | text: Str {
   torn            | "is torn: only part of a write reached it"
@@ -28,16 +26,21 @@ pub type Report {
   pub readonly blamed: BitSet = BitSet.new(),
   pub readonly causes: Map<Int, Cause> = Map(),
   explained_count: Int = 0,
+  pub readonly unexplained: Group = Group {},
 }
 
 pub fn Report.new(page_count: Size, detail: Detail) -> Report { Report { detail, page_count } }
 
-pub fn Report.is_healthy(self) -> Bool { @explained_count == 0 }
+pub fn Report.is_healthy(self) -> Bool { @explained_count == 0 and @unexplained.count == 0 }
 
 pub fn Report.blame(edit self, culprit: Size, verdict: Verdict, complaint: Complaint) {
   @explained_count += 1
   if @blamed.add(culprit) and @causes.size < @detail.causes { @causes[culprit] = Cause { verdict } }
   if edit @causes.get(culprit) is some(cause) { cause.complaints.add(complaint, @detail) }
+}
+
+pub fn Report.add_unexplained(edit self, complaint: Complaint) {
+  @unexplained.add(complaint, @detail)
 }
 
 pub fn Report.print(self) {
@@ -52,15 +55,21 @@ pub fn Report.print(self) {
     Console.print("and {unlisted.with_noun("more root cause", "more root causes")} (see --all)")
   }
 
+  if @unexplained.count > 0 {
+    Console.print("no torn or stale page explains these")
+    @unexplained.print()
+  }
+
   Console.print(@summary())
 }
 
 fn Report.summary(self) -> Text {
   pages = @page_count.with_noun("page", "pages")
   if @is_healthy() { return "healthy: {pages}, no complaints" }
-  complaints = @explained_count.with_noun("complaint", "complaints")
+  complaints = (@explained_count + @unexplained.count).with_noun("complaint", "complaints")
   causes = @blamed.count().with_noun("root cause", "root causes")
-  "damaged: {pages}, {complaints}, {causes}"
+  unexplained = if @unexplained.count > 0 { ", {@unexplained.count} unexplained" } else { "" }
+  "damaged: {pages}, {complaints}, {causes}{unexplained}"
 }
 
 fn Group.add(edit self, complaint: Complaint, detail: Detail) {
@@ -69,26 +78,8 @@ fn Group.add(edit self, complaint: Complaint, detail: Detail) {
 }
 
 fn Group.print(self) {
-  for complaint in @kept { Console.print("  {complaint_text(complaint)}") }
+  for complaint in @kept { Console.print("  {complaint.describe()}") }
   if @count > @kept.size {
     Console.print("  and {@count - @kept.size} more (see --all)")
-  }
-}
-
-fn complaint_text(complaint: Complaint) -> Text {
-  match complaint {
-    :defective(number, defect) => "page {number} {defect_text(defect)}"
-  }
-}
-
-fn defect_text(defect: Defect) -> Text {
-  match defect {
-    :missing => "is incomplete"
-    :blank => "is all zeros"
-    :torn => "fails its checksum"
-    :misplaced(belongs_at) => "says that it's page {belongs_at}"
-    :out_of_order(key) => "has key {key} out of order"
-    :out_of_range(key) => "has key {key}, which is outside its range"
-    :bad_layout => "doesn't follow the format"
   }
 }

@@ -57,9 +57,15 @@ pub fn TreeFile.whole_page_count(self) -> Size { @size() / page_size }
 // The intact pages that have the newest stamp.
 pub fn TreeFile.newest_pages(self) -> bitset.Iter { @once_newest.iter_from(@first_newest) }
 
-// Returns none unless the page is intact. It reads only the start of the page.
+// Returns none unless the page is intact.
 pub fn TreeFile.head(self, number: Int) -> Head? {
-  if not @intact.has(number) { return none }
+  if @intact.has(number) { @intact_head(number) } else { none }
+}
+
+// Reads only the start of the page, since its checksum has already passed.
+pub fn TreeFile.intact_head(self, number: Int) -> Head {
+  require @intact.has(number)
+
   var bytes = [u8(0); page.body_at]
   @read_exactly(number, edit bytes)
   page.decode_head(bytes) catch _ { fail @file.error(:changed) }
@@ -79,6 +85,11 @@ pub fn TreeFile.with_page<T: Owned, E>(
 }
 
 pub fn TreeFile.links(self, number: Int) -> List<Link> { @with_page(number, it => it.links()) }
+
+// Returns none unless the header is intact.
+pub fn TreeFile.declared_page_count(self) -> Size? {
+  if @intact.has(0) { @with_page(0, header => header.file_page_count()) } else { none }
+}
 
 // Returns none if the page is intact.
 pub fn TreeFile.defect(self, number: Int) -> Defect? {
