@@ -4,14 +4,21 @@
 // memory. An intact page was right when it was written, so when two of them disagree, the older
 // one has missed a write.
 import bitset { BitSet }
-import ./complaint { Complaint }
+import ./complaint { Complaint, Side }
 import ./page { Head, Link }
 import ./report { Detail, Report, Verdict }
 import ./trace
 import ./tree_file { TreeFile }
 
 // What came of following every link once.
-type Marks { has_broken_link: BitSet = BitSet.new() }
+type Marks {
+  has_broken_link: BitSet = BitSet.new(),
+
+  // Leaves that were met one after the other and agree, so that they needn't be read again.
+  agrees_with_next: BitSet = BitSet.new(),
+  agrees_with_previous: BitSet = BitSet.new(),
+  last_leaf: Head? = none,
+}
 
 type Checker {
   tree: read TreeFile,
@@ -36,12 +43,30 @@ pub fn diagnose(tree: TreeFile, detail: Detail) -> Report {
   checker.check_pages()
   checker.check_header()
   for holder in marks.has_broken_link.iter() { checker.check_links(tree.intact_head(holder)) }
+  for number in tree.intact.iter() {
+    if not marks.agrees_with_previous.has(number) { checker.check_sibling(number, :previous) }
+    if not marks.agrees_with_next.has(number) { checker.check_sibling(number, :next) }
+  }
+
   tree.confirm_unchanged()
   checker.report
 }
 
 fn Marks.add(edit self, holder: Int, link: Link, target: Head?) {
   if not (target is some(head) and link.matches(head)) { @has_broken_link.add(holder) }
+  if target is some(leaf) and leaf.role.is_leaf() {
+    if @last_leaf is some(last) and are_neighbors(last, leaf) {
+      @agrees_with_next.add(last.number)
+      @agrees_with_previous.add(leaf.number)
+    }
+
+    @last_leaf = leaf
+  }
+}
+
+fn are_neighbors(left: Head, right: Head) -> Bool {
+  (:node(0, left_keys), :node(0, right_keys)) = (left.role, right.role) else return false
+  left.next == right.number and right.previous == left.number and left_keys.high == right_keys.low
 }
 
 fn Checker.check_pages(edit self) {
@@ -94,6 +119,34 @@ fn Checker.check_links(edit self, holder: Head) {
     if target.role != link.role {
       @complain(:wrong_role(holder.number, link, target.role), culprit)
     }
+  }
+}
+
+fn Checker.check_sibling(edit self, number: Size, side: Side) {
+  leaf = @tree.intact_head(number)
+  :node(0, keys) = leaf.role else return
+  (named, is_at_edge) = match side {
+    :previous => (leaf.previous, keys.low == 0)
+    :next => (leaf.next, keys.high == page.key_end)
+  }
+
+  if named == 0 {
+    if not is_at_edge { @complain(:no_sibling(number, side), none) }
+    return
+  }
+
+  sibling = @tree.head(named)
+    else return @complain(:unusable_sibling(number, side, named), @if_damaged(named))
+
+  (left, right) = match side {
+    :previous => (sibling, leaf)
+    :next => (leaf, sibling)
+  }
+
+  if not are_neighbors(left, right) {
+    older = if sibling.stamp < leaf.stamp { named } else { number }
+    culprit = if sibling.stamp == leaf.stamp { none } else { @if_stale(older) }
+    @complain(:wrong_sibling(leaf, side, sibling), culprit)
   }
 }
 

@@ -116,3 +116,32 @@ test "a free list that loops, or leaves the file, isn't either" {
   expect complaints(leaving, none).has("page 5 can't reach the last free page at page 99")
   expect causes(looping) == [] and causes(leaving) == []
 }
+
+test "a leaf that missed a split is stale, even if its parent is torn" {
+  unsplit = Head { number: 1, stamp: 1, role: node(0, 0, 200), next: 3 }
+  var bytes = file_with([(1, leaf(unsplit, [10, 110]))])
+  bytes[4 * 4096 + 100] ^= 1
+  expect causes(bytes) == [(1, :stale), (4, :torn)]
+  expect complaints(bytes, 1).first_items(2) == [
+    "page 1 has page 3 as its next leaf, but that doesn't link back",
+    "page 2 has page 1 as its previous leaf, but that doesn't link back",
+  ]
+}
+
+test "a bad sibling link between current pages isn't blamed on the power" {
+  (head, expected) = each(
+    (Head { ..middle_leaf, next: 0 }, "page 2 names no next leaf, but there should be one"),
+    (Head { ..middle_leaf, previous: 0 }, "page 2 names no previous leaf, but there should be one"),
+    (
+      Head { ..middle_leaf, next: 6 },
+      "page 2 has page 6 as its next leaf, but that's the last free page",
+    ),
+    (
+      Head { ..middle_leaf, next: 2, previous: 2 },
+      "page 2 has page 2 as its next leaf, but their ranges don't meet",
+    ),
+    (Head { ..middle_leaf, next: 99 }, "page 2 can't reach its next leaf at page 99"),
+  )
+  bytes = file_with([(2, leaf(head, []))])
+  expect causes(bytes) == [] and complaints(bytes, none).has(expected)
+}

@@ -1,5 +1,7 @@
 // The things that can be wrong with a file, and how each is worded.
-import ./page { Defect, Link, Role }
+import ./page { Defect, Head, Link, Role }
+
+pub type Side = previous | next
 
 pub type Complaint =
   | defective(page: Int, defect: Defect)
@@ -8,6 +10,9 @@ pub type Complaint =
   | unusable_target(holder: Int, link: Link)
   | wrong_stamp(holder: Int, link: Link, found: Int)
   | wrong_role(holder: Int, link: Link, found: Role)
+  | no_sibling(leaf: Int, side: Side)
+  | unusable_sibling(leaf: Int, side: Side, sibling: Int)
+  | wrong_sibling(leaf: Head, side: Side, sibling: Head)
 
 pub fn Complaint.describe(self) -> Text {
   match self {
@@ -24,7 +29,24 @@ pub fn Complaint.describe(self) -> Text {
       expected = role_text(link.role)
       "page {holder} expects page {link.page} to be {expected}, but it's {role_text(found)}"
     }
+    :no_sibling(leaf, side) => "page {leaf} names no {side} leaf, but there should be one"
+    :unusable_sibling(leaf, side, sibling) =>
+      "page {leaf} can't reach its {side} leaf at page {sibling}"
+    :wrong_sibling(leaf, side, sibling) => {
+      problem = sibling_problem(leaf, side, sibling)
+      "page {leaf.number} has page {sibling.number} as its {side} leaf, but {problem}"
+    }
   }
+}
+
+fn sibling_problem(leaf: Head, side: Side, sibling: Head) -> Text {
+  if not sibling.role.is_leaf() { return "that's {role_text(sibling.role)}" }
+  link_back = match side {
+    :previous => sibling.next
+    :next => sibling.previous
+  }
+
+  if link_back != leaf.number { "that doesn't link back" } else { "their ranges don't meet" }
 }
 
 fn role_text(role: Role) -> Text {

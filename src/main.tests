@@ -51,7 +51,9 @@ const torn_leaf_report = """
   page 2 is torn: only part of a write reached it
     page 2 fails its checksum
     page 4 can't reach the leaf for keys 100 to 199 at page 2
-  damaged: 7 pages, 2 complaints, 1 root cause
+    page 1 can't reach its next leaf at page 2
+    page 3 can't reach its previous leaf at page 2
+  damaged: 7 pages, 4 complaints, 1 root cause
 
   """
 
