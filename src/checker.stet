@@ -3,8 +3,12 @@
 // Each check compares one page with another that it names, so none needs a picture of the tree in
 // memory. An intact page was right when it was written, so when two of them disagree, the older
 // one has missed a write.
+//
+// Those local checks are enough. A link goes down one level or one rank, so if every link matches
+// and every page has one, then the header reaches each page, and by just one path.
 import bitset { BitSet }
 import ./complaint { Complaint, Side }
+import ./gaps { GapIndex, Gaps }
 import ./page { Head, Link }
 import ./report { Detail, Report, Verdict }
 import ./trace
@@ -12,6 +16,7 @@ import ./tree_file { TreeFile }
 
 // What came of following every link once.
 type Marks {
+  is_linked_to: BitSet = BitSet.new(),
   has_broken_link: BitSet = BitSet.new(),
 
   // Leaves that were met one after the other and agree, so that they needn't be read again.
@@ -25,6 +30,7 @@ type Checker {
   current: BitSet,
   declared_page_count: Int?,  // What the header says, if it's current.
   report: Report,
+  gaps: Gaps = Gaps.new(),
 }
 
 pub fn diagnose(tree: TreeFile, detail: Detail) -> Report {
@@ -48,12 +54,18 @@ pub fn diagnose(tree: TreeFile, detail: Detail) -> Report {
     if not marks.agrees_with_next.has(number) { checker.check_sibling(number, :next) }
   }
 
+  checker.check_orphans(marks.is_linked_to)
   tree.confirm_unchanged()
   checker.report
 }
 
 fn Marks.add(edit self, holder: Int, link: Link, target: Head?) {
-  if not (target is some(head) and link.matches(head)) { @has_broken_link.add(holder) }
+  if target is some(head) and link.matches(head) {
+    @is_linked_to.add(link.page)
+  } else {
+    @has_broken_link.add(holder)
+  }
+
   if target is some(leaf) and leaf.role.is_leaf() {
     if @last_leaf is some(last) and are_neighbors(last, leaf) {
       @agrees_with_next.add(last.number)
@@ -100,7 +112,9 @@ fn Checker.check_header(edit self) {
 fn Checker.check_links(edit self, holder: Head) {
   for link in @tree.links(holder.number) {
     target = @tree.head(link.page) else {
-      @complain(:unusable_target(holder.number, link), @if_damaged(link.page))
+      damaged = @if_damaged(link.page)
+      if damaged is not none { @gaps.add(link.page, link.role, link.stamp) }
+      @complain(:unusable_target(holder.number, link), damaged)
       continue
     }
 
@@ -112,6 +126,7 @@ fn Checker.check_links(edit self, holder: Head) {
       none
     }
 
+    if culprit == link.page { @gaps.add(link.page, link.role, link.stamp) }
     if target.stamp != link.stamp {
       @complain(:wrong_stamp(holder.number, link, target.stamp), culprit)
     }
@@ -148,6 +163,34 @@ fn Checker.check_sibling(edit self, number: Size, side: Side) {
     culprit = if sibling.stamp == leaf.stamp { none } else { @if_stale(older) }
     @complain(:wrong_sibling(leaf, side, sibling), culprit)
   }
+}
+
+// This comes last, since it explains each orphan by the damage that the other checks have found.
+fn Checker.check_orphans(edit self, is_linked_to: BitSet) {
+  // A stale branch knows nothing of the children that were written after it.
+  for number in @report.blamed.iter() {
+    if @tree.head(number) is some(stale) and stale.role is :node(_, _) {
+      @gaps.add(number, stale.role, stale.stamp)
+    }
+  }
+
+  index = replace(edit @gaps, Gaps.new()).into_index()
+  has_damage = not @report.blamed.is_empty()
+  for number in @tree.intact.iter_from(1) {
+    if is_linked_to.has(number) { continue }
+    orphan = @tree.intact_head(number)
+    culprit = if has_damage { @culprit_for_orphan(orphan, index) } else { none }
+    @complain(:orphan(number, orphan.role), culprit)
+  }
+}
+
+fn Checker.culprit_for_orphan(self, orphan: Head, index: GapIndex) -> Size? {
+  if @report.blamed.has(orphan.number) { return orphan.number }
+  if index.culprit_for(orphan.role) is some(culprit) { return culprit }
+  if @report.blamed.has(0) { return 0 }
+
+  // The way to its place is whole and leads to another page, so this one is left over.
+  @if_stale(orphan.number)
 }
 
 // Returns a page that isn't intact, unless it's past the end of the file and should be.

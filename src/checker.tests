@@ -60,7 +60,10 @@ test "a file that's written to during the check is refused" {
 test "a leaf that's older than its parent expects is stale" {
   bytes = file_with([(2, leaf(Head { ..middle_leaf, stamp: 4 }, [110]))])
   expect causes(bytes) == [(2, :stale)]
-  expect complaints(bytes, 2) == ["page 4 expects page 2 to have stamp 9, but it has 4"]
+  expect complaints(bytes, 2) == [
+    "page 4 expects page 2 to have stamp 9, but it has 4",
+    "nothing leads to page 2, the leaf for keys 100 to 199",
+  ]
 }
 
 test "a branch that's older than its child is stale" {
@@ -70,6 +73,8 @@ test "a branch that's older than its child is stale" {
   expect complaints(bytes, 4) == [
     "page 0 expects page 4 to have stamp 9, but it has 7",
     "page 4 expects page 2 to have stamp 4, but it has 9",
+    "nothing leads to page 2, the leaf for keys 100 to 199",
+    "nothing leads to page 4, the level 1 branch for all keys",
   ]
 }
 
@@ -81,6 +86,8 @@ test "a header that's older than another page is stale" {
     "the header has stamp 7, but the file has writes up to 9",
     "the header counts 5 pages, but the file has 7",
     "page 0 expects page 4 to have stamp 7, but it has 9",
+    "nothing leads to page 4, the level 1 branch for all keys",
+    "nothing leads to page 5, free page 2 from the end",
   ]
 }
 
@@ -91,6 +98,7 @@ test "a leaf that missed being freed is stale" {
   expect complaints(bytes, 6) == [
     "page 5 expects page 6 to have stamp 2, but it has 1",
     "page 5 expects page 6 to be the last free page, but it's the leaf for all keys",
+    "nothing leads to page 6, the leaf for all keys",
   ]
 }
 
@@ -144,4 +152,38 @@ test "a bad sibling link between current pages isn't blamed on the power" {
   )
   bytes = file_with([(2, leaf(head, []))])
   expect causes(bytes) == [] and complaints(bytes, none).has(expected)
+}
+
+test "a torn branch explains its children, and a torn free page the next one" {
+  bytes = file_with_torn([4, 5])
+  expect complaints(bytes, 4)[2..] == [
+    "nothing leads to page 1, the leaf for keys 0 to 99",
+    "nothing leads to page 2, the leaf for keys 100 to 199",
+    "nothing leads to page 3, the leaf for keys from 200 up",
+  ]
+  expect complaints(bytes, 5)[2..] == ["nothing leads to page 6, the last free page"]
+}
+
+test "an orphan goes under the nearest damaged branch above it" {
+  // Two more levels go above page 4. Page 7 is the root, and both it and page 4 are torn.
+  root = Head { number: 7, stamp: 9, role: node(3, 0, page.key_end) }
+  middle = Head { number: 8, stamp: 9, role: node(2, 0, page.key_end) }
+  first_free = Link { page: 5, stamp: 3, role: :free(2) }
+  header = draft.header_page(9, 9, Link { page: 7, stamp: 9, role: root.role }, first_free)
+  var bytes = file_with([
+    (0, copy header[..]),
+    (7, branch(root, [(0, 8, 9)])),
+    (8, branch(middle, [(0, 4, 9)])),
+  ])
+  expect diagnose_bytes(bytes).is_healthy()
+  for number in [4, 7] { bytes[number * 4096] ^= 1 }
+  expect complaints(bytes, 7)[2..] == ["nothing leads to page 8, the level 2 branch for all keys"]
+  expect complaints(bytes, 4).count(text => text.starts_with("nothing leads")) == 3
+}
+
+test "a page that's in neither the tree nor the free list isn't blamed on the power" {
+  root = Link { page: 4, stamp: 9, role: node(1, 0, page.key_end) }
+  bytes = file_with([(0, copy draft.header_page(9, 7, root, none)[..])])
+  expect causes(bytes) == []
+  expect complaints(bytes, none) == ["nothing leads to page 5, free page 2 from the end"]
 }

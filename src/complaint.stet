@@ -13,6 +13,7 @@ pub type Complaint =
   | no_sibling(leaf: Int, side: Side)
   | unusable_sibling(leaf: Int, side: Side, sibling: Int)
   | wrong_sibling(leaf: Head, side: Side, sibling: Head)
+  | orphan(page: Int, role: Role)
 
 pub fn Complaint.describe(self) -> Text {
   match self {
@@ -36,6 +37,7 @@ pub fn Complaint.describe(self) -> Text {
       problem = sibling_problem(leaf, side, sibling)
       "page {leaf.number} has page {sibling.number} as its {side} leaf, but {problem}"
     }
+    :orphan(number, role) => "nothing leads to page {number}, {role_text(role)}"
   }
 }
 

@@ -91,7 +91,8 @@ spec fn are_apart(a: KeyRange, b: KeyRange) -> Bool { a.high <= b.low or b.high 
 
 // The heap holds only contenders that start by `low`, and all of the first `next` that go past it.
 spec fn is_tracked(heap: [Contender], contenders: [Contender], next: Int, low: Int) -> Bool {
-  0 <= next <= contenders.size and is_heap(heap, beats)
+  0 <= next <= contenders.size
+    and is_heap(heap, beats)
     and (every held in heap { contenders.has(held) and held.keys.low <= low })
     and every i in 0..next { contenders[i].keys.high <= low or heap.has(contenders[i]) }
 }
