@@ -4,6 +4,7 @@ import ./draft
 import ./samples {
   branch, file_with, file_with_torn, forged, healthy_pages, leaf, middle_leaf, node,
 }
+import ./trials { trial }
 
 with Fs, Disk, FileInfo, FileControl = FakeDisk.new()
 
@@ -186,4 +187,35 @@ test "a page that's in neither the tree nor the free list isn't blamed on the po
   bytes = file_with([(0, copy draft.header_page(9, 7, root, none)[..])])
   expect causes(bytes) == []
   expect complaints(bytes, none) == ["nothing leads to page 5, free page 2 from the end"]
+}
+
+test "whatever the database did, an undamaged file draws no complaints" (seed: u32) {
+  expect diagnose_bytes(trial(seed, 0, 0).file).is_healthy()
+}
+
+test "one damaged page is always found, and explains every complaint" (seed: u32, is_torn: Bool) {
+  struck = if is_torn { trial(seed, 1, 0) } else { trial(seed, 0, 1) }
+  found = diagnose_bytes(struck.file)
+  expect found.blamed.list() == struck.victims.map(victim => victim.page)
+  expect found.unexplained.count == 0
+}
+
+test "after any power failure, only damaged pages are blamed" (seed: u32, is_heavy: Bool) {
+  struck = if is_heavy { trial(seed, 6, 60) } else { trial(seed, 2, 4) }
+  found = diagnose_bytes(struck.file)
+
+  // If the header and all else that's stale stopped at one moment, the file is a healthy older one.
+  if found.is_healthy() {
+    expect struck.victims.is_empty() or struck.victims[0].page == 0
+  }
+
+  expect found.unexplained.kept == []
+  for number, cause in found.causes {
+    victim = struck.victims.first_where(victim => victim.page == number)
+    expect victim?.harm == if cause.verdict is :torn { :torn } else { :stale }
+  }
+
+  for victim in struck.victims {
+    if victim.harm is :torn { expect found.blamed.has(victim.page) }
+  }
 }
