@@ -7,6 +7,7 @@ import ./checker
 import ./database { Fanout }
 import ./output
 import ./power_failure { TooFewWrites }
+import ./records
 import ./report
 import ./tree_file { Unusable }
 import ./workload
@@ -15,6 +16,7 @@ import ./workload
 type Command =
   | make(Make)                    // make a file, and damage it if asked to
   | check(file: cli.File, Check)  // list a file's complaints under their root causes
+  | dump(file: cli.File)          // print the records of a healthy file
 
 data Make {
   out: cli.File,            // the new file
@@ -35,6 +37,9 @@ type Count = Int where 0 <= it <= 1_000_000_000
 
 Command is cli.Cli
 Make is cli.Cli { out as "-o --out FILE" }
+
+// The bytes of a value that dump prints as they are.
+const printable = ascii_set_where(c => c is ' '..='~' and c != '%')
 
 const success: u8 = 0
 const damage_found: u8 = 1
@@ -61,10 +66,24 @@ fn check_file(path: Path, options: Check) -> u8 {
   if found.is_healthy() { success } else { damage_found }
 }
 
+fn dump(path: Path) -> u8 {
+  tree = tree_file.open(path)
+  if not checker.diagnose(tree, report.brief).is_healthy() {
+    return io.report(damage_found, "pagedoc: that file is damaged, so rebuild it first")
+  }
+
+  io.with_stdout(add => records.each(tree, (key, value) => {
+    add("{key}\t{value.percent_encode(printable)}\n")
+  }))
+
+  success
+}
+
 fn run(command: Command) -> u8 {
   match command {
     :make(options) => make(options, options.out.path())
     :check(file, options) => check_file(file.path(), options)
+    :dump(file) => dump(file.path())
   }
 }
 

@@ -1,6 +1,6 @@
 // These tests run the real main on a simulated machine.
 import server/scenarios { CommandResult, read_file, read_file_bytes, run_command, write_file }
-import ./samples { file_with, file_with_torn }
+import ./samples { file_with, file_with_torn, forged, healthy_pages }
 
 const small = "--records 40 --changes 30 --fanout 4"
 
@@ -63,5 +63,20 @@ test "check refuses what isn't a tree file" with scenarios {
     expect run_command("check {each("notes", "empty")}")
       == refusal("that isn't a tree file: none of its pages starts like one")
     expect run_command("check nothing") == refusal("\"nothing\": no such file or folder")
+  })
+}
+
+test "dump prints a healthy file's records, and refuses a damaged one" with scenarios {
+  with_tool(() => {
+    write_file("good", file_with([(3, forged(healthy_pages()[3], 58, [0xff, '\n', '%']))]))
+    expect run_command("dump good") == CommandResult {
+      stdout: "10\tfrom 1\n20\tfrom 1\n110\tfrom 2\n120\tfrom 2\n210\t%FF%0A%25m 3\n",
+    }
+
+    write_file("bad", file_with_torn([2]))
+    expect run_command("dump bad") == CommandResult {
+      exit_code: 1,
+      stderr: "pagedoc: that file is damaged, so rebuild it first\n",
+    }
   })
 }
