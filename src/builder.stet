@@ -1,0 +1,77 @@
+// Builds a fresh tree file from records that arrive in key order. The leaves come first, packed
+// full and in order, and then each level of branches. It takes records only from a Page, which is
+// how they're all known to have passed a checksum.
+import file_changes { Writer }
+import ./draft { Draft }
+import ./page { Head, KeyRange, Link, Page, key_end, max_children, page_size }
+
+// A fresh file has no history.
+const stamp = 1
+
+pub type Builder {
+  leaf: Draft = Draft.new(),
+  leaf_lows: List<Int> = [0],  // Where each leaf's range starts. The last is the unfinished one's.
+  last_key: Int = -1,
+  pub readonly record_count: Int = 0,
+}
+
+pub fn start(edit out: Writer) -> Builder {
+  out.add([u8(0); page_size])  // The header is filled in last.
+  Builder {}
+}
+
+// Copies the leaf's records that are in this range, which has to be above all the earlier ones.
+pub fn Builder.copy_records(edit self, source: Page, keys: KeyRange, edit out: Writer) {
+  require keys.low > @last_key
+
+  source.each_record((key, value) => if keys.has(key) {
+    if not @leaf.has_room_for(value) {
+      @write_leaf(key, edit out)
+      @leaf_lows.push(key)
+    }
+
+    @leaf.add_record(key, value)
+    @last_key = key
+    @record_count += 1
+  })
+}
+
+pub fn Builder.finish(take self, edit out: Writer) {
+  @write_leaf(key_end, edit out)
+  var lows = take @leaf_lows, first_page = 1, level = 0
+  while lows.size > 1 {
+    level += 1
+    parent_lows = write_branches(level, lows, first_page, edit out)
+    first_page += lows.size
+    lows = parent_lows
+  }
+
+  root = Link { page: first_page, stamp, role: :node(level, page.all_keys) }
+  out.rewrite(0, draft.header_page(stamp, first_page + 1, root, none))
+}
+
+fn Builder.write_leaf(edit self, high: Int, edit out: Writer) {
+  number = @leaf_lows.size
+  keys = KeyRange { low: @leaf_lows[number - 1], high }
+  next = if high == key_end { 0 } else { number + 1 }
+  out.add(@leaf.finish(Head { number, stamp, role: :node(0, keys), previous: number - 1, next }))
+}
+
+// Writes the parents of the nodes that were just written, and returns where their ranges start.
+fn write_branches(level: Int, child_lows: [Int], first_child: Int, edit out: Writer) -> List<Int> {
+  var lows = List<Int>(), branch = Draft.new()
+  for first in 0..child_lows.size by max_children {
+    end = min(first + max_children, child_lows.size)
+    for index in first..end {
+      branch.add_child(child_lows[index], first_child + index, stamp)
+    }
+
+    high = if end < child_lows.size { child_lows[end] } else { key_end }
+    keys = KeyRange { low: child_lows[first], high }
+    number = first_child + child_lows.size + lows.size
+    out.add(branch.finish(Head { number, stamp, role: :node(level, keys) }))
+    lows.push(keys.low)
+  }
+
+  lows
+}
