@@ -1,4 +1,5 @@
 // Settles which page has each key, where the ranges of several overlap.
+import bitset { BitSet }
 import ./page { KeyRange, PageNumber, key_end }
 
 pub data Contender { keys: KeyRange, stamp: Int, page: PageNumber }
@@ -18,6 +19,27 @@ pub fn settle(take contenders: List<Contender>) -> List<Span> {
 // Returns the winner of the span that has this key.
 pub fn winner_of(spans: [Span], key: Int) -> Contender? {
   spans[spans.partition_point(span => span.keys.high <= key)].winner
+}
+
+// Returns the pages that overlap another with the same stamp. It reorders the list.
+pub fn tied_pages(edit contenders: [Contender]) -> BitSet {
+  contenders.sort_by_int(contender => contender.keys.low)
+  contenders.sort_by_int(contender => contender.stamp)
+  var tied = BitSet.new(), furthest: Contender? = none
+  for contender in contenders {
+    if furthest is some(rival) and rival.stamp == contender.stamp {
+      if contender.keys.low < rival.keys.high {
+        tied.add(rival.page)
+        tied.add(contender.page)
+      }
+
+      if contender.keys.high <= rival.keys.high { continue }
+    }
+
+    furthest = contender
+  }
+
+  tied
 }
 
 // Moves up through the keys, with a heap of the contenders whose ranges have started.

@@ -34,3 +34,19 @@ test "each key goes to the page that a plain search finds" (drawn: List<(Small, 
     expect winner_of(spans, key) == claiming.min_by(each => (-each.stamp, each.page))
   }
 }
+
+test "the tied pages are those that a plain search finds" (drawn: List<(Small, Small, Bool)>) {
+  var contenders = List<Contender>()
+  for number, (low, width, is_later) in drawn {
+    contenders.push(contender(number, 3 * low, 3 * low + width + 1, Int(is_later)))
+  }
+
+  expected = contenders.filter(a => contenders.any(b => {
+    a.page != b.page
+      and a.stamp == b.stamp
+      and a.keys.low < b.keys.high
+      and b.keys.low < a.keys.high
+  }))
+
+  expect tied_pages(edit contenders).list() == expected.map(each => Size(each.page))
+}
