@@ -1,5 +1,6 @@
 // The command line. Each command returns its exit code, and any failure exits with 2.
 import cli
+import file_changes
 import io
 import random
 import system
@@ -9,14 +10,28 @@ import ./output
 import ./power_failure { TooFewWrites }
 import ./records
 import ./report
+import ./salvage
 import ./tree_file { Unusable }
 import ./workload
 
+// The only way that the program changes a file is to save under a name that it has found to be
+// free.
+claim never uses files except [
+  files.read,
+  file_changes.save_by_writer,
+  file_changes.Writer.add,
+  file_changes.Writer.rewrite,
+  file_changes.Writer.sync,
+]
+
+claim before file_changes.save_by_writer(path, _, _) { last io.stat_no_follow(path) returned none }
+
 // Makes, checks and rebuilds tree files that a power failure has damaged.
 type Command =
-  | make(Make)                    // make a file, and damage it if asked to
-  | check(file: cli.File, Check)  // list a file's complaints under their root causes
-  | dump(file: cli.File)          // print the records of a healthy file
+  | make(Make)                        // make a file, and damage it if asked to
+  | check(file: cli.File, Check)      // list a file's complaints under their root causes
+  | rebuild(file: cli.File, Rebuild)  // build a fresh file from the leaves that can be trusted
+  | dump(file: cli.File)              // print the records of a healthy file
 
 data Make {
   out: cli.File,            // the new file
@@ -32,10 +47,15 @@ data Check {
   all: Bool,  // list every cause and complaint, and not just the first of them
 }
 
+data Rebuild {
+  out: cli.File,  // the new file
+}
+
 // Few enough that the pages can all be numbered.
 type Count = Int where 0 <= it <= 1_000_000_000
 
 Command is cli.Cli
+Rebuild is cli.Cli { out as "-o --out FILE" }
 Make is cli.Cli { out as "-o --out FILE" }
 
 // The bytes of a value that dump prints as they are.
@@ -66,6 +86,19 @@ fn check_file(path: Path, options: Check) -> u8 {
   if found.is_healthy() { success } else { damage_found }
 }
 
+fn rebuild(path: Path, out: Path) -> u8 {
+  tree = tree_file.open(path)
+  plan = salvage.plan(tree)
+  var record_count = 0
+  output.save_new(out, (edit writer) => { record_count = plan.write(tree, edit writer) })
+
+  for range in plan.doubtful { Console.print("{range.keys}: {range.doubt.text}") }
+  as_of = if tree.newest_stamp is some(stamp) { " as of stamp {stamp}" } else { "" }
+  doubts = plan.doubtful.size.with_noun("doubtful range", "doubtful ranges")
+  Console.print("rebuilt: {record_count.with_noun("record", "records")}{as_of}, {doubts}")
+  if plan.doubtful.is_empty() { success } else { damage_found }
+}
+
 fn dump(path: Path) -> u8 {
   tree = tree_file.open(path)
   if not checker.diagnose(tree, report.brief).is_healthy() {
@@ -83,6 +116,7 @@ fn run(command: Command) -> u8 {
   match command {
     :make(options) => make(options, options.out.path())
     :check(file, options) => check_file(file.path(), options)
+    :rebuild(file, options) => rebuild(file.path(), options.out.path())
     :dump(file) => dump(file.path())
   }
 }

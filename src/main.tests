@@ -1,5 +1,8 @@
 // These tests run the real main on a simulated machine.
-import server/scenarios { CommandResult, read_file, read_file_bytes, run_command, write_file }
+import server/scenarios {
+  CommandResult, start_command, check_all_or_nothing, check_concurrent, read_file, read_file_bytes,
+  run_command, write_file,
+}
 import ./samples { file_with, file_with_torn, forged, healthy_pages }
 
 const small = "--records 40 --changes 30 --fanout 4"
@@ -78,5 +81,69 @@ test "dump prints a healthy file's records, and refuses a damaged one" with scen
       exit_code: 1,
       stderr: "pagedoc: that file is damaged, so rebuild it first\n",
     }
+  })
+}
+
+test "rebuild lists its doubts, and leaves the original alone" with scenarios {
+  with_tool(() => {
+    write_file("bad", file_with_torn([2]))
+    expect run_command("rebuild bad -o new") == CommandResult {
+      exit_code: 1,
+      stdout: "keys 100 to 199: lost (no intact leaf claims them)\n"
+        + "rebuilt: 3 records as of stamp 9, 1 doubtful range\n",
+    }
+
+    expect run_command("dump new")
+      == CommandResult { stdout: "10\tfrom 1\n20\tfrom 1\n210\tfrom 3\n" }
+    expect run_command("rebuild new -o newer")
+      == CommandResult { stdout: "rebuilt: 3 records as of stamp 1, 0 doubtful ranges\n" }
+    expect run_command("rebuild bad -o bad") == refusal("\"bad\": it already exists")
+    expect read_file_bytes("bad") == file_with_torn([2])
+  })
+}
+
+test "a file with no intact page is rebuilt as an empty one" with scenarios {
+  with_tool(() => {
+    write_file("bad", file_with_torn([0, 1, 2, 3, 4, 5, 6]))
+    expect run_command("rebuild bad -o new") == CommandResult {
+      exit_code: 1,
+      stdout: "all keys: lost (no intact leaf claims them)\nrebuilt: 0 records, 1 doubtful range\n",
+    }
+
+    expect run_command("dump new") == CommandResult {}
+  })
+}
+
+test "whatever fails, a new file is whole or absent" with scenarios {
+  with_tool(() => {
+    write_file("bad", file_with_torn([0]))
+    check_all_or_nothing(each(writers))
+  })
+}
+
+const writers = ["rebuild bad -o new", "make -o new --records 5 --changes 5"]
+
+test "a check beside a write acts as if one ran after the other" with scenarios {
+  with_tool(() => {
+    write_file("bad", file_with_torn([0]))
+    (writer, reader) = (each(writers), each("check bad", "check new"))
+    if each(true, false) {
+      check_concurrent(writer, reader)
+    } else {
+      check_concurrent(reader, writer)
+    }
+  })
+}
+
+// Both may succeed, if they finish in the same instant.
+test "two writes to one name leave one whole file, and the original as it was" with scenarios {
+  with_tool(() => {
+    write_file("bad", file_with_torn([0]))
+    for index, writer in writers { _ = run_command(writer.replace("new", "{index}")) }
+    (first, second) = (start_command(writers[0]), start_command(writers[1]))
+    codes = [first.wait_for_exit(1m), second.wait_for_exit(1m)]
+    winner = if read_file_bytes("new") == read_file_bytes("0") { 0 } else { 1 }
+    expect read_file_bytes("new") == read_file_bytes("{winner}") and codes[winner] == 0
+    expect read_file_bytes("bad") == file_with_torn([0])
   })
 }

@@ -5,6 +5,17 @@ import io
 // Saves a file whole or not at all. The name has to be free, so that no slip on the command line
 // can replace a damaged original.
 pub fn save_new<E>(path: Path, fill: fn(edit Writer) fails E | io.Error) fails E | io.Error {
+  refuse_if_taken(path)
+  file_changes.save_by_writer(path, true, (edit writer) => {
+    fill(edit writer)
+
+    // A large file takes a while, so look again just before it gets its name. An exclusive rename
+    // would need the right to edit the whole folder, where the original may be.
+    writer.sync()
+    refuse_if_taken(path)
+  })
+}
+
+fn refuse_if_taken(path: Path) {
   if io.stat_no_follow(path) is not none { fail io.error(path, :exists) }
-  file_changes.save_by_writer(path, true, fill)
 }
