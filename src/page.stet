@@ -1,7 +1,5 @@
 // The pages of a tree file, as FORMAT.md describes them. Only `decode` can make a Page, so code
 // that holds one knows that its checksum passed.
-must not panic
-
 import crc
 
 pub const page_size = 4096
@@ -96,6 +94,7 @@ pub type Page { pub readonly head: Head, pub readonly bytes: [u8] } where bytes.
 
 // Checks the bytes that were read from page `number` of a file.
 pub fn decode(number: Int, bytes: [u8]) -> Page fails Defect {
+  claim never panics
   claim if succeeds { result.bytes == bytes and result.head.number == number }
 
   if bytes.size != page_size { fail Defect.missing }
@@ -117,6 +116,8 @@ pub fn decode(number: Int, bytes: [u8]) -> Page fails Defect {
 
 // Reads the fields at the start of a page, without looking at its checksum.
 pub fn decode_head(bytes: [u8]) -> Head fails Defect {
+  claim never panics
+
   if bytes.size < body_at { fail Defect.missing }
   if not bytes.starts_with(magic) { fail Defect.bad_layout }
   role: Role = match bytes[kind_at] {
@@ -143,6 +144,8 @@ pub inline fn Page.each_record<E>(self, visit: fn(Int, [u8]) fails E | Defect) f
 
 // Returns the page's links, with a branch's in key order. A leaf has none.
 pub fn Page.links(self) -> List<Link> fails Defect {
+  claim never panics
+
   var links = List<Link>()
   scan_links(@bytes, @head, link => links.push(link))
   links
