@@ -5,12 +5,20 @@ import ./database { Change, Database, Fanout }
 // The first records have the keys 0, 10, 20 and so on, which leaves room to add more between them.
 const key_spacing = 10
 
-// Returns a database whose records were inserted in a random order.
+// Inserting neighbors together is several times faster than missing the cache for each record.
+const load_run = 32
+
+// Returns a database whose records were inserted in short runs, and those in a random order.
 pub fn load(record_count: Size, fanout: Fanout, edit rng: Rng) -> Database {
-  var keys = List.filled_by(record_count, index => index * key_spacing)
-  rng.shuffle(edit keys)
+  var starts = List.filled_by(record_count.ceil_div(load_run), run => run * load_run)
+  rng.shuffle(edit starts)
   var loaded = Database.new(fanout)
-  for key in keys { loaded.apply(:put(key)) }
+  for start in starts {
+    for index in start..min(start + load_run, record_count) {
+      loaded.apply(:put(index * key_spacing))
+    }
+  }
+
   loaded
 }
 
