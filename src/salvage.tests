@@ -1,5 +1,6 @@
 import crc
 import file_changes
+import io
 import random
 import system { FakeDisk }
 import ./checker
@@ -149,4 +150,16 @@ test "forged pages never crash the doctor, or get into a rebuilt file's structur
   is_healthy = checker.diagnose(tree_file.open("forged"), report.brief).is_healthy()
   rebuilt = rebuild(file)
   if is_healthy { expect rebuilt.doubtful == [] }
+}
+
+test "a leaf that goes bad after it was chosen isn't copied" {
+  Fs.files["damaged"] = file_with([])
+  damaged = tree_file.open("damaged")
+  chosen = plan(damaged)
+  io.open_to_write("damaged").write_at(2 * 4096 + 60, "?")
+  expect file_changes.save_by_writer("fresh", true, (edit out) => {
+    _ = chosen.write(damaged, edit out)
+  }) fails io.Error { reason: :changed, .. }
+
+  expect not io.exists("fresh")
 }

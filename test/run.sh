@@ -17,3 +17,34 @@ expect_exit() {
 expect_exit 0 make -o healthy.db
 expect_exit 2 make -o healthy.db
 expect_exit 0 check healthy.db
+expect_exit 0 dump healthy.db
+mv out healthy.txt
+
+# Wiping the header and one sector of the first branch loses no record.
+cp healthy.db damaged.db
+dd if=/dev/zero of=damaged.db bs=4096 count=1 conv=notrunc 2> err
+dd if=/dev/zero of=damaged.db bs=512 seek=16 count=1 conv=notrunc 2> err
+cp damaged.db backup.db
+expect_exit 1 check damaged.db
+grep -q '^page 0 is blank' out
+grep -q '^page 2 is torn' out
+grep -q 'more (see --all)' out
+tail -n 1 out | grep -q ' 2 root causes$'
+expect_exit 1 check damaged.db --all
+if grep 'see --all' out; then exit 1; fi
+expect_exit 1 rebuild damaged.db -o fresh.db
+expect_exit 0 dump fresh.db
+cmp out healthy.txt
+
+# No other name for the original lets it be overwritten.
+ln -s damaged.db soft.db
+ln damaged.db hard.db
+for name in damaged.db ./damaged.db soft.db hard.db; do
+  expect_exit 2 rebuild damaged.db -o "$name"
+  expect_exit 2 make -o "$name"
+done
+cmp damaged.db backup.db
+
+mkfifo pipe
+expect_exit 2 check pipe
+expect_exit 2 check .
