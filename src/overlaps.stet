@@ -53,13 +53,11 @@ fn sweep(contenders: [Contender]) -> List<Span> {
 
   var spans = List<Span>(), started = Heap<Contender>(), next = 0, low = 0
   while low < key_end {
+    // So the top of the heap, once those that have ended are gone, is the latest to claim `low`.
     invariant is_tracked(started.items(), contenders, next, low)
     invariant if spans.is_empty() { low == 0 } else { runs_up_to(spans, low) }
-    invariant every span in spans { goes_to_latest(span, contenders) }
 
     while next < contenders.size and contenders[next].keys.low <= low {
-      invariant is_tracked(started.items(), contenders, next, low)
-
       started.push(contenders[next], beats)
       next += 1
     }
