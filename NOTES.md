@@ -18,3 +18,23 @@
    newest stamp that survives in the file.
 6. After a power failure, every complaint is put under a page that really is torn or stale.
 7. No file, however damaged, crashes the doctor or keeps it going forever.
+
+## Other rules that a user would notice
+- A stale page is blamed only if some intact page shows it up. One under a torn branch may go
+  unnamed, though its keys are still listed as doubtful. If the lost writes leave a consistent older
+  tree, header and all, the file is healthy.
+- Besides torn and stale, a root cause may be blank (all zeros), cut off (past the end of the file,
+  where all such pages are one cause) or corrupt (its checksum passes, but it isn't intact).
+- Complaints that no power failure could cause, such as a leaked page or a free list that loops, are
+  listed last as unexplained.
+- Rebuilding uses every intact leaf, even one that nothing leads to, and no record of any other page.
+- A doubtful range is *lost* if no intact leaf claims it, *outdated* if its leaf is known to have
+  missed a write, *tied* if its leaf overlaps another with the same stamp, and *unconfirmed* if
+  nothing shows whether its leaf is current. The best records there are still kept.
+- A rebuilt file has full leaves, no free pages, and stamp 1 on every page.
+- `make` and `rebuild` refuse a name that's taken. They look before writing and again just before
+  the rename, so two runs that finish in the same instant can both succeed, and one file is kept.
+- A file in which no page starts with `PFD1` is refused, as is one that isn't a regular file, can't
+  be read, or changes while it's being read.
+- `dump` refuses a file that draws any complaint. It prints a key, a tab and a value on each line,
+  with `%` and any byte that isn't printable ASCII written as `%XX`.
