@@ -39,4 +39,5 @@ Numbers are little-endian, the top bit of a key or a stamp is clear, and unused 
 The root claims every key, and a branch's children divide its range among them with no gap.
 
 A page is *intact* if its checksum passes, it has its own number, and it follows this layout, with
-its keys in order and inside its range.
+its keys in order and inside its range. None of its pointers is to page 0, or has a later stamp than
+the page itself.

@@ -99,20 +99,53 @@ pub fn decode(number: Int, bytes: [u8]) -> Page fails Defect {
 
   if bytes.size != page_size { fail Defect.missing }
   if bytes.load_le32(checksum_at) != crc.crc32c(0, bytes[..checksum_at]) {
-    fail if bytes.all(byte => byte == 0) { Defect.blank } else { Defect.torn }
+    fail if is_zero(bytes) { Defect.blank } else { Defect.torn }
   }
 
   head = decode_head(bytes)
   if head.number != number { fail Defect.misplaced(head.number) }
   if (head.role is :header) != (number == 0) { fail Defect.bad_layout }
   if head.role is :node(0, keys) {
-    scan_records(bytes, keys, (_, _) => {})
+    body_end = scan_records(bytes, keys, (_, _) => {})
+    if not is_zero(bytes[body_end..checksum_at]) { fail Defect.bad_layout }
   } else {
     scan_links(bytes, head, _ => {})
   }
 
+  if not has_zeros_where_unused(bytes, head.role) { fail Defect.bad_layout }
   Page { head, bytes }
 }
+
+// Covers all but the end of a leaf, which depends on its records.
+fn has_zeros_where_unused(bytes: [u8], role: Role) -> Bool {
+  require bytes.size == page_size
+
+  has_no_siblings = is_zero(bytes[previous_at..rank_at])
+  has_no_keys = is_zero(bytes[count_at..number_at]) and is_zero(bytes[low_at..body_at])
+  rank = bytes.load_le32(rank_at)
+  match role {
+    :node(0, _) => rank == 0
+    :node(_, _) => {
+      body_end = body_at + min(Int(bytes.load_le16(count_at)), max_children) * child_size
+      has_no_siblings and rank == 0 and is_zero(bytes[body_end..checksum_at])
+    }
+    :header => has_no_siblings
+      and has_no_keys
+      and (rank > 0 or is_zero(bytes[free_list_at..page_count_at]))
+      and is_zero(bytes[page_count_at + 4..checksum_at])
+    :free(_) => {
+      body_end = if rank > 1 { body_at + pointer_size } else { body_at }
+      has_no_siblings
+        and has_no_keys
+        and bytes[level_at] == 0
+        and is_zero(bytes[body_end..checksum_at])
+    }
+  }
+}
+
+const zeros = [u8(0); page_size]
+
+fn is_zero(bytes: [u8]) -> Bool { zeros.starts_with(bytes) }
 
 // Reads the fields at the start of a page, without looking at its checksum.
 pub fn decode_head(bytes: [u8]) -> Head fails Defect {
@@ -139,7 +172,7 @@ pub fn decode_head(bytes: [u8]) -> Head fails Defect {
 
 // Calls visit with each record's key and value, in order. Only a leaf has any.
 pub inline fn Page.each_record<E>(self, visit: fn(Int, [u8]) fails E | Defect) fails E | Defect {
-  if @head.role is :node(0, keys) { scan_records(@bytes, keys, visit) }
+  if @head.role is :node(0, keys) { _ = scan_records(@bytes, keys, visit) }
 }
 
 // Returns the page's links, with a branch's in key order. A leaf has none.
@@ -156,7 +189,8 @@ pub fn Page.file_page_count(self) -> PageNumber? {
   if @head.role is :header { @bytes.load_le32(page_count_at) } else { none }
 }
 
-inline fn scan_records<E>(bytes: [u8], keys: KeyRange, visit: fn(Int, [u8]) fails E | Defect)
+// Returns where the records end.
+inline fn scan_records<E>(bytes: [u8], keys: KeyRange, visit: fn(Int, [u8]) fails E | Defect) -> Int
     fails E | Defect {
   require bytes.size == page_size
 
@@ -171,6 +205,8 @@ inline fn scan_records<E>(bytes: [u8], keys: KeyRange, visit: fn(Int, [u8]) fail
     visit(key, bytes[at + record_overhead..end])
     (at, last_key) = (end, key)
   }
+
+  at
 }
 
 fn scan_links(bytes: [u8], head: Head, visit: fn(Link)) fails Defect {

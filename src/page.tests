@@ -1,5 +1,6 @@
 import ./draft
-import ./samples { branch, forged, leaf, node }
+import ./plain
+import ./samples { branch, file_with, forged, leaf, node }
 
 const leaf_head = Head { number: 7, stamp: 9, role: node(0, 10, 50), previous: 3, next: 4 }
 const branch_head = Head { number: 7, stamp: 9, role: node(2, 10, 50) }
@@ -67,4 +68,27 @@ test "each defect is named" {
   expect decode(7, branch(branch_head, [(10, 1, 10)])) fails :bad_layout
   expect decode(7, branch(branch_head, [(10, 0, 9)])) fails :bad_layout
   expect decode(7, branch(branch_head, [])) fails :bad_layout
+}
+
+test "a leaf whose count hides a record isn't intact" {
+  expect decode(7, forged(leaf(leaf_head, [11, 12]), 6, [1])) fails :bad_layout
+}
+
+test "whichever byte is forged, a page is intact just if a plain reader finds it so" {
+  number = each(0..7)
+  var file = file_with([])
+  original = copy file[number * 4096..(number + 1) * 4096]
+  for at in List.filled_by(112, at => at) + [2000, 4091] {
+    for byte in [0, 1, 2, 3, 0x80, original[at] ^ 1] {
+      bytes = forged(original, at, [byte])
+      file[number * 4096..(number + 1) * 4096].copy_from(bytes)
+      expect (at, byte, is_intact(number, bytes))
+        == (at, byte, plain.intact_sheet(file, number) is not none)
+    }
+  }
+}
+
+fn is_intact(number: Int, bytes: [u8]) -> Bool {
+  _ = decode(number, bytes) catch _ { return false }
+  true
 }
