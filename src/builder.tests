@@ -14,7 +14,7 @@ fn build(sizes: [Size]) -> Int {
     var builder = start(edit out), source = Draft.new()
     for key, size in sizes {
       source.add_record(key, List.filled(size, u8.wrap(key)))
-      source.add_record(key + 1, "outside the range")
+      if size <= 4000 { source.add_record(key + 1, "outside the range") }
       bytes = source.finish(Head { number: 1, stamp: 5, role: :node(0, page.all_keys) })
       builder.copy_records(page.decode(1, bytes), KeyRange { low: key, high: key + 1 }, edit out)
     }
@@ -34,7 +34,7 @@ fn build(sizes: [Size]) -> Int {
   tree.page_count()
 }
 
-type ValueSize = Int where 0 <= it <= 4000
+type ValueSize = Int where 0 <= it <= 4034
 type ValueSizes = List<ValueSize> where it.size <= 40
 
 test "a built file is healthy, and holds the records that it was given" (sizes: ValueSizes) {
@@ -43,6 +43,8 @@ test "a built file is healthy, and holds the records that it was given" (sizes: 
 
 test "leaves and branches are filled to the brim" {
   expect build([]) == 2
+  expect build([4034]) == 2
+  expect build([4034, 0]) == 4
   expect build([2012, 2012]) == 2
   expect build([2012, 2013]) == 4
   expect build(List.filled(202, Size(4000))) == 1 + 202 + 1

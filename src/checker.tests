@@ -4,7 +4,7 @@ import ./draft
 import ./samples {
   branch, file_with, file_with_torn, forged, healthy_pages, leaf, middle_leaf, node,
 }
-import ./trials { trial }
+import ./trials { Source, trial }
 
 with Fs, Disk, FileInfo, FileControl = FakeDisk.new()
 
@@ -190,18 +190,20 @@ test "a page that's in neither the tree nor the free list isn't blamed on the po
 }
 
 test "whatever the database did, an undamaged file draws no complaints" (seed: u32) {
-  expect diagnose_bytes(trial(seed, 0, 0).file).is_healthy()
+  expect diagnose_bytes(trial(each(Source.all), seed, 0, 0).file).is_healthy()
 }
 
 test "one damaged page is always found, and explains every complaint" (seed: u32, is_torn: Bool) {
-  struck = if is_torn { trial(seed, 1, 0) } else { trial(seed, 0, 1) }
+  (max_torn, max_stale) = if is_torn { (1, 0) } else { (0, 1) }
+  struck = trial(each(Source.all), seed, max_torn, max_stale)
   found = diagnose_bytes(struck.file)
   expect found.blamed.list() == struck.victims.map(victim => victim.page)
   expect found.unexplained.count == 0
 }
 
 test "after any power failure, only damaged pages are blamed" (seed: u32, is_heavy: Bool) {
-  struck = if is_heavy { trial(seed, 6, 60) } else { trial(seed, 2, 4) }
+  (max_torn, max_stale) = if is_heavy { (6, 60) } else { (2, 4) }
+  struck = trial(each(Source.all), seed, max_torn, max_stale)
   found = diagnose_bytes(struck.file)
 
   // If the header and all else that's stale stopped at one moment, the file is a healthy older one.

@@ -9,7 +9,7 @@ import ./records
 import ./report
 import ./samples { file_with }
 import ./tree_file
-import ./trials { trial }
+import ./trials { Source, trial }
 
 with Fs, Disk, FileInfo, FileControl = FakeDisk.new()
 
@@ -25,14 +25,14 @@ fn dumped(file: [u8]) -> List<Record>? {
 
 test "after a power failure, a file is healthy just if a plain walk gets through it" (seed: u32) {
   (max_torn, max_stale) = each((0, 0), (1, 1), (0, 60))
-  file = trial(seed, max_torn, max_stale).file
+  file = trial(each(Source.all), seed, max_torn, max_stale).file
   expect dumped(file) == plain.walk(file)
   if max_stale == 0 { expect plain.walk(file) is not none }
 }
 
 test "a forged file is healthy just if a plain walk gets through it" (seed: u32) {
   var rng = random.new(seed)
-  original = trial(seed, 0, 0).file
+  original = trial(each(Source.all), seed, 0, 0).file
   for _ in 0..8 {
     var file = copy original
     forgeries.forge(edit file, 2, edit rng)

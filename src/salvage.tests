@@ -1,19 +1,19 @@
-import crc
 import file_changes
 import io
 import random
 import system { FakeDisk }
 import ./checker
-import ./database { Change }
+import ./forgeries
 import ./page { Head, key_end }
+import ./plain { Record, Sheet }
 import ./records
 import ./report
 import ./samples { file_with, file_with_torn, forged, leaf, middle_leaf, node }
-import ./trials { trial }
+import ./trials { Source, trial }
 
 with Fs, Disk, FileInfo, FileControl = FakeDisk.new()
 
-data Rebuilt { records: List<(Int, Text)>, doubtful: List<Doubtful> }
+data Rebuilt { records: List<Record>, doubtful: List<Doubtful> }
 
 // Also checks that the fresh file is healthy.
 fn rebuild(bytes: [u8]) -> Rebuilt {
@@ -24,12 +24,13 @@ fn rebuild(bytes: [u8]) -> Rebuilt {
 
   fresh = tree_file.open("fresh")
   expect checker.diagnose(fresh, report.full).is_healthy()
-  var found = List<(Int, Text)>()
-  records.each(fresh, (key, value) => found.push((key, value.utf8_lossy())))
+  var found = List<Record>()
+  records.each(fresh, (key, value) => found.push(Record { key, value: copy value }))
+  expect plain.walk(io.read("fresh")) == found
   Rebuilt { records: found, doubtful: chosen.doubtful }
 }
 
-fn Rebuilt.keys(self) -> List<Int> { @records.map(record => record.0) }
+fn Rebuilt.keys(self) -> List<Int> { @records.map(record => record.key) }
 
 fn doubtful(low: Int, high: Int, doubt: Doubt) -> Doubtful {
   Doubtful { keys: KeyRange { low, high }, doubt }
@@ -62,7 +63,8 @@ test "a stale leaf is used if there's nothing later" {
 test "a stale leaf neither replaces a later value nor brings back a deleted key" {
   unsplit = Head { number: 1, stamp: 1, role: node(0, 0, 200), next: 3 }
   rebuilt = rebuild(file_with([(1, leaf(unsplit, [10, 110, 150]))]))
-  expect rebuilt.records == [(10, "from 1"), (110, "from 2"), (120, "from 2"), (210, "from 3")]
+  expect rebuilt.records.map(record => (record.key, record.value.utf8_lossy()))
+    == [(10, "from 1"), (110, "from 2"), (120, "from 2"), (210, "from 3")]
   expect rebuilt.doubtful == [doubtful(0, 100, :outdated)]
 }
 
@@ -73,71 +75,47 @@ test "of two leaves with one stamp, the first wins and is doubted" {
 }
 
 // The rest compare with plain models, which read the bytes as FORMAT.md says to.
-fn passing_pages(file: [u8]) -> List<[u8]> {
-  file.chunks(4096).filter(bytes => crc.crc32c(0, bytes[..4092]) == bytes.load_le32(4092))
+fn intact_leaves(file: [u8]) -> List<Sheet> {
+  plain.intact_sheets(file).filter(sheet => sheet.place.kind is :leaf)
 }
 
-fn latest_records(file: [u8]) -> List<(Int, Text)> {
-  leaves = passing_pages(file).filter(bytes => bytes[4] == 2 and bytes[5] == 0)
-  var kept = List<(Int, Text)>()
-  for bytes in leaves {
-    var at = 48
-    for _ in 0..bytes.load_le16(6) {
-      (key, size) = (bytes.load_le64(at), Int(bytes.load_le16(at + 8)))
-      is_beaten = leaves.any(other => {
-        other.load_le64(32) <= key < other.load_le64(40)
-          and other.load_le64(24) > bytes.load_le64(24)
-      })
-
-      if not is_beaten {
-        kept.push((Int(key), bytes[at + 10..at + 10 + size].utf8_lossy()))
-      }
-
-      at += 10 + size
-    }
-  }
-
-  kept.sorted()
+fn latest_leaf(leaves: [Sheet], key: Int) -> Sheet? {
+  leaves
+    .filter(leaf => leaf.place.low <= key < leaf.place.high)
+    .min_by(leaf => (-leaf.stamp, leaf.number))
 }
 
-fn records_after(history: [Change]) -> List<(Int, Text)> {
-  var model = Map<Int, Text>()
-  for index, change in history {
-    match change {
-      :put(key) => model[key] = "written at {index + 1}"
-      :delete(key) => _ = model.swap_remove(key)
-    }
-  }
-
-  model.map((key, value) => (key, value)).sorted()
+fn latest_records(file: [u8]) -> List<Record> {
+  leaves = intact_leaves(file)
+  leaves
+    .flat_map(leaf => leaf.records.filter(record => latest_leaf(leaves, record.key) == leaf))
+    .sorted_by(record => record.key)
 }
 
 test "a healthy file is rebuilt whole, with no doubts" (seed: u32) {
-  struck = trial(seed, 0, 0)
-  expect rebuild(struck.file) == Rebuilt { records: records_after(struck.history), doubtful: [] }
+  struck = trial(each(Source.all), seed, 0, 0)
+  expect rebuild(struck.file) == Rebuilt { records: struck.true_records, doubtful: [] }
 }
 
 test "each record is the latest that passed a checksum, and right unless it's doubted" (
   seed: u32,
   is_heavy: Bool,
 ) {
-  struck = if is_heavy { trial(seed, 6, 60) } else { trial(seed, 2, 4) }
+  (max_torn, max_stale) = if is_heavy { (6, 60) } else { (2, 4) }
+  struck = trial(each(Source.all), seed, max_torn, max_stale)
   rebuilt = rebuild(struck.file)
   expect rebuilt.records == latest_records(struck.file)
-
-  newest = passing_pages(struck.file).map(bytes => Int(bytes.load_le64(24))).max()
-    else panic("a page is spared")
-  truth = records_after(struck.history[..newest])
-  expect undoubted(rebuilt.records, rebuilt.doubtful) == undoubted(truth, rebuilt.doubtful)
+  expect undoubted(rebuilt.records, rebuilt.doubtful)
+    == undoubted(struck.true_records, rebuilt.doubtful)
 }
 
-fn undoubted(all: [(Int, Text)], ranges: [Doubtful]) -> List<(Int, Text)> {
-  all.filter(((key, _)) => not ranges.any(range => range.keys.low <= key < range.keys.high))
+fn undoubted(all: [Record], ranges: [Doubtful]) -> List<Record> {
+  all.filter(record => not ranges.any(range => range.keys.low <= record.key < range.keys.high))
 }
 
 // Random damage never gets past a checksum, so this repairs it, to reach the code behind it.
 test "forged pages never crash the doctor, or get into a rebuilt file's structure" (seed: u32) {
-  var rng = random.new(seed), file = trial(seed, 1, 2).file
+  var rng = random.new(seed), file = trial(each(Source.all), seed, 1, 2).file
   for _ in 0..1 + rng.below(6) {
     start = rng.below(file.size / 4096) * 4096
     byte = u8(rng.below(if rng.chance(0.5) { 8 } else { 256 }))
@@ -150,6 +128,12 @@ test "forged pages never crash the doctor, or get into a rebuilt file's structur
   is_healthy = checker.diagnose(tree_file.open("forged"), report.brief).is_healthy()
   rebuilt = rebuild(file)
   if is_healthy { expect rebuilt.doubtful == [] }
+}
+
+test "from a forged file too, each record is the latest of an intact leaf" (seed: u32) {
+  var rng = random.new(seed), file = trial(each(Source.all), seed, 1, 4).file
+  forgeries.forge(edit file, 8, edit rng)
+  if plain.intact_sheets(file).size > 0 { expect rebuild(file).records == latest_records(file) }
 }
 
 test "a leaf that goes bad after it was chosen isn't copied" {

@@ -178,6 +178,8 @@ pub fn history(change_count: Size, edit rng: Rng) -> List<Stranger> {
   moments
 }
 
+pub fn Stranger.stamp(self) -> Int { @sheets[0].stamp }
+
 pub fn Stranger.file(self) -> List<u8> { @sheets.flat_map(sheet => sheet.bytes()) }
 
 test "the stranger's files are sound, and hold its records" (seed: u32) {
