@@ -28,9 +28,15 @@
 - Complaints that no power failure could cause, such as a leaked page or a free list that loops, are
   listed last as unexplained.
 - Rebuilding uses every intact leaf, even one that nothing leads to, and no record of any other page.
-- A doubtful range is *lost* if no intact leaf claims it, *outdated* if its leaf is known to have
-  missed a write, *tied* if its leaf overlaps another with the same stamp, and *unconfirmed* if
-  nothing shows whether its leaf is current. The best records there are still kept.
+- A page is known to be *current* if it has the newest stamp, or if a current page has the right
+  pointer to it. A key is doubtful just if one of these words fits, and gets the first that does. The
+  best records there are still kept.
+  - *Lost*: no intact leaf claims it.
+  - *Tied*: its leaf overlaps another with the same stamp.
+  - *Outdated*: its leaf is known to have missed a write. Either a later leaf overlaps it, or it isn't
+    current and an intact page has a later pointer to its page, or to a leaf for any of its keys.
+  - *Unconfirmed*: its leaf isn't known to be current. Sibling links don't count either way, so
+    `check` may call such a leaf stale.
 - A rebuilt file has full leaves, no free pages, and stamp 1 on every page.
 - `make` and `rebuild` refuse a name that's taken. They look before writing and again just before
   the rename, so two runs that finish in the same instant can both succeed, and one file is kept.

@@ -38,11 +38,6 @@ pub fn diagnose(tree: TreeFile, detail: Detail) -> Report {
 
   var marks = Marks {}
   current = trace.current_pages(tree, (holder, link, target) => marks.add(holder, link, target))
-  for holder in tree.intact.iter() {
-    if current.has(holder) { continue }
-    for link in tree.links(holder) { marks.add(holder, link, tree.head(link.page)) }
-  }
-
   declared_page_count = if current.has(0) { tree.declared_page_count() } else { none }
   report = Report.new(tree.page_count(), detail)
   var checker = Checker { tree, current, declared_page_count, report }

@@ -21,6 +21,12 @@ pub fn winner_of(spans: [Span], key: Int) -> Contender? {
   spans[spans.partition_point(span => span.keys.high <= key)].winner
 }
 
+// Returns the spans that have any of these keys.
+pub fn touching(spans: [Span], keys: KeyRange) -> [Span] {
+  rest = spans[spans.partition_point(span => span.keys.high <= keys.low)..]
+  rest[..rest.partition_point(span => span.keys.low < keys.high)]
+}
+
 // Returns the pages that overlap another with the same stamp. It reorders the list.
 pub fn tied_pages(edit contenders: [Contender]) -> BitSet {
   contenders.sort_by_int(contender => contender.keys.low)

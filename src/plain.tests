@@ -89,6 +89,13 @@ pub fn intact_sheets(file: [u8]) -> List<Sheet> {
   List.filled_by(file.size / 4096, number => intact_sheet(file, number)).filter_map(sheet => sheet)
 }
 
+// Of the leaves that claim the key, the one with the latest stamp, and then the lowest number.
+pub fn latest_leaf(sheets: [Sheet], key: Int) -> Sheet? {
+  sheets
+    .filter(sheet => sheet.place.kind is :leaf and sheet.place.low <= key < sheet.place.high)
+    .min_by(leaf => (-leaf.stamp, leaf.number))
+}
+
 fn read_sheet(bytes: [u8], number: Int) -> Sheet? {
   (level, count, rank) = (Int(bytes[5]), Int(bytes.load_le16(6)), Int(bytes.load_le32(20)))
   var sheet = Sheet { number, stamp: try int_at(bytes, 24), place: Place { kind: :header } }

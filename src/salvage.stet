@@ -25,7 +25,8 @@ pub type Plan {
 type Evidence {
   current: BitSet,
   tied: BitSet,
-  lost_writes: List<Span>,  // The leaves that a current branch names, but that aren't there.
+  behind: BitSet,           // The pages that are older than some link to them expects.
+  lost_writes: List<Span>,  // The leaves that an intact page names, but that aren't there.
 }
 
 pub fn plan(tree: TreeFile) -> Plan {
@@ -39,8 +40,9 @@ pub fn plan(tree: TreeFile) -> Plan {
     }
   }
 
-  var lost_writes = List<Contender>()
+  var behind = BitSet.new(), lost_writes = List<Contender>()
   current = trace.current_pages(tree, (_, link, target) => {
+    if target is some(found) and found.stamp < link.stamp { behind.add(link.page) }
     is_there = target is some(head) and link.matches(head)
     if not is_there and link.role is :node(0, keys) {
       lost_writes.push(Contender { keys, stamp: link.stamp, page: link.page })
@@ -48,7 +50,7 @@ pub fn plan(tree: TreeFile) -> Plan {
   })
 
   tied = overlaps.tied_pages(edit leaves)
-  evidence = Evidence { current, tied, lost_writes: overlaps.settle(lost_writes) }
+  evidence = Evidence { current, tied, behind, lost_writes: overlaps.settle(lost_writes) }
   spans = overlaps.settle(leaves)
   doubtful = doubtful_ranges(spans, evidence)
   Plan { spans, doubtful }
@@ -92,6 +94,7 @@ fn Evidence.doubt_about(self, span: Span) -> Doubt? {
   // If a later leaf has taken some of its keys, then this one should have been written too.
   if span.keys != leaf.keys { return :outdated }
   if @current.has(leaf.page) { return none }
-  lost_write = overlaps.winner_of(@lost_writes, span.keys.low)
-  if lost_write is some(later) and later.stamp > leaf.stamp { :outdated } else { :unconfirmed }
+  is_superseded = overlaps.touching(@lost_writes, leaf.keys)
+    .any(lost => lost.winner is some(write) and write.stamp > leaf.stamp)
+  if is_superseded or @behind.has(leaf.page) { :outdated } else { :unconfirmed }
 }

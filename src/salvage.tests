@@ -5,10 +5,10 @@ import system { FakeDisk }
 import ./checker
 import ./forgeries
 import ./page { Head, key_end }
-import ./plain { Record, Sheet }
+import ./plain { Record }
 import ./records
 import ./report
-import ./samples { file_with, file_with_torn, forged, leaf, middle_leaf, node }
+import ./samples { branch, file_with, file_with_torn, forged, leaf, middle_leaf, node }
 import ./trials { Source, trial }
 
 with Fs, Disk, FileInfo, FileControl = FakeDisk.new()
@@ -60,6 +60,31 @@ test "a stale leaf is used if there's nothing later" {
     and rebuilt.doubtful == [doubtful(100, 200, :outdated)]
 }
 
+test "a stale branch can still show that a leaf missed a write" {
+  older_root = Head { number: 4, stamp: 8, role: node(1, 0, key_end) }
+  rebuilt = rebuild(file_with([
+    (2, leaf(Head { ..middle_leaf, stamp: 4 }, [150])),
+    (4, branch(older_root, [(0, 1, 5), (100, 2, 8), (200, 3, 7)])),
+  ]))
+  expect rebuilt.doubtful == [
+    doubtful(0, 100, :unconfirmed),
+    doubtful(100, 200, :outdated),
+    doubtful(200, key_end, :unconfirmed),
+  ]
+}
+
+// Leaves 2 and 3 are torn, so some of their keys come from a leaf that was written long ago.
+test "a leaf is outdated if it missed being freed, or a write to only its upper keys" {
+  (number, low, high) = each((6, 100, 150), (7, 200, 300))
+  root = Head { number: 4, stamp: 9, role: node(1, 0, key_end) }
+  var bytes = file_with([
+    (4, branch(root, [(0, 1, 5), (100, 2, 1), (250, 3, 7)])),
+    (number, leaf(Head { number, stamp: 1, role: node(0, low, high) }, [])),
+  ])
+  for torn in [2, 3] { bytes[torn * 4096] ^= 1 }
+  expect rebuild(bytes).doubtful.has(doubtful(low, high, :outdated))
+}
+
 test "a stale leaf neither replaces a later value nor brings back a deleted key" {
   unsplit = Head { number: 1, stamp: 1, role: node(0, 0, 200), next: 3 }
   rebuilt = rebuild(file_with([(1, leaf(unsplit, [10, 110, 150]))]))
@@ -75,20 +100,10 @@ test "of two leaves with one stamp, the first wins and is doubted" {
 }
 
 // The rest compare with plain models, which read the bytes as FORMAT.md says to.
-fn intact_leaves(file: [u8]) -> List<Sheet> {
-  plain.intact_sheets(file).filter(sheet => sheet.place.kind is :leaf)
-}
-
-fn latest_leaf(leaves: [Sheet], key: Int) -> Sheet? {
-  leaves
-    .filter(leaf => leaf.place.low <= key < leaf.place.high)
-    .min_by(leaf => (-leaf.stamp, leaf.number))
-}
-
 fn latest_records(file: [u8]) -> List<Record> {
-  leaves = intact_leaves(file)
-  leaves
-    .flat_map(leaf => leaf.records.filter(record => latest_leaf(leaves, record.key) == leaf))
+  sheets = plain.intact_sheets(file)
+  sheets
+    .flat_map(leaf => leaf.records.filter(record => plain.latest_leaf(sheets, record.key) == leaf))
     .sorted_by(record => record.key)
 }
 

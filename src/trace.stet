@@ -6,7 +6,7 @@ import io
 import ./page { Head, Link }
 import ./tree_file { TreeFile }
 
-// Calls visit once for each link of a current page, with the number of the page that holds it, and
+// Calls visit once for each link of an intact page, with the number of the page that holds it, and
 // the head of its target if that's intact. In a healthy file, the leaves come in key order.
 pub fn current_pages(tree: TreeFile, visit: fn(Int, Link, Head?)) -> BitSet fails io.Error {
   var current = BitSet.new(), to_follow = List<(Int, Link)>()
@@ -19,6 +19,11 @@ pub fn current_pages(tree: TreeFile, visit: fn(Int, Link, Head?)) -> BitSet fail
         if not head.role.is_leaf() { push_links(tree, link.page, edit to_follow) }
       }
     }
+  }
+
+  for holder in tree.intact.iter() {
+    if current.has(holder) or tree.intact_head(holder).role.is_leaf() { continue }
+    for link in tree.links(holder) { visit(holder, link, tree.head(link.page)) }
   }
 
   current

@@ -1,0 +1,117 @@
+// Checks just where each doubtful range starts and ends, and which word it has: against the rules
+// in NOTES.md worked out a key at a time, and against what really happened.
+import random
+import system { FakeDisk }
+import ./forgeries
+import ./page { KeyRange }
+import ./plain { Place, Sheet, key_end }
+import ./salvage { Doubt, Doubtful }
+import ./tree_file
+import ./trials { Source, trial }
+
+with Fs, Disk, FileInfo, FileControl = FakeDisk.new()
+
+fn listed_doubts(file: [u8]) -> List<Doubtful> {
+  Fs.files["damaged"] = copy file
+  salvage.plan(tree_file.open("damaged")).doubtful
+}
+
+fn overlap(a: Place, b: Place) -> Bool { a.low < b.high and b.low < a.high }
+
+// The lowest key of each run that no page or pointer divides.
+fn run_starts(sheets: [Sheet]) -> List<Int> {
+  places = sheets.flat_map(sheet => sheet.pointers.map(pointer => pointer.place) + [sheet.place])
+  Set.of(places.flat_map(place => [0, place.low, place.high]))
+    .keys()
+    .filter(key => key < key_end)
+    .sorted()
+}
+
+// Those with the newest stamp, and then any that a current page has the right pointer to.
+fn current_pages(sheets: [Sheet]) -> List<Sheet> {
+  newest = sheets.map(sheet => sheet.stamp).max()
+  var current = sheets.filter(sheet => sheet.stamp == newest), done = 0
+  while done < current.size {
+    for pointer in copy current[done].pointers {
+      target = sheets.first_where(sheet => sheet.number == pointer.page) else continue
+      if target.stamp == pointer.stamp and target.place == pointer.place {
+        current.push_unique(target)
+      }
+    }
+
+    done += 1
+  }
+
+  current
+}
+
+fn doubt_by_the_rules(sheets: [Sheet], current: [Sheet], key: Int) -> Doubt? {
+  leaf = plain.latest_leaf(sheets, key) else return :lost
+  rivals = sheets.filter(other => {
+    other.place.kind is :leaf and other.number != leaf.number and overlap(other.place, leaf.place)
+  })
+
+  if rivals.any(rival => rival.stamp == leaf.stamp) { return :tied }
+  if rivals.any(rival => rival.stamp > leaf.stamp) { return :outdated }
+  if current.has(leaf) { return none }
+  is_shown_up = sheets.any(sheet => sheet.pointers.any(pointer => {
+    is_for_its_keys = pointer.place.kind is :leaf and overlap(pointer.place, leaf.place)
+    pointer.stamp > leaf.stamp and (is_for_its_keys or pointer.page == leaf.number)
+  }))
+
+  if is_shown_up { :outdated } else { :unconfirmed }
+}
+
+fn doubts_by_the_rules(file: [u8]) -> List<Doubtful> {
+  sheets = plain.intact_sheets(file)
+  (current, starts) = (current_pages(sheets), run_starts(sheets))
+  words = starts.map(key => (key, doubt_by_the_rules(sheets, current, key)))
+  runs = words.chunks_by(word => word.1).map(run => run[0])
+  var ranges = List<Doubtful>()
+  for index, (low, word) in runs {
+    high = runs.get(index + 1).map(run => run.0) else key_end
+    if word is some(doubt) {
+      ranges.push(Doubtful { keys: KeyRange { low, high }, doubt })
+    }
+  }
+
+  ranges
+}
+
+test "after a power failure, the doubts are just those that the rules give" (seed: u32) {
+  (max_torn, max_stale) = each((2, 4), (6, 60))
+  file = trial(each(Source.all), seed, max_torn, max_stale).file
+  expect listed_doubts(file) == doubts_by_the_rules(file)
+}
+
+test "so they are in a forged file" (seed: u32) {
+  var rng = random.new(seed), file = trial(each(Source.all), seed, 2, 6).file
+  forgeries.forge(edit file, 8, edit rng)
+  if plain.intact_sheets(file).size > 0 { expect listed_doubts(file) == doubts_by_the_rules(file) }
+}
+
+// This knows nothing of how the doubts are found. It follows each key down the true tree.
+test "a key is doubted just if damage cut it off, and no word is a lie" (seed: u32) {
+  (max_torn, max_stale) = each((2, 4), (6, 60))
+  struck = trial(each(Source.all), seed, max_torn, max_stale)
+  (truth, found) = (plain.intact_sheets(struck.true_file), plain.intact_sheets(struck.file))
+  listed = listed_doubts(struck.file)
+  for start in run_starts(truth + found) + [key_end] {
+    for key in [max(start - 1, 0), min(start, key_end - 1)] {
+      way_up = truth
+        .filter(sheet => sheet.place.low <= key < sheet.place.high)
+        .sorted_by(sheet => sheet.place.level)
+      unharmed = way_up[..way_up.find_where(sheet => not found.has(sheet)) else way_up.size]
+
+      // The header vouches for the root, and a page that the newest change wrote for itself.
+      is_vouched_for = unharmed.any(sheet => sheet.stamp == truth[0].stamp)
+        or (unharmed.size == way_up.size and found.has(truth[0]))
+      doubt = listed.first_where(range => range.keys.low <= key < range.keys.high)?.doubt
+      expect (doubt is none) == is_vouched_for
+
+      used = plain.latest_leaf(found, key)
+      expect (doubt == :lost) == (used is none) and doubt != :tied
+      if doubt == :outdated { expect used is some(leaf) and not truth.has(leaf) }
+    }
+  }
+}
