@@ -18,6 +18,8 @@
    newest stamp that survives in the file.
 6. After a power failure, every complaint is put under a page that really is torn or stale.
 7. No file, however damaged, crashes the doctor or keeps it going forever.
+8. However damaged my file is, `check` needs only a few bits of memory for each page, beyond a fixed
+   few megabytes, unless I ask for `--all`.
 
 ## Other rules that a user would notice
 - A stale page is blamed only if some intact page shows it up. One under a torn branch may go

@@ -39,7 +39,7 @@ Build it with `stet build -o pagedoc`. Then crash a database and look at the dam
 The exit code is 0 if all is well, 1 if there's damage or doubt, and 2 if the command couldn't be done.
 
 ## Speed and memory
-`check` keeps eight bits for each page, and a few dozen bytes for each damaged branch or free page.
+`check` keeps ten bits for each page, and a few megabytes besides, whatever the damage.
 It lists up to 1,000 root causes with five complaints each, and counts the rest. `--all` lists
 everything, and holds it all in memory. `make` holds its whole database in memory.
 

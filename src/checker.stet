@@ -8,11 +8,14 @@
 // and every page has one, then the header reaches each page, and by just one path.
 import bitset { BitSet }
 import ./complaint { Complaint, Side }
-import ./gaps { GapIndex, Gaps }
-import ./page { Head, Link }
+import ./gaps
+import ./page { Head, Link, PageNumber }
 import ./report { Detail, Report, Verdict }
 import ./trace
 import ./tree_file { TreeFile }
+
+// Each batch of orphans has to look at every gap, so a huge file gets larger batches.
+const most_batches = 512
 
 // What came of following every link once.
 type Marks {
@@ -30,7 +33,10 @@ type Checker {
   current: BitSet,
   declared_page_count: Int?,  // What the header says, if it's current.
   report: Report,
-  gaps: Gaps = Gaps.new(),
+
+  // Pages that link to a damaged branch or free page, and branches that are stale themselves.
+  before_gap: BitSet = BitSet.new(),
+  stale_branches: BitSet = BitSet.new(),
 }
 
 pub fn diagnose(tree: TreeFile, detail: Detail) -> Report {
@@ -49,7 +55,7 @@ pub fn diagnose(tree: TreeFile, detail: Detail) -> Report {
     if not marks.agrees_with_next.has(number) { checker.check_sibling(number, :next) }
   }
 
-  checker.check_orphans(marks.is_linked_to)
+  checker.check_orphans(marks.is_linked_to, max(detail.batch, tree.page_count() / most_batches))
   tree.confirm_unchanged()
   checker.report
 }
@@ -106,10 +112,9 @@ fn Checker.check_header(edit self) {
 
 fn Checker.check_links(edit self, holder: Head) {
   for link in @tree.links(holder.number) {
+    if @leads_to_gap(link) { @before_gap.add(holder.number) }
     target = @tree.head(link.page) else {
-      damaged = @if_damaged(link.page)
-      if damaged is not none { @gaps.add(link.page, link.role, link.stamp) }
-      @complain(:unusable_target(holder.number, link), damaged)
+      @complain(:unusable_target(holder.number, link), @if_damaged(link.page))
       continue
     }
 
@@ -121,7 +126,6 @@ fn Checker.check_links(edit self, holder: Head) {
       none
     }
 
-    if culprit == link.page { @gaps.add(link.page, link.role, link.stamp) }
     if target.stamp != link.stamp {
       @complain(:wrong_stamp(holder.number, link, target.stamp), culprit)
     }
@@ -130,6 +134,13 @@ fn Checker.check_links(edit self, holder: Head) {
       @complain(:wrong_role(holder.number, link, target.role), culprit)
     }
   }
+}
+
+// Whether the link is to a damaged page that should have led to others.
+fn Checker.leads_to_gap(self, link: Link) -> Bool {
+  if link.role.is_leaf() or @current.has(link.page) { return false }
+  target = @tree.head(link.page) else return @if_damaged(link.page) is not none
+  target.stamp < link.stamp
 }
 
 fn Checker.check_sibling(edit self, number: Size, side: Side) {
@@ -161,27 +172,51 @@ fn Checker.check_sibling(edit self, number: Size, side: Side) {
 }
 
 // This comes last, since it explains each orphan by the damage that the other checks have found.
-fn Checker.check_orphans(edit self, is_linked_to: BitSet) {
-  // A stale branch knows nothing of the children that were written after it.
+fn Checker.check_orphans(edit self, is_linked_to: BitSet, batch_size: Int) {
   for number in @report.blamed.iter() {
-    if @tree.head(number) is some(stale) and stale.role is :node(_, _) {
-      @gaps.add(number, stale.role, stale.stamp)
+    if @tree.head(number)?.role is some(:node(level, _)) and level > 0 {
+      @stale_branches.add(number)
     }
   }
 
-  index = replace(edit @gaps, Gaps.new()).into_index()
-  has_damage = not @report.blamed.is_empty()
+  var batch = List<Head>()
   for number in @tree.intact.iter_from(1) {
-    if is_linked_to.has(number) { continue }
-    orphan = @tree.intact_head(number)
-    culprit = if has_damage { @culprit_for_orphan(orphan, index) } else { none }
-    @complain(:orphan(number, orphan.role), culprit)
+    if not is_linked_to.has(number) { batch.push(@tree.intact_head(number)) }
+    if batch.size >= batch_size {
+      @explain_orphans(batch, batch_size)
+      batch.clear()
+    }
+  }
+
+  if not batch.is_empty() { @explain_orphans(batch, batch_size) }
+}
+
+// The gaps are read again for each batch, as there may be too many to keep.
+fn Checker.explain_orphans(edit self, orphans: [Head], batch_size: Int) {
+  var search = gaps.Search.new(orphans.map(orphan => orphan.role), batch_size)
+  for holder in @before_gap.iter() {
+    for link in @tree.links(holder) {
+      if @leads_to_gap(link) { search.add_gap(link.page, link.role, link.stamp) }
+    }
+  }
+
+  // A stale branch knows nothing of the children that were written after it.
+  for number in @stale_branches.iter() {
+    stale = @tree.intact_head(number)
+    search.add_gap(number, stale.role, stale.stamp)
+  }
+
+  has_damage = not @report.blamed.is_empty()
+  for index, gap in search.culprits() {
+    orphan = orphans[index]
+    culprit = if has_damage { @culprit_for_orphan(orphan, gap) } else { none }
+    @complain(:orphan(orphan.number, orphan.role), culprit)
   }
 }
 
-fn Checker.culprit_for_orphan(self, orphan: Head, index: GapIndex) -> Size? {
+fn Checker.culprit_for_orphan(self, orphan: Head, nearest_gap: PageNumber?) -> Size? {
   if @report.blamed.has(orphan.number) { return orphan.number }
-  if index.culprit_for(orphan.role) is some(culprit) { return culprit }
+  if nearest_gap is some(culprit) { return culprit }
   if @report.blamed.has(0) { return 0 }
 
   // The way to its place is whole and leads to another page, so this one is left over.

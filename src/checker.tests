@@ -1,6 +1,8 @@
 import io
+import random
 import system { FakeDisk }
 import ./draft
+import ./forgeries
 import ./samples {
   branch, file_with, file_with_torn, forged, healthy_pages, leaf, middle_leaf, node,
 }
@@ -220,4 +222,16 @@ test "after any power failure, only damaged pages are blamed" (seed: u32, is_hea
   for victim in struck.victims {
     if victim.harm is :torn { expect found.blamed.has(victim.page) }
   }
+}
+
+test "the size of a batch of orphans makes no difference to the report" (
+  seed: u32,
+  is_forged: Bool,
+) {
+  var rng = random.new(seed), file = trial(each(Source.all), seed, 12, 12).file
+  if is_forged { forgeries.forge(edit file, 6, edit rng) }
+  if not file.contains("PFD1") { return }
+  at_once = diagnose_bytes(file)
+  batched = diagnose_bytes(file, Detail { ..report.full, batch: 1 + rng.below(24) })
+  expect batched.causes == at_once.causes and batched.unexplained == at_once.unexplained
 }

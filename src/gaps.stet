@@ -1,49 +1,77 @@
-// Remembers where damage has cut the tree or the free list, in order to tell which damaged page cut
-// off a page that nothing links to. A leaf can't cut anything off, so damaged leaves cost nothing.
+// Tells which damaged page cut off each of a batch of orphans, which are pages that nothing links
+// to. It's given every gap that damage has left in the tree or the free list, but holds only a few
+// at once, since there can be more of them than there are pages.
 import ./overlaps { Contender, Span }
 import ./page { PageNumber, Role }
 
 data FreeGap { rank: Int, culprit: PageNumber }
 
-pub type Gaps {
+// The lower distance is the better explanation.
+data Candidate { distance: (Int, Int, Int), culprit: PageNumber }
+
+data Orphan { role: Role, nearest: Candidate? = none }
+
+pub type Search {
+  orphans: List<Orphan>,
+  most_held: Int,
+  held: Int = 0,
   branches: List<List<Contender>> = [],  // By level.
   free_pages: List<FreeGap> = [],
 }
 
-pub type GapIndex { branches: List<List<Span>>, free_pages: List<FreeGap> }
-
-pub fn Gaps.new() -> Gaps { Gaps {} }
+pub fn Search.new(orphans: [Role], batch_size: Int) -> Search {
+  Search { orphans: orphans.map(role => Orphan { role }), most_held: batch_size / 8 }
+}
 
 // Records that the culprit had this role at this stamp, but can't be followed.
-pub fn Gaps.add(edit self, culprit: PageNumber, role: Role, stamp: Int) {
+pub fn Search.add_gap(edit self, culprit: PageNumber, role: Role, stamp: Int) {
   match role {
-    :header | :node(0, _) => {}
+    :header | :node(0, _) => return
     :node(level, keys) => {
       @branches.grow_to(level + 1, [])
       @branches[level].push(Contender { keys, stamp, page: culprit })
     }
     :free(rank) => @free_pages.push(FreeGap { rank, culprit })
   }
+
+  @held += 1
+  if @held >= @most_held { @use_up_gaps() }
 }
 
-pub fn Gaps.into_index(take self) -> GapIndex {
-  GapIndex {
-    branches: @branches.map(level => overlaps.settle(level)),
-    free_pages: @free_pages.sorted_by(gap => gap.rank),
+// Returns the nearest damaged page above each node, or before each free page.
+pub fn Search.culprits(take self) -> List<PageNumber?> {
+  @use_up_gaps()
+  @orphans.map(orphan => orphan.nearest?.culprit)
+}
+
+fn Search.use_up_gaps(edit self) {
+  branches = @branches.map(level => overlaps.settle(level))
+  @free_pages.sort_by_int(gap => gap.rank)
+  for edit orphan in @orphans {
+    found = nearest_gap(orphan.role, branches, @free_pages) else continue
+    if orphan.nearest is some(best) and best.distance <= found.distance { continue }
+    orphan.nearest = found
   }
+
+  @branches.clear()
+  @free_pages.clear()
+  @held = 0
 }
 
-// Returns the nearest damaged page above a node, or before a free page.
-pub fn GapIndex.culprit_for(self, orphan: Role) -> PageNumber? {
+fn nearest_gap(orphan: Role, branches: [List<Span>], free_pages: [FreeGap]) -> Candidate? {
   match orphan {
     :header => none
     :node(level, keys) => {
-      for above in level + 1..@branches.size {
-        if overlaps.winner_of(@branches[above], keys.low) is some(gap) { return gap.page }
+      for above in level + 1..branches.size {
+        gap = overlaps.winner_of(branches[above], keys.low) else continue
+        return Candidate { distance: (above, -gap.stamp, gap.page), culprit: gap.page }
       }
 
       none
     }
-    :free(rank) => @free_pages.get(@free_pages.partition_point(gap => gap.rank <= rank))?.culprit
+    :free(rank) => {
+      gap = try free_pages.get(free_pages.partition_point(each => each.rank <= rank))
+      Candidate { distance: (gap.rank, 0, 0), culprit: gap.culprit }
+    }
   }
 }
