@@ -100,7 +100,8 @@ spec fn runs_up_to(spans: [Span], high: Int) -> Bool {
     and every i in 1..spans.size { spans[i - 1].keys.high == spans[i].keys.low }
 }
 
-// The winner claims the whole span, and nothing later claims any of it.
+// The winner claims the whole span. Whatever else claims any of it is older, or is as old and on no
+// lower a page.
 spec fn goes_to_latest(span: Span, contenders: [Contender]) -> Bool {
   match span.winner {
     none => every other in contenders { are_apart(other.keys, span.keys) }
@@ -108,7 +109,9 @@ spec fn goes_to_latest(span: Span, contenders: [Contender]) -> Bool {
       and winner.keys.low <= span.keys.low
       and span.keys.high <= winner.keys.high
       and every other in contenders {
-        are_apart(other.keys, span.keys) or other.stamp <= winner.stamp
+        are_apart(other.keys, span.keys)
+          or other.stamp < winner.stamp
+          or (other.stamp == winner.stamp and other.page >= winner.page)
       }
   }
 }
