@@ -1,6 +1,7 @@
 // The pages of a tree file, as FORMAT.md describes them. Only `decode` can make a Page, so code
 // that holds one knows that its checksum passed.
 import crc
+import ./layout
 
 pub const page_size = 4096
 pub const magic = "PFD1"
@@ -72,6 +73,16 @@ pub data Head {
   next: PageNumber = 0,
 }
 
+// The head says that the page is a leaf just if its bytes do, and has its stamp and range right.
+pub spec fn Head.is_read_from(self, bytes: [u8]) -> Bool {
+  @stamp == layout.stamp_of(bytes) and match @role {
+    :node(0, keys) => layout.says_leaf(bytes)
+      and keys.low == layout.low_of(bytes)
+      and keys.high == layout.high_of(bytes)
+    else => not layout.says_leaf(bytes)
+  }
+}
+
 // What one page expects of another: the header of the root and the first free page, a branch of
 // its children, and a free page of the next.
 pub data Link { page: PageNumber, stamp: Int, role: Role }
@@ -91,11 +102,14 @@ pub type Defect =
 // An intact page.
 pub type Page { pub readonly head: Head, pub readonly bytes: [u8] } where bytes.size == page_size
   claim @bytes.load_le32(page_size - 4) == crc.crc32c(0, @bytes[..page_size - 4])
+  claim @head.is_read_from(@bytes)
+  claim @head.role.is_leaf() == layout.is_intact_leaf(@bytes, @head.number)
 
 // Checks the bytes that were read from page `number` of a file.
 pub fn decode(number: Int, bytes: [u8]) -> Page fails Defect {
   claim never panics
   claim if succeeds { result.bytes == bytes and result.head.number == number }
+  claim if layout.is_intact_leaf(bytes, number) { succeeds }
 
   if bytes.size != page_size { fail Defect.missing }
   if bytes.load_le32(checksum_at) != crc.crc32c(0, bytes[..checksum_at]) {
@@ -145,11 +159,17 @@ fn has_zeros_where_unused(bytes: [u8], role: Role) -> Bool {
 
 const zeros = [u8(0); page_size]
 
-fn is_zero(bytes: [u8]) -> Bool { zeros.starts_with(bytes) }
+fn is_zero(bytes: [u8]) -> Bool {
+  require bytes.size <= page_size
+  claim result == every byte in bytes { byte == 0 }
+
+  zeros.starts_with(bytes)
+}
 
 // Reads the fields at the start of a page, without looking at its checksum.
 pub fn decode_head(bytes: [u8]) -> Head fails Defect {
   claim never panics
+  claim if succeeds { result.is_read_from(bytes) }
 
   if bytes.size < body_at { fail Defect.missing }
   if not bytes.starts_with(magic) { fail Defect.bad_layout }
@@ -193,9 +213,14 @@ pub fn Page.file_page_count(self) -> PageNumber? {
 inline fn scan_records<E>(bytes: [u8], keys: KeyRange, visit: fn(Int, [u8]) fails E | Defect) -> Int
     fails E | Defect {
   require bytes.size == page_size
+  proved require keys.low == layout.low_of(bytes) and keys.high == layout.high_of(bytes)
 
   var at = body_at, last_key = -1
-  for _ in 0..bytes.load_le16(count_at) {
+  for index in 0..Int(bytes.load_le16(count_at)) {
+    invariant at == layout.start_of(bytes, index) and at <= checksum_at
+    invariant last_key == if index == 0 { -1 } else { layout.key_of(bytes, index - 1) }
+    invariant layout.has_sound_records(bytes, index)
+
     if at > checksum_at - record_overhead { fail Defect.bad_layout }
     key = int_at(bytes, at)
     end = at + record_overhead + Int(bytes.load_le16(at + 8))

@@ -1,0 +1,56 @@
+// What FORMAT.md says of a leaf, for claims. The numbers are written out again, so that a slip in
+// the code's constants can't change both.
+import crc
+
+// Each field reads as 0 where there are no bytes, so that these have a value for any input.
+pub spec fn u16_at(bytes: [u8], at: Int) -> Int {
+  if 0 <= at and at + 2 <= bytes.size { bytes.load_le16(at) } else { 0 }
+}
+
+pub spec fn u32_at(bytes: [u8], at: Int) -> Int {
+  if 0 <= at and at + 4 <= bytes.size { bytes.load_le32(at) } else { 0 }
+}
+
+pub spec fn u64_at(bytes: [u8], at: Int) -> Int {
+  if 0 <= at and at + 8 <= bytes.size { bytes.load_le64(at) } else { 0 }
+}
+
+pub spec fn says_leaf(bytes: [u8]) -> Bool { bytes.size >= 48 and bytes[4] == 2 and bytes[5] == 0 }
+pub spec fn count_of(bytes: [u8]) -> Int { u16_at(bytes, 6) }
+pub spec fn stamp_of(bytes: [u8]) -> Int { u64_at(bytes, 24) }
+pub spec fn low_of(bytes: [u8]) -> Int { u64_at(bytes, 32) }
+pub spec fn high_of(bytes: [u8]) -> Int { u64_at(bytes, 40) }
+
+// Where the record with this index starts, which is where the one before it ends.
+pub spec fn start_of(bytes: [u8], index: Int) -> Int {
+  claim result >= 48
+
+  if index <= 0 { return 48 }
+  before = start_of(bytes, index - 1)
+  before + 10 + u16_at(bytes, before + 8)
+}
+
+pub spec fn key_of(bytes: [u8], index: Int) -> Int { u64_at(bytes, start_of(bytes, index)) }
+
+// The first `count` records fit, and their keys rise and are inside the leaf's range.
+pub spec fn has_sound_records(bytes: [u8], count: Int) -> Bool {
+  every index in 0..count {
+    start_of(bytes, index + 1) <= 4092
+      and low_of(bytes) <= key_of(bytes, index) < high_of(bytes)
+      and (index == 0 or key_of(bytes, index - 1) < key_of(bytes, index))
+  }
+}
+
+pub spec fn is_intact_leaf(bytes: [u8], number: Int) -> Bool {
+  bytes.size == 4096
+    and u32_at(bytes, 4092) == crc.crc32c(0, bytes[..4092])
+    and bytes.starts_with("PFD1")
+    and says_leaf(bytes)
+    and u32_at(bytes, 8) == number
+    and number != 0
+    and u32_at(bytes, 20) == 0
+    and stamp_of(bytes) < 1 << 63
+    and low_of(bytes) < high_of(bytes) < 1 << 63
+    and has_sound_records(bytes, count_of(bytes))
+    and every at in start_of(bytes, count_of(bytes))..4092 { bytes[at] == 0 }
+}
