@@ -54,3 +54,32 @@ pub spec fn is_intact_leaf(bytes: [u8], number: Int) -> Bool {
     and has_sound_records(bytes, count_of(bytes))
     and every at in start_of(bytes, count_of(bytes))..4092 { bytes[at] == 0 }
 }
+
+// The bytes of a page of a file, of which there may be too few, or none.
+pub spec fn page_of(file: [u8], number: Int) -> [u8] {
+  if 0 <= number * 4096 <= file.size {
+    file[number * 4096..min((number + 1) * 4096, file.size)]
+  } else {
+    []
+  }
+}
+
+pub spec fn has_intact_leaf(file: [u8], number: Int) -> Bool {
+  is_intact_leaf(page_of(file, number), number)
+}
+
+// This page is an intact leaf, and the key is in its range.
+pub spec fn claims_key(file: [u8], number: Int, key: Int) -> Bool {
+  has_intact_leaf(file, number)
+    and low_of(page_of(file, number)) <= key < high_of(page_of(file, number))
+}
+
+// Of all the intact leaves that claim the key, this is the latest, or the first of the latest.
+pub spec fn wins_key(file: [u8], number: Int, key: Int) -> Bool {
+  claims_key(file, number, key) and every other: Int {
+    if claims_key(file, other, key) {
+      stamp_of(page_of(file, other)) < stamp_of(page_of(file, number))
+        or (stamp_of(page_of(file, other)) == stamp_of(page_of(file, number)) and other >= number)
+    }
+  }
+}

@@ -29,6 +29,8 @@ pub fn touching(spans: [Span], keys: KeyRange) -> [Span] {
 
 // Returns the pages that overlap another with the same stamp. It reorders the list.
 pub fn tied_pages(edit contenders: [Contender]) -> BitSet {
+  claim is_permutation(contenders, old contenders)
+
   contenders.sort_by_int(contender => contender.keys.low)
   contenders.sort_by_int(contender => contender.stamp)
   var tied = BitSet.new(), furthest: Contender? = none
@@ -93,7 +95,7 @@ fn beats(a: Contender, b: Contender) -> Bool {
   a.stamp > b.stamp or (a.stamp == b.stamp and a.page < b.page)
 }
 
-spec fn runs_up_to(spans: [Span], high: Int) -> Bool {
+pub spec fn runs_up_to(spans: [Span], high: Int) -> Bool {
   spans.size > 0
     and spans[0].keys.low == 0
     and spans[spans.size - 1].keys.high == high
@@ -102,7 +104,7 @@ spec fn runs_up_to(spans: [Span], high: Int) -> Bool {
 
 // The winner claims the whole span. Whatever else claims any of it is older, or is as old and on no
 // lower a page.
-spec fn goes_to_latest(span: Span, contenders: [Contender]) -> Bool {
+pub spec fn goes_to_latest(span: Span, contenders: [Contender]) -> Bool {
   match span.winner {
     none => every other in contenders { are_apart(other.keys, span.keys) }
     some(winner) => contenders.has(winner)

@@ -2,6 +2,7 @@
 import bitset { BitSet }
 import file_changes { Writer }
 import ./builder
+import ./layout { page_of }
 import ./overlaps { Contender, Span }
 import ./page { KeyRange }
 import ./trace
@@ -29,17 +30,28 @@ type Evidence {
   lost_writes: List<Span>,  // The leaves that an intact page names, but that aren't there.
 }
 
-pub fn plan(tree: TreeFile) -> Plan {
-  claim never uses files except [files.read]
+// The spans cover every key, and each has the leaf that wins its keys in a file with these
+// contents.
+pub spec fn Plan.is_for(self, contents: [u8]) -> Bool {
+  overlaps.runs_up_to(@spans, page.key_end) and every span in @spans { is_right(span, contents) }
+}
 
-  var leaves = List<Contender>()
-  for number in tree.intact.iter() {
-    head = tree.intact_head(number)
-    if head.role is :node(0, keys) {
-      leaves.push(Contender { keys, stamp: head.stamp, page: number })
+spec fn is_right(span: Span, contents: [u8]) -> Bool {
+  every key in span.keys.low..span.keys.high {
+    match span.winner {
+      some(leaf) => layout.wins_key(contents, leaf.page, key)
+      none => every number: Int { not layout.claims_key(contents, number, key) }
     }
   }
+}
 
+pub fn plan(tree: TreeFile) -> Plan {
+  claim never uses files except [files.read]
+  claim every contents: List<u8> {
+    if succeeds and tree.holds(contents) and tree.knows_leaves(contents) { result.is_for(contents) }
+  }
+
+  var leaves = intact_leaves(tree)
   var behind = BitSet.new(), lost_writes = List<Contender>()
   current = trace.current_pages(tree, (_, link, target) => {
     if target is some(found) and found.stamp < link.stamp { behind.add(link.page) }
@@ -54,6 +66,44 @@ pub fn plan(tree: TreeFile) -> Plan {
   spans = overlaps.settle(leaves)
   doubtful = doubtful_ranges(spans, evidence)
   Plan { spans, doubtful }
+}
+
+fn intact_leaves(tree: TreeFile) -> List<Contender> {
+  claim every contents: List<u8> {
+    if succeeds and tree.holds(contents) and tree.knows_leaves(contents) {
+      are_leaves_below(result, tree.page_count(), contents)
+    }
+  }
+
+  var leaves = List<Contender>()
+  for number in 0..tree.page_count() {
+    invariant every contents: List<u8> {
+      if tree.holds(contents) and tree.knows_leaves(contents) {
+        are_leaves_below(leaves, number, contents)
+      }
+    }
+
+    if tree.head(number) is some(head) and head.role is :node(0, keys) {
+      leaves.push(Contender { keys, stamp: head.stamp, page: number })
+    }
+  }
+
+  leaves
+}
+
+// Each is an intact leaf of the file, and none of those below `end` is left out.
+spec fn are_leaves_below(leaves: [Contender], end: Int, contents: [u8]) -> Bool {
+  (every leaf in leaves {
+    layout.has_intact_leaf(contents, leaf.page)
+      and leaf.stamp == layout.stamp_of(page_of(contents, leaf.page))
+      and leaf.keys.low == layout.low_of(page_of(contents, leaf.page))
+      and leaf.keys.high == layout.high_of(page_of(contents, leaf.page))
+  })
+    and every number in 0..end {
+      if layout.has_intact_leaf(contents, number) {
+        any leaf in leaves { leaf.page == number }
+      }
+    }
 }
 
 // Writes the fresh file, and returns how many records it has.

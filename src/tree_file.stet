@@ -2,6 +2,7 @@
 // bits about each. Anything else is read again when it's needed.
 import bitset { BitSet }
 import io
+import ./layout { page_of }
 import ./page { Defect, Head, Link, Page, page_size }
 
 const pages_per_read = 64
@@ -11,6 +12,7 @@ pub type Unusable = not_a_tree_file | too_many_pages
 pub type TreeFile {
   file: io.File,
   opened_as: io.Stat,
+  pub readonly size: Size,
   pub readonly intact: BitSet = BitSet.new(),
 
   // The highest stamp on an intact page, or none if there's no such page.
@@ -22,37 +24,71 @@ pub type TreeFile {
   first_newest: Size = 0,
 }
 
+// Every read of the file so far has agreed with these contents.
+pub spec fn TreeFile.holds(self, contents: [u8]) -> Bool { io.holds(@file.name, contents) }
+
+// Of the pages that say that they're leaves, it knows just which are intact.
+pub spec fn TreeFile.knows_leaves(self, contents: [u8]) -> Bool {
+  @size == contents.size and has_leaves_below(@intact, @page_count(), contents)
+}
+
+spec fn has_leaves_below(intact: BitSet, end: Int, contents: [u8]) -> Bool {
+  every number: Int {
+    if 0 <= number < end {
+      is_judged(intact.has(number), page_of(contents, number), number)
+    } else {
+      not intact.has(number)
+    }
+  }
+}
+
+spec fn is_judged(is_intact: Bool, bytes: [u8], number: Int) -> Bool {
+  opaque
+  if is_intact {
+    bytes.size == 4096 and layout.says_leaf(bytes) == layout.is_intact_leaf(bytes, number)
+  } else {
+    not layout.is_intact_leaf(bytes, number)
+  }
+}
+
 pub fn open(path: Path) -> TreeFile {
   claim never uses files except [files.read]
+  claim if succeeds { result.file.name == path.display() }
+  claim every contents: List<u8> {
+    if succeeds and io.holds(path.display(), contents) { result.knows_leaves(contents) }
+  }
 
   file = io.open(path)
   opened_as = file.stat()
   if opened_as.kind is not :file { fail file.error(:not_file) }
-  var tree = TreeFile { file, opened_as }
+  var tree = TreeFile { size: file.size(), file, opened_as }
   if tree.page_count() > page.max_page_count { fail Unusable.too_many_pages }
 
-  var buffer = List.filled(pages_per_read * page_size, u8(0)), has_magic = false
-  for first in 0..tree.page_count() by pages_per_read {
-    size = min(buffer.size, tree.size() - first * page_size)
-    tree.read_exactly(first, edit buffer[..size])
-    for at in 0..size by page_size {
-      bytes = buffer[at..min(at + page_size, size)]
-      has_magic = has_magic or bytes.starts_with(page.magic)
-      decoded = page.decode(first + at / page_size, bytes) catch _ { continue }
-      tree.add_intact(decoded.head)
+  var buffer = List.filled(pages_per_read * page_size, u8(0)), has_magic = false, first = 0
+  while first < tree.page_count() {
+    invariant tree.file.name == path.display() and buffer.size == pages_per_read * page_size
+    invariant 0 <= first <= tree.page_count()
+    invariant every contents: List<u8> {
+      if tree.holds(contents) {
+        tree.size == contents.size and has_leaves_below(tree.intact, first, contents)
+      }
     }
+
+    size = min(buffer.size, tree.size - first * page_size)
+    tree.read_exactly(first, edit buffer[..size])
+    has_magic = has_magic or buffer[..size].chunks(page_size).any(it => it.starts_with(page.magic))
+    tree.add_pages(first, buffer[..size])
+    first += size.ceil_div(page_size)
   }
 
   if not has_magic { fail Unusable.not_a_tree_file }
   tree
 }
 
-pub fn TreeFile.size(self) -> Size { @opened_as.size }
-
 // Counts a last page that was cut short too.
-pub fn TreeFile.page_count(self) -> Size { @size().ceil_div(page_size) }
+pub fn TreeFile.page_count(self) -> Size { @size.ceil_div(page_size) }
 
-pub fn TreeFile.whole_page_count(self) -> Size { @size() / page_size }
+pub fn TreeFile.whole_page_count(self) -> Size { @size / page_size }
 
 // The intact pages that have the newest stamp.
 pub fn TreeFile.newest_pages(self) -> bitset.Iter { @once_newest.iter_from(@first_newest) }
@@ -65,6 +101,11 @@ pub fn TreeFile.head(self, number: Int) -> Head? {
 // Reads only the start of the page, since its checksum has already passed.
 pub fn TreeFile.intact_head(self, number: Int) -> Head {
   require @intact.has(number)
+  claim every contents: List<u8> {
+    if succeeds and @holds(contents) and number < contents.size / 4096 {
+      result.is_read_from(page_of(contents, number))
+    }
+  }
 
   var bytes = [u8(0); page.body_at]
   @read_exactly(number, edit bytes)
@@ -104,7 +145,47 @@ pub fn TreeFile.defect(self, number: Int) -> Defect? {
 // Conclusions are drawn from many reads, so they're void if something has written to the file.
 pub fn TreeFile.confirm_unchanged(self) {
   now = @file.stat()
-  if now.size != @size() or now.modified != @opened_as.modified { fail @file.error(:changed) }
+  if now.size != @size or now.modified != @opened_as.modified { fail @file.error(:changed) }
+}
+
+// Checks a run of pages, of which only the file's last can be short.
+fn TreeFile.add_pages(edit self, first: Size, run: [u8]) {
+  claim @size == old @size and @file.name == old @file.name
+  claim every contents: List<u8> {
+    if is_run_of(contents, first, run) and has_leaves_below(old @intact, first, contents) {
+      has_leaves_below(@intact, first + run.size.ceil_div(4096), contents)
+    }
+  }
+
+  for index in 0..run.size.ceil_div(page_size) {
+    invariant @size == old @size and @file.name == old @file.name
+    invariant every contents: List<u8> {
+      if is_run_of(contents, first, run) and has_leaves_below(old @intact, first, contents) {
+        has_leaves_below(@intact, first + index, contents)
+      }
+    }
+
+    bytes = run[index * page_size..min((index + 1) * page_size, run.size)]
+    prove every contents: List<u8> {
+      if is_run_of(contents, first, run) { bytes == page_of(contents, first + index) }
+    }
+
+    if head_if_intact(first + index, bytes) is some(head) { @add_intact(head) }
+  }
+}
+
+spec fn is_run_of(contents: [u8], first: Int, run: [u8]) -> Bool {
+  0 <= first
+    and first * 4096 + run.size <= contents.size
+    and run == contents[first * 4096..first * 4096 + run.size]
+    and (run.size % 4096 == 0 or first * 4096 + run.size == contents.size)
+}
+
+fn head_if_intact(number: Int, bytes: [u8]) -> Head? {
+  claim is_judged(result is not none, bytes, number)
+  claim if result is some(head) { head.number == number }
+
+  page.decode(number, bytes).head catch _ { none }
 }
 
 fn TreeFile.add_intact(edit self, head: Head) {
@@ -115,5 +196,13 @@ fn TreeFile.add_intact(edit self, head: Head) {
 }
 
 fn TreeFile.read_exactly(self, first_page: Int, edit into: [u8]) {
+  claim every contents: List<u8> {
+    if succeeds and @holds(contents) and into.size > 0 {
+      0 <= first_page
+        and first_page * 4096 + into.size <= contents.size
+        and into == contents[first_page * 4096..first_page * 4096 + into.size]
+    }
+  }
+
   if @file.read_at(first_page * page_size, edit into) < into.size { fail @file.error(:changed) }
 }
