@@ -1,5 +1,6 @@
 // Writes pages in the layout that the page module reads.
 import crc
+import ./layout { Record }
 import ./page { Head, Link, PageNumber, page_size }
 
 pub type PageBytes = [u8; page_size]
@@ -9,17 +10,32 @@ pub type Draft { bytes: PageBytes = [0; page_size], end: Size = page.body_at, co
 
 pub fn Draft.new() -> Draft { Draft {} }
 
+// Nothing but records has been added.
+pub spec fn Draft.is_leaf(self) -> Bool { @end == layout.start_of(@bytes, @count) and @end <= 4092 }
+
+pub spec fn Draft.records(self) -> [Record] { layout.first_records(@bytes, @count) }
+
 pub fn Draft.has_room_for(self, value: [u8]) -> Bool {
   @end + page.record_overhead + value.size <= page.checksum_at
 }
 
 pub fn Draft.add_record(edit self, key: Int, value: [u8]) {
   require @has_room_for(value)
+  claim if (old self).is_leaf() {
+    @is_leaf() and @records() == (old self).records() + [Record { key, value }]
+  }
 
   value_at = @end + page.record_overhead
   @bytes.store_le64(@end, u64(key))
   @bytes.store_le16(@end + 8, u16(value.size))
   @bytes[value_at..value_at + value.size].copy_from(value)
+  spec before = old self
+  prove if before.is_leaf() {
+    layout.start_of(@bytes, @count) == @end and @records() == before.records()
+  } by {
+    layout.same_records(before.bytes, @bytes, @count)
+  }
+
   @end = value_at + value.size
   @count += 1
 }
@@ -36,6 +52,12 @@ pub fn Draft.add_child(edit self, low: Int, child: PageNumber, stamp: Int) {
 
 // Returns the finished page, and leaves the draft empty for the next one.
 pub fn Draft.finish(edit self, head: Head) -> PageBytes {
+  claim @is_leaf() and @records() == []
+  claim if not head.role.is_leaf() { layout.records_in(result) == [] }
+  claim if head.role.is_leaf() and (old self).is_leaf() {
+    layout.records_in(result) == (old self).records()
+  }
+
   @bytes[..page.kind_at].copy_from(page.magic)
   match head.role {
     :header => @bytes[page.kind_at] = page.header_kind
@@ -57,6 +79,11 @@ pub fn Draft.finish(edit self, head: Head) -> PageBytes {
   @bytes.store_le32(page.next_at, u32(head.next))
   @bytes.store_le64(page.stamp_at, u64(head.stamp))
   @bytes.store_le32(page.checksum_at, crc.crc32c(0, @bytes[..page.checksum_at]))
+  spec before = old self
+  prove if before.is_leaf() { @records() == before.records() } by {
+    layout.same_records(before.bytes, @bytes, @count)
+  }
+
   replace(edit self, Draft {}).bytes
 }
 

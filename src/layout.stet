@@ -32,6 +32,42 @@ pub spec fn start_of(bytes: [u8], index: Int) -> Int {
 
 pub spec fn key_of(bytes: [u8], index: Int) -> Int { u64_at(bytes, start_of(bytes, index)) }
 
+pub spec data Record { key: Int, value: [u8] }
+
+pub spec fn record_of(bytes: [u8], index: Int) -> Record {
+  (start, end) = (start_of(bytes, index) + 10, start_of(bytes, index + 1))
+  Record {
+    key: key_of(bytes, index),
+    value: if start <= end <= bytes.size { bytes[start..end] } else { [] },
+  }
+}
+
+pub spec fn first_records(bytes: [u8], count: Int) -> [Record] {
+  claim result.size == max(count, 0)
+  claim every index in 0..count { result[index] == record_of(bytes, index) }
+
+  if count <= 0 {
+    []
+  } else {
+    first_records(bytes, count - 1) + [record_of(bytes, count - 1)]
+  }
+}
+
+// Only a leaf has any.
+pub spec fn records_in(bytes: [u8]) -> [Record] {
+  if says_leaf(bytes) { first_records(bytes, count_of(bytes)) } else { [] }
+}
+
+// Records depend on no bytes but their own.
+pub proof fn same_records(a: [u8], b: [u8], count: Int) {
+  require a.size == b.size, start_of(a, count) <= a.size
+  require every at in 48..start_of(a, count) { a[at] == b[at] }
+  claim start_of(b, count) == start_of(a, count)
+    and first_records(b, count) == first_records(a, count)
+
+  if count > 0 { same_records(a, b, count - 1) }
+}
+
 // The first `count` records fit, and their keys rise and are inside the leaf's range.
 pub spec fn has_sound_records(bytes: [u8], count: Int) -> Bool {
   every index in 0..count {
