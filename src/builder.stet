@@ -3,6 +3,7 @@
 // how they're all known to have passed a checksum.
 import file_changes { Writer }
 import ./draft { Draft }
+import ./layout { Record, records_in }
 import ./page { Head, KeyRange, Link, Page, key_end, max_children, page_size }
 
 // A fresh file has no history.
@@ -14,8 +15,21 @@ pub type Builder {
   last_key: Int = -1,
   pub readonly record_count: Int = 0,
 }
+  claim @leaf.is_leaf()
+
+// A page that has been added to the file has this record.
+pub spec fn was_written(record: Record) -> Bool {
+  any Writer.add(_, bytes) returned _ { records_in(bytes).has(record) }
+}
+
+// The record is in the unfinished leaf.
+pub spec fn Builder.holds(self, record: Record) -> Bool { @leaf.records().has(record) }
 
 pub fn start(edit out: Writer) -> Builder {
+  claim every record: Record {
+    if succeeds { not was_written(record) and not result.holds(record) }
+  }
+
   out.add([u8(0); page_size])  // The header is filled in last.
   Builder {}
 }
@@ -23,23 +37,57 @@ pub fn start(edit out: Writer) -> Builder {
 // Copies the leaf's records that are in this range, which has to be above all the earlier ones.
 pub fn Builder.copy_records(edit self, source: Page, keys: KeyRange, edit out: Writer) {
   require keys.low > @last_key
+  claim every record: Record {
+    if succeeds {
+      (was_written(record) or @holds(record))
+        == ((old self).holds(record) or is_among(records_in(source.bytes), keys, record))
+    }
+  }
 
-  source.each_record((key, value) => if keys.has(key) {
-    if not @leaf.has_room_for(value) {
-      @write_leaf(key, edit out)
-      @leaf_lows.push(key)
+  for (key, value) in source.records() {
+    invariant _rest.bytes == source.bytes and _rest.count == records_in(source.bytes).size
+    invariant every record: Record {
+      (was_written(record) or @holds(record))
+        == ((old self).holds(record)
+          or is_among(layout.first_records(source.bytes, _rest.done), keys, record))
     }
 
-    @leaf.add_record(key, value)
-    @last_key = key
-    @record_count += 1
-  })
+    if keys.has(key) { @add_record(key, value, edit out) }
+  }
+}
+
+pub spec fn is_among(records: [Record], keys: KeyRange, record: Record) -> Bool {
+  records.has(record) and keys.low <= record.key < keys.high
+}
+
+fn Builder.add_record(edit self, key: Int, value: [u8], edit out: Writer) {
+  claim every record: Record {
+    if succeeds {
+      (was_written(record) or @holds(record))
+        == ((old self).holds(record) or record == Record { key, value })
+    }
+  }
+
+  if not @leaf.has_room_for(value) {
+    @write_leaf(key, edit out)
+    @leaf_lows.push(key)
+  }
+
+  @leaf.add_record(key, value)
+  @last_key = key
+  @record_count += 1
 }
 
 pub fn Builder.finish(take self, edit out: Writer) {
+  claim every record: Record {
+    if succeeds { was_written(record) == (old self).holds(record) }
+  }
+
   @write_leaf(key_end, edit out)
   var lows = take @leaf_lows, first_page = 1, level = 0
   while lows.size > 1 {
+    invariant every record: Record { was_written(record) == (old self).holds(record) }
+
     level += 1
     parent_lows = write_branches(level, lows, first_page, edit out)
     first_page += lows.size
@@ -51,6 +99,12 @@ pub fn Builder.finish(take self, edit out: Writer) {
 }
 
 fn Builder.write_leaf(edit self, high: Int, edit out: Writer) {
+  claim every record: Record {
+    if succeeds {
+      was_written(record) == (old self).holds(record) and not @holds(record)
+    }
+  }
+
   number = @leaf_lows.size
   keys = KeyRange { low: @leaf_lows[number - 1], high }
   next = if high == key_end { 0 } else { number + 1 }
@@ -59,6 +113,11 @@ fn Builder.write_leaf(edit self, high: Int, edit out: Writer) {
 
 // Writes the parents of the nodes that were just written, and returns where their ranges start.
 fn write_branches(level: Int, child_lows: [Int], first_child: Int, edit out: Writer) -> List<Int> {
+  proved require level > 0
+  claim every record: Record {
+    if succeeds { not was_written(record) }
+  }
+
   var lows = List<Int>(), branch = Draft.new()
   for first in 0..child_lows.size by max_children {
     end = min(first + max_children, child_lows.size)

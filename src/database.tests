@@ -10,7 +10,7 @@ fn follow(database: Database, link: Link, edit found: Found) {
   expect link.matches(decoded.head)
   found.pages.push(link.page)
   if link.role is :node(0, _) { found.leaves.push(decoded.head) }
-  decoded.each_record((key, value) => found.records.push((key, value.utf8_lossy())))
+  for (key, value) in decoded.records() { found.records.push((key, value.utf8_lossy())) }
   for child in decoded.links() { follow(database, child, edit found) }
 }
 

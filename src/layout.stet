@@ -119,3 +119,10 @@ pub spec fn wins_key(file: [u8], number: Int, key: Int) -> Bool {
     }
   }
 }
+
+// The record is in the leaf that wins its key. A rebuilt file should have all such, and no others.
+pub spec fn is_salvageable(file: [u8], record: Record) -> Bool {
+  any number: Int {
+    wins_key(file, number, record.key) and records_in(page_of(file, number)).has(record)
+  }
+}

@@ -120,7 +120,7 @@ pub fn decode(number: Int, bytes: [u8]) -> Page fails Defect {
   if head.number != number { fail Defect.misplaced(head.number) }
   if (head.role is :header) != (number == 0) { fail Defect.bad_layout }
   if head.role is :node(0, keys) {
-    body_end = scan_records(bytes, keys, (_, _) => {})
+    body_end = check_records(bytes, keys)
     if not is_zero(bytes[body_end..checksum_at]) { fail Defect.bad_layout }
   } else {
     scan_links(bytes, head, _ => {})
@@ -190,9 +190,37 @@ pub fn decode_head(bytes: [u8]) -> Head fails Defect {
   }
 }
 
-// Calls visit with each record's key and value, in order. Only a leaf has any.
-pub inline fn Page.each_record<E>(self, visit: fn(Int, [u8]) fails E | Defect) fails E | Defect {
-  if @head.role is :node(0, keys) { _ = scan_records(@bytes, keys, visit) }
+// Each record's key and value, in order. Only a leaf has any.
+pub fn Page.records(self) -> Records {
+  Records {
+    bytes: @bytes,
+    count: if @head.role.is_leaf() { @bytes.load_le16(count_at) } else { 0 },
+  }
+}
+
+pub type Records {
+  pub readonly bytes: [u8],
+  pub readonly count: Size,
+  pub readonly done: Size = 0,
+  at: Size = body_at,
+}
+  claim @bytes.size == page_size and @done <= @count
+  claim layout.has_sound_records(@bytes, @count) and @at == layout.start_of(@bytes, @done)
+
+pub Records is Iterator {
+  fn next(edit self) -> (Int, [u8])? {
+    claim @bytes == old @bytes and @count == old @count
+    claim match result {
+      some((key, value)) => @done == old @done + 1
+        and layout.record_of(@bytes, old @done) == layout.Record { key, value }
+      none => @done == old @done and @done == @count
+    }
+
+    if @done == @count { return none }
+    (key, value_at) = (Int(@bytes.load_le64(@at)), @at + record_overhead)
+    (@at, @done) = (value_at + Int(@bytes.load_le16(@at + 8)), @done + 1)
+    (key, @bytes[value_at..@at])
+  }
 }
 
 // Returns the page's links, with a branch's in key order. A leaf has none.
@@ -210,8 +238,7 @@ pub fn Page.file_page_count(self) -> PageNumber? {
 }
 
 // Returns where the records end.
-inline fn scan_records<E>(bytes: [u8], keys: KeyRange, visit: fn(Int, [u8]) fails E | Defect) -> Int
-    fails E | Defect {
+fn check_records(bytes: [u8], keys: KeyRange) -> Int fails Defect {
   require bytes.size == page_size
   proved require keys.low == layout.low_of(bytes) and keys.high == layout.high_of(bytes)
 
@@ -227,7 +254,6 @@ inline fn scan_records<E>(bytes: [u8], keys: KeyRange, visit: fn(Int, [u8]) fail
     if end > checksum_at { fail Defect.bad_layout }
     if key <= last_key { fail Defect.out_of_order(key) }
     if not keys.has(key) { fail Defect.out_of_range(key) }
-    visit(key, bytes[at + record_overhead..end])
     (at, last_key) = (end, key)
   }
 

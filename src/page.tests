@@ -17,8 +17,7 @@ test "a leaf has the layout in FORMAT.md" {
 test "a leaf reads back" {
   bytes = leaf(leaf_head, [10, 49])
   decoded = decode(7, bytes)
-  var records = List<Text>()
-  decoded.each_record((key, value) => records.push("{key} {value.utf8_lossy()}"))
+  records = decoded.records().map(((key, value)) => "{key} {value.utf8_lossy()}")
   expect decoded.head == leaf_head and records == ["10 from 7", "49 from 7"]
   expect decoded.links() == []
 }

@@ -8,7 +8,7 @@ pub fn each<E>(tree: TreeFile, visit: fn(Int, [u8]) fails E | io.Error) fails E 
   while not tree.intact_head(number).role.is_leaf() { number = tree.links(number)[0].page }
   while number != 0 {
     number = tree.with_page(number, leaf => {
-      leaf.each_record((key, value) => visit(key, value))
+      for (key, value) in leaf.records() { visit(key, value) }
       leaf.head.next
     })
   }

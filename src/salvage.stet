@@ -108,8 +108,27 @@ spec fn are_leaves_below(leaves: [Contender], end: Int, contents: [u8]) -> Bool 
 
 // Writes the fresh file, and returns how many records it has.
 pub fn Plan.write(self, tree: TreeFile, edit out: Writer) -> Int {
+  claim every contents: List<u8> {
+    if succeeds and tree.holds(contents) and @is_for(contents) {
+      every record: layout.Record {
+        builder.was_written(record) == layout.is_salvageable(contents, record)
+      }
+    }
+  }
+
   var fresh = builder.start(edit out)
-  for span in @spans {
+  for done, span in @spans {
+    invariant every contents: List<u8> {
+      if tree.holds(contents) and @is_for(contents) {
+        every record: layout.Record {
+          (builder.was_written(record) or fresh.holds(record))
+            == (layout.is_salvageable(contents, record)
+              and done > 0
+              and record.key < @spans[done - 1].keys.high)
+        }
+      }
+    }
+
     if span.winner is some(leaf) {
       tree.with_page(leaf.page, source => fresh.copy_records(source, span.keys, edit out))
     }
