@@ -26,6 +26,7 @@ pub spec fn was_written(record: Record) -> Bool {
 pub spec fn Builder.holds(self, record: Record) -> Bool { @leaf.records().has(record) }
 
 pub fn start(edit out: Writer) -> Builder {
+  claim if succeeds { Writer.add called }
   claim every record: Record {
     if succeeds { not was_written(record) and not result.holds(record) }
   }

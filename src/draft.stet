@@ -53,7 +53,7 @@ pub fn Draft.add_child(edit self, low: Int, child: PageNumber, stamp: Int) {
 // Returns the finished page, and leaves the draft empty for the next one.
 pub fn Draft.finish(edit self, head: Head) -> PageBytes {
   claim @is_leaf() and @records() == []
-  claim if not head.role.is_leaf() { layout.records_in(result) == [] }
+  claim if not head.role.is_leaf() { not layout.says_leaf(result) }
   claim if head.role.is_leaf() and (old self).is_leaf() {
     layout.records_in(result) == (old self).records()
   }

@@ -4,8 +4,10 @@ import file_changes
 import io
 import random
 import system
+import ./builder
 import ./checker
 import ./database { Fanout }
+import ./layout
 import ./output
 import ./power_failure { TooFewWrites }
 import ./records
@@ -87,6 +89,22 @@ fn check_file(path: Path, options: Check) -> u8 {
 }
 
 fn rebuild(path: Path, out: Path) -> u8 {
+  // The new file's pages have every record of the leaf that wins that record's key, and no other.
+  claim every contents: List<u8> {
+    if succeeds and io.holds(path.display(), contents) {
+      every record: layout.Record {
+        builder.was_written(record) == layout.is_salvageable(contents, record)
+      }
+    }
+  }
+
+  // None is written over. That only happens to the first page, which `start` adds with no records.
+  claim before file_changes.Writer.add(_, bytes) { bytes.size == 4096 }
+  claim before builder.start(_) { not file_changes.Writer.add called }
+  claim before file_changes.Writer.rewrite(_, at, bytes) {
+    at == 0 and bytes.size == 4096 and not layout.says_leaf(bytes)
+  }
+
   tree = tree_file.open(path)
   plan = salvage.plan(tree)
   var record_count = 0
