@@ -45,10 +45,33 @@ spec fn is_right(span: Span, contents: [u8]) -> Bool {
   }
 }
 
+// The key is in one of the ranges that have this doubt.
+pub spec fn is_listed(ranges: [Doubtful], doubt: Doubt, key: Int) -> Bool {
+  any range in ranges {
+    range.doubt == doubt and range.keys.low <= key < range.keys.high
+  }
+}
+
+spec fn is_given_up(spans: [Span], key: Int) -> Bool {
+  any span in spans {
+    span.winner is none and span.keys.low <= key < span.keys.high
+  }
+}
+
 pub fn plan(tree: TreeFile) -> Plan {
   claim never uses files except [files.read]
   claim every contents: List<u8> {
     if succeeds and tree.holds(contents) and tree.knows_leaves(contents) { result.is_for(contents) }
+  }
+
+  // A key is listed as lost just if no intact leaf claims it.
+  claim every contents: List<u8> {
+    if succeeds and tree.holds(contents) and tree.knows_leaves(contents) {
+      every key in 0..page.key_end {
+        is_listed(result.doubtful, :lost, key)
+          == every number: Int { not layout.claims_key(contents, number, key) }
+      }
+    }
   }
 
   var leaves = intact_leaves(tree)
@@ -141,8 +164,14 @@ pub fn Plan.write(self, tree: TreeFile, edit out: Writer) -> Int {
 }
 
 fn doubtful_ranges(spans: [Span], evidence: Evidence) -> List<Doubtful> {
+  claim every key: Int { is_listed(result, :lost, key) == is_given_up(spans, key) }
+
   var ranges = List<Doubtful>()
-  for span in spans {
+  for done, span in spans {
+    invariant every key: Int {
+      is_listed(ranges, :lost, key) == is_given_up(spans[..done], key)
+    }
+
     doubt = evidence.doubt_about(span) else continue
     if edit ranges.last() is some(last)
         and last.doubt == doubt
@@ -157,6 +186,8 @@ fn doubtful_ranges(spans: [Span], evidence: Evidence) -> List<Doubtful> {
 }
 
 fn Evidence.doubt_about(self, span: Span) -> Doubt? {
+  claim (result == :lost) == (span.winner is none)
+
   leaf = span.winner else return :lost
   if @tied.has(leaf.page) { return :tied }
 
