@@ -7,7 +7,12 @@
 - **What if two overlapping leaves have the same stamp?** A power failure can't cause that. The
   lower page number wins, and the range is listed as doubtful.
 - **Does "a few bits of memory per page" cover rebuilding?** It's taken to cover checking only.
-  Rebuilding has to sort the leaves, so it keeps an entry for each.
+  Rebuilding has to sort the leaves, so it keeps an entry for each. `check --all` keeps every
+  complaint.
+- **How narrow must a doubtful range be?** Here a leaf is trusted only if a chain of pointers leads to
+  it from a page with the newest stamp. A little more could be deduced. For one, a leaf under a torn
+  branch is current if it has the very stamp that a current page expects of that branch. It's still
+  listed as unconfirmed.
 
 ## Rules that must always hold
 1. My damaged file is never changed.
@@ -26,7 +31,8 @@
   unnamed, though its keys are still listed as doubtful. If the lost writes leave a consistent older
   tree, header and all, the file is healthy.
 - Besides torn and stale, a root cause may be blank (all zeros), cut off (past the end of the file,
-  where all such pages are one cause) or corrupt (its checksum passes, but it isn't intact).
+  where all such pages are one cause) or corrupt (its checksum passes, but it isn't intact, if only
+  because an unused byte isn't zero).
 - Complaints that no power failure could cause, such as a leaked page or a free list that loops, are
   listed last as unexplained.
 - Rebuilding uses every intact leaf, even one that nothing leads to, and no record of any other page.

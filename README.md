@@ -39,7 +39,9 @@ Build it with `stet build -o pagedoc`. Then crash a database and look at the dam
 The exit code is 0 if all is well, 1 if there's damage or doubt, and 2 if the command couldn't be done.
 
 ## Speed and memory
-`check` keeps ten bits for each page, and a few megabytes besides, whatever the damage.
+`check` keeps ten bits for each page, and a few megabytes besides, whatever the damage. To stay
+within that, it rereads the pages that lead to damage for every 8,192 pages that are cut off, so it's
+slower on a file that has tens of thousands of damaged branches or free pages.
 It lists up to 1,000 root causes with five complaints each, and counts the rest. `--all` lists
 everything, and holds it all in memory. `make` holds its whole database in memory.
 
@@ -47,26 +49,51 @@ These were measured on a cached file of 4.4 GB, with 1.1 million pages and 70 mi
 
 | | Time | Memory |
 |-|-:|-:|
-| `check`, with 40 damaged pages | 2.6 s | 2 MB |
-| `check`, with every branch torn | 8.6 s | 2 MB |
-| `rebuild` | 7.8 s | 100 MB |
+| `check`, with 40 damaged pages | 2.1 s | 2 MB |
+| `check`, with every branch torn | 7.1 s | 3 MB |
+| `rebuild` | 7.5 s | 100 MB |
 | `make` | 28 s | 3.4 GB |
 
 ## What's proved
-- The only file that the program writes is one whose name it has just found to be free, so the
-  damaged original is never written. At run time it's also denied any file but the one after `-o`.
-- Of the leaves that are put forward, each key goes to one with the latest stamp that claims it, and
-  a key is given up only if none claims it. Finding those leaves, and copying the winners' records,
-  is only tested.
-- The decoder never accepts a page whose checksum fails, and no bytes can make it crash. The rebuilt
-  file's writer takes records only from decoded pages. That it copies them faithfully is only tested.
+**The original is never written.** The only file that the program writes is one whose name it has
+just found to be free. At run time it's also denied any file but the one after `-o`.
+
+**A rebuild writes just the right records.** If `rebuild` finishes, then the pages that it wrote have
+a record, with its key and every byte of its value, exactly when that record is in the leaf that wins
+its key. That's the latest of all the file's intact leaves that claim the key, or in a tie the one on
+the lowest page. So every record came from a page whose checksum passed, and none that won is left
+out. "Intact" and "record" mean what FORMAT.md says, as restated in [src/layout.stet](src/layout.stet).
+
+**A key is in a *lost* range exactly when no intact leaf claims it.**
+
+**No bytes can crash the decoder,** and it never accepts a page whose checksum fails.
+
+The proofs stop at these points.
+- They suppose that nothing changes the damaged file while it's being read. That's checked at run
+  time, by its size and its modification time, and by each leaf's checksum as it's copied.
+- They say which records are in the new file's leaves. That each is there only once, that they're in
+  order, and that the checksums, ranges, branches and header around them are right, is only tested.
+  So is that `rebuild` does finish, and that it prints the ranges that it worked out.
+- They take the checksum function, and the saving of the written pages, from Stet's library.
+- They say nothing of `check`'s verdicts, of `dump`, or of the other three kinds of doubt.
 
 ## What's only tested
-These are tried on simulated power failures whose true story is known, and on pages made by hand.
-- A healthy file draws no complaints, and a rebuilt file is healthy.
+These are tried on pages made by hand, and on simulated power failures whose true story is known.
+Those strike two databases: the one behind `make`, and one written for the tests. That has keys and
+stamps up to the very top and values of up to 4,034 bytes, and it moves records between neighbors.
+"Plain" means a separate reader of FORMAT.md, which uses none of the program's code.
+- A file is called healthy exactly when a plain walk down from its header gets through, and `dump`
+  then finds the records that the walk does. That's tried on forged files with good checksums too.
+- A rebuilt file is healthy, both to `check` and to that walk.
 - Only pages that really are damaged get blamed, and every complaint is explained. Every torn page is
   found, and so is a stale page that's the only damage.
-- The rebuilt records are those that a plain search of the intact leaves picks. Outside the doubtful
-  ranges, they're exactly what the database held at the stamp that `rebuild` prints.
+- Outside the doubtful ranges, the rebuilt records are exactly what the database held at the stamp
+  that `rebuild` prints.
+- Each doubtful range has just the ends and the word that the rules in NOTES.md give. A key is doubted
+  exactly when damage has really cut its leaf off from every page that has the newest stamp. A leaf
+  that's called outdated really did miss a write.
+- The peak memory of `check` grows by no more than 24 bits a page from a file of 250 MB to one of
+  1 GB, whether they're healthy, torn, stale or forged. test/memory.stet measures that with GNU
+  `time`, and is skipped on a machine without it.
 - Forged pages with good checksums don't crash or hang `check` or `rebuild`.
 - A kill, a power loss or a failing disk leaves the new file whole or absent.
