@@ -79,8 +79,8 @@ The proofs stop at these points.
 
 ## What's only tested
 These are tried on pages made by hand, and on simulated power failures whose true story is known.
-Those strike two databases: the one behind `make`, and one written for the tests. That has keys and
-stamps up to the very top and values of up to 4,034 bytes, and it moves records between neighbors.
+Those strike two databases: the one behind `make`, and one written for the tests. That has keys up
+to the very top, huge stamps and values of up to 4,034 bytes, and it moves records between neighbors.
 "Plain" means a separate reader of FORMAT.md, which uses none of the program's code.
 - A file is called healthy exactly when a plain walk down from its header gets through, and `dump`
   then finds the records that the walk does. That's tried on forged files with good checksums too.

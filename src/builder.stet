@@ -87,8 +87,6 @@ pub fn Builder.finish(take self, edit out: Writer) {
   @write_leaf(key_end, edit out)
   var lows = take @leaf_lows, first_page = 1, level = 0
   while lows.size > 1 {
-    invariant every record: Record { was_written(record) == (old self).holds(record) }
-
     level += 1
     parent_lows = write_branches(level, lows, first_page, edit out)
     first_page += lows.size

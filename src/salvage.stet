@@ -167,11 +167,7 @@ fn doubtful_ranges(spans: [Span], evidence: Evidence) -> List<Doubtful> {
   claim every key: Int { is_listed(result, :lost, key) == is_given_up(spans, key) }
 
   var ranges = List<Doubtful>()
-  for done, span in spans {
-    invariant every key: Int {
-      is_listed(ranges, :lost, key) == is_given_up(spans[..done], key)
-    }
-
+  for span in spans {
     doubt = evidence.doubt_about(span) else continue
     if edit ranges.last() is some(last)
         and last.doubt == doubt

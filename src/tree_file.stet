@@ -66,8 +66,6 @@ pub fn open(path: Path) -> TreeFile {
 
   var buffer = List.filled(pages_per_read * page_size, u8(0)), has_magic = false, first = 0
   while first < tree.page_count() {
-    invariant tree.file.name == path.display() and buffer.size == pages_per_read * page_size
-    invariant 0 <= first <= tree.page_count()
     invariant every contents: List<u8> {
       if tree.holds(contents) {
         tree.size == contents.size and has_leaves_below(tree.intact, first, contents)
@@ -158,7 +156,6 @@ fn TreeFile.add_pages(edit self, first: Size, run: [u8]) {
   }
 
   for index in 0..run.size.ceil_div(page_size) {
-    invariant @size == old @size and @file.name == old @file.name
     invariant every contents: List<u8> {
       if is_run_of(contents, first, run) and has_leaves_below(old @intact, first, contents) {
         has_leaves_below(@intact, first + index, contents)
@@ -166,10 +163,6 @@ fn TreeFile.add_pages(edit self, first: Size, run: [u8]) {
     }
 
     bytes = run[index * page_size..min((index + 1) * page_size, run.size)]
-    prove every contents: List<u8> {
-      if is_run_of(contents, first, run) { bytes == page_of(contents, first + index) }
-    }
-
     if head_if_intact(first + index, bytes) is some(head) { @add_intact(head) }
   }
 }
