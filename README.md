@@ -42,6 +42,7 @@ The exit code is 0 if all is well, 1 if there's damage or doubt, and 2 if the co
 `check` keeps ten bits for each page, and a few megabytes besides, whatever the damage. To stay
 within that, it rereads the pages that lead to damage for every 8,192 pages that are cut off, so it's
 slower on a file that has tens of thousands of damaged branches or free pages.
+
 It lists up to 1,000 root causes with five complaints each, and counts the rest. `--all` lists
 everything, and holds it all in memory. `make` holds its whole database in memory.
 
