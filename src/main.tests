@@ -147,3 +147,13 @@ test "two writes to one name leave one whole file, and the original as it was" w
     expect read_file_bytes("bad") == file_with_torn([0])
   })
 }
+
+test "rebuild doesn't remove an original that an interrupted run left" with scenarios {
+  with_tool(() => {
+    left_over = ".fresh.db.d9ebc1bd5bcb6e15.saving~"
+    write_file(left_over, file_with_torn([0]))
+    expect run_command("rebuild {left_over} -o fresh.db")
+      == refusal("a save may remove a file with that name as unfinished, so rename it first")
+    expect read_file_bytes(left_over) == file_with_torn([0])
+  })
+}
