@@ -1,8 +1,10 @@
 // These tests run the real main on a simulated machine.
+import file_details
 import server/scenarios {
   CommandResult, start_command, check_all_or_nothing, check_concurrent, read_file, read_file_bytes,
   run_command, write_file,
 }
+import system { FakeDisk, FakeStdout }
 import ./samples { file_with, file_with_torn, forged, healthy_pages }
 
 const small = "--records 40 --changes 30 --fanout 4"
@@ -156,4 +158,21 @@ test "rebuild doesn't remove an original that an interrupted run left" with scen
       == refusal("a save may remove a file with that name as unfinished, so rename it first")
     expect read_file_bytes(left_over) == file_with_torn([0])
   })
+}
+
+// This doesn't depend on what a save calls its working files, or on how many it has.
+test "an original survives a rebuild under any name that a save has used"
+    with Fs, Disk, FileInfo, FileControl = FakeDisk.new(), Stdout, Console = FakeStdout.new() {
+  var names = List<Text>()
+  output.save_new("new", (edit _writer) => { names = io.list_names(".") })
+  io.remove("new")
+  names.extend(["new", "other"])
+
+  name = names[each(0..names.size)]
+  Fs.files[name] = file_with_torn([0])
+  file_details.make_symlink(system.any_path(name), "link")
+  original: Path = if each(true, false) { "./{name}" } else { "link" }
+  is_rebuilt = (rebuild(original, "new") catch _ { trouble }) == success
+  expect Fs.files.get(name) == file_with_torn([0])
+  expect is_rebuilt == (name == "other")
 }
