@@ -48,6 +48,8 @@
 - A rebuilt file has full leaves, no free pages, and stamp 1 on every page.
 - `make` and `rebuild` refuse a name that's taken. They look before writing and again just before
   the rename, so two runs that finish in the same instant can both succeed, and one file is kept.
+- An interrupted `make` or `rebuild` leaves a hidden file, whose name ends in `.saving~`, until the
+  next save to the same name removes it. So `rebuild` refuses an original with such a name.
 - A file in which no page starts with `PFD1` is refused, as is one that isn't a regular file, can't
   be read, or changes while it's being read.
 - `dump` refuses a file that draws any complaint. It prints a key, a tab and a value on each line,

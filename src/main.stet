@@ -8,7 +8,7 @@ import ./builder
 import ./checker
 import ./database { Fanout }
 import ./layout
-import ./output
+import ./output { UnfinishedName }
 import ./power_failure { TooFewWrites }
 import ./records
 import ./report
@@ -106,6 +106,7 @@ fn rebuild(path: Path, out: Path) -> u8 {
   }
 
   tree = tree_file.open(path)
+  output.refuse_if_removable(path)
   plan = salvage.plan(tree)
   var record_count = 0
   output.save_new(out, (edit writer) => { record_count = plan.write(tree, edit writer) })
@@ -146,6 +147,8 @@ fn main() -> u8 {
       io.Error(failure) => "{failure}"
       Unusable(:not_a_tree_file) => "that isn't a tree file: none of its pages starts like one"
       Unusable(:too_many_pages) => "that file has more pages than a tree file can number"
+      UnfinishedName(_) =>
+        "a save may remove a file with that name as unfinished, so rename it first"
       TooFewWrites(failure) =>
         "the changes wrote only {failure.pages_written} pages, so raise --changes or damage fewer"
     }

@@ -1,6 +1,9 @@
 // Saves tree files. Nothing else in the program writes a file.
 import file_changes { Writer }
+import file_trees
 import io
+
+pub data UnfinishedName {}
 
 // Saves a file whole or not at all. The name has to be free, so that no slip on the command line
 // can replace a damaged original.
@@ -14,6 +17,14 @@ pub fn save_new<E>(path: Path, fill: fn(edit Writer) fails E | io.Error) fails E
     writer.sync()
     refuse_if_taken(path)
   })
+}
+
+// A save removes what an interrupted one left behind, which may be the very file to be rebuilt.
+pub fn refuse_if_removable(original: Path) {
+  // A file that was opened through /dev/fd may have no name left.
+  real_path = io.real_path(original) catch io.Error { reason: :missing, .. } { return }
+  name = real_path.split('/').last() else panic("a split has at least one part")
+  if file_trees.is_unfinished(name) { fail UnfinishedName {} }
 }
 
 fn refuse_if_taken(path: Path) {
