@@ -137,7 +137,6 @@ test "a check beside a write acts as if one ran after the other" with scenarios 
   })
 }
 
-// Both may succeed, if they finish in the same instant.
 test "two writes to one name leave one whole file, and the original as it was" with scenarios {
   with_tool(() => {
     write_file("bad", file_with_torn([0]))
@@ -146,6 +145,7 @@ test "two writes to one name leave one whole file, and the original as it was" w
     codes = [first.wait_for_exit(1m), second.wait_for_exit(1m)]
     winner = if read_file_bytes("new") == read_file_bytes("0") { 0 } else { 1 }
     expect read_file_bytes("new") == read_file_bytes("{winner}") and codes[winner] == 0
+    expect codes[1 - winner] == 2
     expect read_file_bytes("bad") == file_with_torn([0])
   })
 }
@@ -175,4 +175,12 @@ test "an original survives a rebuild under any name that a save has used"
   is_rebuilt = (rebuild(original, "new") catch _ { trouble }) == success
   expect Fs.files.get(name) == file_with_torn([0])
   expect is_rebuilt == (name == "other")
+}
+
+test "two writes to one name never both succeed" with scenarios {
+  with_tool(() => {
+    write_file("bad", file_with_torn([0]))
+    first = each(0, 1)
+    check_concurrent(writers[first], writers[1 - first], busy: ["busy"])
+  })
 }
