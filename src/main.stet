@@ -3,7 +3,7 @@ import cli
 import file_changes
 import io
 import random
-import system
+import system { Disk }
 import ./builder
 import ./checker
 import ./database { Fanout }
@@ -16,17 +16,23 @@ import ./salvage
 import ./tree_file { Unusable }
 import ./workload
 
-// The only way that the program changes a file is to save under a name that it has found to be
-// free.
+// The only file that the program changes is a draft, which can't replace anything, and gets its
+// name only once it's on the disk.
 claim never uses files except [
   files.read,
-  file_changes.save_by_writer,
+  Disk.open_to_change,
+  Disk.draft,
+  Disk.publish,
+  Disk.unlink,
+  file_changes.write_from,
   file_changes.Writer.add,
   file_changes.Writer.rewrite,
-  file_changes.Writer.sync,
+  io.File.sync,
+  io.sync_parent,
 ]
 
-claim before file_changes.save_by_writer(path, _, _) { last io.stat_no_follow(path) returned none }
+claim before Disk.draft(_, _, overwrite, _) { overwrite is :nothing }
+claim before Disk.publish(_, _, _) { io.File.sync returned _ }
 
 // Makes, checks and rebuilds tree files that a power failure has damaged.
 type Command =
