@@ -46,8 +46,8 @@
   - *Unconfirmed*: its leaf isn't known to be current. Sibling links don't count either way, so
     `check` may call such a leaf stale.
 - A rebuilt file has full leaves, no free pages, and stamp 1 on every page.
-- `make` and `rebuild` refuse a name that's taken. They look before writing and again just before
-  the rename, so two runs that finish in the same instant can both succeed, and one file is kept.
+- `make` and `rebuild` refuse a name that's taken. If another run is still saving under it, they
+  say that it's busy.
 - An interrupted `make` or `rebuild` leaves a hidden file, whose name ends in `.saving~`, until the
   next save to the same name removes it. So `rebuild` refuses an original with such a name.
 - A file in which no page starts with `PFD1` is refused, as is one that isn't a regular file, can't

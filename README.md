@@ -56,8 +56,9 @@ These were measured on a cached file of 4.4 GB, with 1.1 million pages and 70 mi
 | `make` | 28 s | 3.4 GB |
 
 ## What's proved
-**The original is never written.** The only file that the program writes is one whose name it has
-just found to be free. At run time it's also denied any file but the one after `-o`.
+**The original is never written or replaced.** The only file that the program writes is a new one,
+which gets its name by a rename that fails if the name is taken. At run time it's also denied any
+file but the one after `-o`.
 
 **A rebuild writes just the right records.** If `rebuild` finishes, then the pages that it wrote have
 a record, with its key and every byte of its value, exactly when that record is in the leaf that wins

@@ -2,21 +2,46 @@
 import file_changes { Writer }
 import file_trees
 import io
+import system { Disk }
 
 pub data UnfinishedName {}
 
-// Saves a file whole or not at all. The name has to be free, so that no slip on the command line
-// can replace a damaged original.
+// Saves a file whole or not at all. The rename itself fails if the name is taken, so neither a slip
+// on the command line nor another run can make it replace a file.
+//
+// It takes the steps of `io.save_new`, which needs the whole file in memory.
 pub fn save_new<E>(path: Path, fill: fn(edit Writer) fails E | io.Error) fails E | io.Error {
-  refuse_if_taken(path)
-  file_changes.save_by_writer(path, true, (edit writer) => {
-    fill(edit writer)
+  if io.exists(path) { fail io.error(path, :exists) }
+  if path.display().ends_with("/") { fail io.error(path, :invalid) }
+  name = path.name() else fail io.error(path, :invalid)
+  folder = match Disk.open_to_change(:path(path)) {
+    :ok(handle) => handle
+    :failed(reason) => fail io.error(path, reason)
+  }
 
-    // A large file takes a while, so look again just before it gets its name. An exclusive rename
-    // would need the right to edit the whole folder, where the original may be.
-    writer.sync()
-    refuse_if_taken(path)
-  })
+  draft = match Disk.draft(folder, name.bytes, :nothing, mode: 0o666) {
+    :ok(handle) => io.File.of(handle, path.display())
+    :failed(reason) => fail io.error(path, reason)
+  }
+
+  fill_and_publish(draft, fill) catch e {
+    _ = Disk.unlink(draft.handle)  // If this fails too, the next save removes it.
+    fail e
+  }
+
+  io.sync_parent(path)
+}
+
+fn fill_and_publish<E>(draft: io.File, fill: fn(edit Writer) fails E | io.Error)
+    fails E | io.Error {
+  file_changes.write_from(draft, 0, fill)
+  draft.sync()
+  match Disk.publish(draft.handle, even_if_canceled: false, stays_open: false) {
+    :done => {}
+    :failed(reason) => fail draft.error(reason)
+    :canceled => fail draft.error(:canceled)
+    else => fail draft.error(:other)
+  }
 }
 
 // A save removes what an interrupted one left behind, which may be the very file to be rebuilt.
@@ -25,8 +50,4 @@ pub fn refuse_if_removable(original: Path) {
   real_path = io.real_path(original) catch io.Error { reason: :missing, .. } { return }
   name = real_path.split('/').last() else panic("a split has at least one part")
   if file_trees.is_unfinished(name) { fail UnfinishedName {} }
-}
-
-fn refuse_if_taken(path: Path) {
-  if io.stat_no_follow(path) is not none { fail io.error(path, :exists) }
 }

@@ -45,6 +45,14 @@ for name in damaged.db ./damaged.db soft.db hard.db; do
 done
 cmp damaged.db backup.db
 
+# A new file has the usual permissions. One that fails, or is named as a folder, leaves nothing.
+mkdir saves
+(umask 022 && expect_exit 0 make -o saves/new.db)
+ls -l saves/new.db | grep -q '^-rw-r--r--'
+(ulimit -f 100 && expect_exit 2 make -o saves/too-large.db)
+expect_exit 2 make -o saves/folder/
+test "$(ls -A saves)" = new.db
+
 mkfifo pipe
 expect_exit 2 check pipe
 expect_exit 2 check .
