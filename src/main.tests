@@ -184,3 +184,11 @@ test "two writes to one name never both succeed" with scenarios {
     check_concurrent(writers[first], writers[1 - first], busy: ["busy"])
   })
 }
+
+test "a rebuild whose doubts can't be printed makes no file"
+    with Fs, Disk, FileInfo, FileControl = FakeDisk.new(), Stdout, Console = FakeStdout.new() {
+  Fs.files["bad"] = file_with_torn([2])
+  Stdout.lost = true
+  expect rebuild("bad", "new") fails io.Error { .. }
+  expect io.list_names(".") == ["bad"]
+}
