@@ -53,6 +53,19 @@ ls -l saves/new.db | grep -q '^-rw-r--r--'
 expect_exit 2 make -o saves/folder/
 test "$(ls -A saves)" = new.db
 
+# Whatever a command found, it says so and exits with 2 if what it printed was lost.
+if [ -c /dev/full ]; then
+  for command in "check damaged.db" "check healthy.db" "dump healthy.db" "make -o unheard1.db" \
+      "rebuild damaged.db -o unheard2.db" "rebuild healthy.db -o unheard3.db" --help; do
+    code=0
+    "$PROGRAM" $command > /dev/full 2> err || code=$?
+    if [ "$code" != 2 ] || ! grep -q 'standard output' err; then
+      echo "$command: lost its output, and exited with $code: $(cat err)"
+      exit 1
+    fi
+  done
+fi
+
 mkfifo pipe
 expect_exit 2 check pipe
 expect_exit 2 check .
