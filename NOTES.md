@@ -45,6 +45,8 @@
     current and an intact page has a later pointer to its page, or to a leaf for any of its keys.
   - *Unconfirmed*: its leaf isn't known to be current. Sibling links don't count either way, so
     `check` may call such a leaf stale.
+- `rebuild` lists the doubtful ranges before it writes the file. If it can't print them all, as on a
+  full disk or after `| head`, it makes no file.
 - A rebuilt file has full leaves, no free pages, and stamp 1 on every page.
 - `make` and `rebuild` refuse a name that's taken. If another run is still saving under it, they
   say that it's busy.

@@ -36,7 +36,8 @@ Build it with `stet build -o pagedoc`. Then crash a database and look at the dam
 `pagedoc dump FILE` prints a healthy file's records. `make` with the same seed and no `--torn` or
 `--stale` gives the file as it should have been, to compare with. `make --help` has its other options.
 
-The exit code is 0 if all is well, 1 if there's damage or doubt, and 2 if the command couldn't be done.
+The exit code is 1 if `check` or `dump` finds damage or `rebuild` has doubts, and 2 if the command
+couldn't be done or its output was lost. A closed pipe ends it quietly with 141.
 
 ## Speed and memory
 `check` keeps ten bits for each page, and a few megabytes besides, whatever the damage. To stay

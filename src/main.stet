@@ -115,9 +115,13 @@ fn rebuild(path: Path, out: Path) -> u8 {
   output.refuse_if_removable(path)
   plan = salvage.plan(tree)
   var record_count = 0
-  output.save_new(out, (edit writer) => { record_count = plan.write(tree, edit writer) })
+  output.save_new(out, (edit writer) => {
+    // The new file shows no sign of its doubts, so it mustn't exist until they've been listed.
+    for range in plan.doubtful { Console.print("{range.keys}: {range.doubt.text}") }
+    confirm_printed()
+    record_count = plan.write(tree, edit writer)
+  })
 
-  for range in plan.doubtful { Console.print("{range.keys}: {range.doubt.text}") }
   as_of = if tree.newest_stamp is some(stamp) { " as of stamp {stamp}" } else { "" }
   doubts = plan.doubtful.size.with_noun("doubtful range", "doubtful ranges")
   Console.print("rebuilt: {record_count.with_noun("record", "records")}{as_of}, {doubts}")
@@ -137,7 +141,12 @@ fn dump(path: Path) -> u8 {
   success
 }
 
-fn run(command: Command) -> u8 {
+fn confirm_printed() {
+  if Stdout.flush() is :failed(reason) { fail io.Error { path: "standard output", reason } }
+}
+
+fn run() -> u8 {
+  command = cli.read<Command>("pagedoc", prints_help: false) catch e { return cli.report(e) }
   match command {
     :make(options) => make(options, options.out.path())
     :check(file, options) => check_file(file.path(), options)
@@ -147,8 +156,11 @@ fn run(command: Command) -> u8 {
 }
 
 fn main() -> u8 {
-  command = cli.read<Command>("pagedoc") catch e { return cli.report(e) }
-  run(command) catch e {
+  {
+    code = run()
+    confirm_printed()
+    code
+  } catch e {
     message = match e {
       io.Error(failure) => "{failure}"
       Unusable(:not_a_tree_file) => "that isn't a tree file: none of its pages starts like one"
