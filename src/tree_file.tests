@@ -1,9 +1,16 @@
 // Files that are written to while they're being read, as when the database has been started again.
 import io
+import random
 import system { FakeDisk }
+import ./checker
+import ./forgeries
+import ./output
 import ./page { Head }
 import ./records
+import ./report
+import ./salvage
 import ./samples { file_with, leaf, middle_leaf }
+import ./trials { Source, trial }
 
 with Fs, Disk, FileInfo, FileControl = FakeDisk.new()
 
@@ -17,4 +24,30 @@ test "a dump is refused if a leaf splits while it's under way" {
   tree = open("tree")
   write_later(2 * 4096, leaf(Head { ..middle_leaf, next: 7 }, [110]))
   expect records.each(tree, (_, _) => {}) fails io.Error { reason: :changed, .. }
+}
+
+test "whatever is written to an open file, each job refuses it" (seed: u32) {
+  var rng = random.new(seed), file = trial(each(Source.all), seed, 0, 0).file
+  Fs.files["tree"] = file
+  tree = open("tree")
+  plan = salvage.plan(tree)
+  forgeries.forge(edit file, 12, edit rng)
+  write_later(0, file)
+
+  expect checker.diagnose(tree, report.brief) fails io.Error { reason: :changed, .. }
+  expect write(tree, plan) fails io.Error { reason: :changed, .. }
+  expect rebuild(tree) fails io.Error { reason: :changed, .. }
+  expect dump(tree) fails io.Error { reason: :changed, .. }
+  expect io.list_names(".") == ["tree"]
+}
+
+fn rebuild(tree: TreeFile) { write(tree, salvage.plan(tree)) }
+
+fn write(tree: TreeFile, plan: salvage.Plan) {
+  output.save_new("fresh", (edit out) => { _ = plan.write(tree, edit out) })
+}
+
+fn dump(tree: TreeFile) {
+  var last_key = -1
+  records.each(tree, (key, _) => { expect key > replace(edit last_key, key) })
 }
