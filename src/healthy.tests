@@ -1,5 +1,5 @@
-// `dump` follows the sibling links of any file that's called healthy. So these compare both that
-// verdict and what the links lead to with a plain walk down from the header.
+// `dump` prints the records of any file that's called healthy. So these compare both that verdict
+// and those records with a plain walk down from the header.
 import random
 import system { FakeDisk }
 import ./checker

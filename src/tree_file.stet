@@ -123,6 +123,16 @@ pub fn TreeFile.with_page<T: Owned, E>(
   use(page.decode(number, bytes)) catch Defect(_) { fail @file.error(:changed) }
 }
 
+// Reads the page that a link leads to, in a file where every link was found to match.
+pub fn TreeFile.follow<E>(self, link: Link, use: fn(Page) fails E | Defect | io.Error)
+    fails E | io.Error {
+  if not @intact.has(link.page) { fail @file.error(:changed) }
+  @with_page(link.page, target => {
+    if not link.matches(target.head) { fail @file.error(:changed) }
+    use(target)
+  })
+}
+
 pub fn TreeFile.links(self, number: Int) -> List<Link> { @with_page(number, it => it.links()) }
 
 // Returns none unless the header is intact.
