@@ -235,3 +235,13 @@ test "the size of a batch of orphans makes no difference to the report" (
   batched = diagnose_bytes(file, Detail { ..report.full, batch: 1 + rng.below(24) })
   expect batched.causes == at_once.causes and batched.unexplained == at_once.unexplained
 }
+
+test "a leaked page isn't called stale, even if it's a leaf or a leaf is torn" {
+  root = Link { page: 4, stamp: 9, role: node(1, 0, page.key_end) }
+  header = draft.header_page(9, 7, root, Link { page: 6, stamp: 2, role: :free(1) })
+  leaked = each(leaf(Head { ..middle_leaf, number: 5, stamp: 1 }, []), healthy_pages()[5])
+  var bytes = file_with([(0, copy header[..]), (5, leaked)])
+  expect causes(bytes) == []
+  bytes[2 * 4096] ^= 1
+  expect causes(bytes) == [(2, :torn)]
+}
