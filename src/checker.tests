@@ -3,6 +3,7 @@ import random
 import system { FakeDisk }
 import ./draft
 import ./forgeries
+import ./plain { Sheet }
 import ./samples {
   branch, file_with, file_with_torn, forged, healthy_pages, leaf, middle_leaf, node,
 }
@@ -244,4 +245,24 @@ test "a leaked page isn't called stale, even if it's a leaf or a leaf is torn" {
   expect causes(bytes) == []
   bytes[2 * 4096] ^= 1
   expect causes(bytes) == [(2, :torn)]
+}
+
+// Other damage may hide the place where the page belongs, and then nothing shows that it leaked.
+test "no leaked page is blamed, where the damaged pages led to no others" (seed: u32) {
+  var rng = random.new(seed)
+  struck = trial(each(Source.all), seed, 1, 1)
+  truth = plain.intact_sheets(struck.true_file)
+  victims = struck.victims.map(victim => victim.page)
+  if not victims.all(number => truth.get(number)?.pointers.size == 0) { return }
+
+  var file = copy struck.file, leaked = copy truth[1 + rng.below(truth.size - 1)]
+  leaked.number = truth.size
+  leaked.stamp = truth[rng.below(truth.size)].stamp
+  for edit pointer in leaked.pointers { pointer.stamp = min(pointer.stamp, leaked.stamp) }
+  forgeries.put(edit file, leaked)
+  forgeries.put(edit file, Sheet { ..truth[0], page_count: truth.size + 1 })
+
+  found = diagnose_bytes(file)
+  expect found.blamed.list() == victims
+  expect found.unexplained.kept.any(it => it is :orphan(number, _) and number == leaked.number)
 }
