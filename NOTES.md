@@ -34,7 +34,8 @@
   where all such pages are one cause) or corrupt (its checksum passes, but it isn't intact, if only
   because an unused byte isn't zero).
 - Complaints that no power failure could cause, such as a leaked page or a free list that loops, are
-  listed last as unexplained.
+  listed last as unexplained. But if damage hides part of the tree or the free list, a leaked page
+  may belong there, so it's put under that damage or called stale.
 - Rebuilding uses every intact leaf, even one that nothing leads to, and no record of any other page.
 - A page is known to be *current* if it has the newest stamp, or if a current page has the right
   pointer to it. A key is doubtful just if one of these words fits, and gets the first that does. The

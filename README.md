@@ -40,7 +40,7 @@ The exit code is 1 if `check` or `dump` finds damage or `rebuild` has doubts, an
 couldn't be done or its output was lost. A closed pipe ends it quietly with 141.
 
 ## Speed and memory
-`check` keeps ten bits for each page, and a few megabytes besides, whatever the damage. To stay
+`check` keeps eleven bits for each page, and a few megabytes besides, whatever the damage. To stay
 within that, it rereads the pages that lead to damage for every 8,192 pages that are cut off, so it's
 slower on a file that has tens of thousands of damaged branches or free pages.
 

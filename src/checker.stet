@@ -37,6 +37,9 @@ type Checker {
   // Pages that link to a damaged branch or free page, and branches that are stale themselves.
   before_gap: BitSet = BitSet.new(),
   stale_branches: BitSet = BitSet.new(),
+
+  // Every page that can be stale, or none if damage hides part of the tree or the free list.
+  all_stale: BitSet? = none,
 }
 
 pub fn diagnose(tree: TreeFile, detail: Detail) -> Report {
@@ -47,6 +50,7 @@ pub fn diagnose(tree: TreeFile, detail: Detail) -> Report {
   declared_page_count = if current.has(0) { tree.declared_page_count() } else { none }
   report = Report.new(tree.page_count(), detail)
   var checker = Checker { tree, current, declared_page_count, report }
+  checker.all_stale = checker.find_all_stale(marks.has_broken_link)
   checker.check_pages()
   checker.check_header()
   for holder in marks.has_broken_link.iter() { checker.check_links(tree.intact_head(holder)) }
@@ -80,6 +84,24 @@ fn Marks.add(edit self, holder: Int, link: Link, target: Head?) {
 fn are_neighbors(left: Head, right: Head) -> Bool {
   (:node(0, left_keys), :node(0, right_keys)) = (left.role, right.role) else return false
   left.next == right.number and right.previous == left.number and left_keys.high == right_keys.low
+}
+
+// With no gap, the current pages name every page that's in use. Any other has leaked, and has no
+// write to miss.
+fn Checker.find_all_stale(self, has_broken_link: BitSet) -> BitSet? {
+  if not @current.has(0) { return none }
+  var stale = BitSet.new()
+  for holder in has_broken_link.iter() {
+    if not @current.has(holder) { continue }
+    for link in @tree.links(holder) {
+      if @leads_to_gap(link) { return none }
+      if @tree.head(link.page) is some(target) and target.stamp < link.stamp {
+        stale.add(link.page)
+      }
+    }
+  }
+
+  stale
 }
 
 fn Checker.check_pages(edit self) {
@@ -138,7 +160,7 @@ fn Checker.check_links(edit self, holder: Head) {
 
 // Whether the link is to a damaged page that should have led to others.
 fn Checker.leads_to_gap(self, link: Link) -> Bool {
-  if link.role.is_leaf() or @current.has(link.page) { return false }
+  if link.role is :node(0, _) | :free(1) or @current.has(link.page) { return false }
   target = @tree.head(link.page) else return @if_damaged(link.page) is not none
   target.stamp < link.stamp
 }
@@ -206,16 +228,15 @@ fn Checker.explain_orphans(edit self, orphans: [Head], batch_size: Int) {
     search.add_gap(number, stale.role, stale.stamp)
   }
 
-  has_damage = not @report.blamed.is_empty()
   for index, gap in search.culprits() {
     orphan = orphans[index]
-    culprit = if has_damage { @culprit_for_orphan(orphan, gap) } else { none }
-    @complain(:orphan(orphan.number, orphan.role), culprit)
+    @complain(:orphan(orphan.number, orphan.role), @culprit_for_orphan(orphan, gap))
   }
 }
 
 fn Checker.culprit_for_orphan(self, orphan: Head, nearest_gap: PageNumber?) -> Size? {
   if @report.blamed.has(orphan.number) { return orphan.number }
+  if @all_stale is not none { return none }
   if nearest_gap is some(culprit) { return culprit }
   if @report.blamed.has(0) { return 0 }
 
@@ -229,8 +250,9 @@ fn Checker.if_damaged(self, number: Size) -> Size? {
   if number >= @tree.page_count() and is_beyond_header { none } else { number }
 }
 
-// Returns a page that looks stale, unless it's known to be current.
+// Returns a page that looks stale, unless it's known to be current or to have leaked.
 fn Checker.if_stale(self, number: Size) -> Size? {
+  if @all_stale is some(stale) and not stale.has(number) { return none }
   if @current.has(number) { none } else { number }
 }
 

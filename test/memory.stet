@@ -7,7 +7,7 @@ import io
 import /src/draft { Draft, PageBytes }
 import /src/page { Head, KeyRange, Link, Role, key_end }
 
-// It needs ten. The rest is room for growing sets, and for how roughly the system counts.
+// It needs eleven. The rest is room for growing sets, and for how roughly the system counts.
 const most_bits_per_page = 24
 
 const fanout = 4
