@@ -13,6 +13,10 @@
   it from a page with the newest stamp. A little more could be deduced. For one, a leaf under a torn
   branch is current if it has the very stamp that a current page expects of that branch. It's still
   listed as unconfirmed.
+- **Which page explains one that nothing leads to?** Here it's the nearest damaged page above it that
+  any intact page tells of. If that page is stale, and there's more damage, the guess can be another
+  damaged page than the one that cut it off. Trusting only current pages would always name one on
+  the way to it, but less often its own parent: 84% of the time in trials, against 95%.
 
 ## Rules that must always hold
 1. My damaged file is never changed.

@@ -89,7 +89,9 @@ to the very top, huge stamps and values of up to 4,034 bytes, and it moves recor
   then finds the records that the walk does. That's tried on forged files with good checksums too.
 - A rebuilt file is healthy, both to `check` and to that walk.
 - Only pages that really are damaged get blamed, and every complaint is explained. Every torn page is
-  found, and so is a stale page that's the only damage.
+  found, and so is a stale page that's the only damage. With only torn pages, or just one stale
+  one, a page that's cut off goes under a damaged page that led to it.
+- A leaked page is blamed on nothing, unless damage hides part of the tree or the free list.
 - Outside the doubtful ranges, the rebuilt records are exactly what the database held at the stamp
   that `rebuild` prints.
 - Each doubtful range has just the ends and the word that the rules in NOTES.md give. A key is doubted

@@ -266,3 +266,23 @@ test "no leaked page is blamed, where the damaged pages led to no others" (seed:
   expect found.blamed.list() == victims
   expect found.unexplained.kept.any(it => it is :orphan(number, _) and number == leaked.number)
 }
+
+// A stale page among other damage can mislead, which is an open question in NOTES.md.
+test "an unharmed page that's cut off goes under a damaged page on the way to it" (seed: u32) {
+  (max_torn, max_stale) = each((12, 0), (0, 1))
+  struck = trial(each(Source.all), seed, max_torn, max_stale)
+  truth = plain.intact_sheets(struck.true_file)
+  for culprit, cause in diagnose_bytes(struck.file).causes {
+    for complaint in cause.complaints.kept {
+      :orphan(number, _) = complaint else continue
+      if struck.victims.any(victim => victim.page == number) { continue }
+      expect way_to(number, truth).has(culprit)
+    }
+  }
+}
+
+// The pages that lead to this one in a healthy file, from the header down.
+fn way_to(number: Int, sheets: [Sheet]) -> List<Int> {
+  holder = sheets.first_where(sheet => sheet.pointers.any(it => it.page == number)) else return []
+  way_to(holder.number, sheets) + [holder.number]
+}
