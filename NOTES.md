@@ -7,8 +7,11 @@
 - **What if two overlapping leaves have the same stamp?** A power failure can't cause that. The
   lower page number wins, and the range is listed as doubtful.
 - **Does "a few bits of memory per page" cover rebuilding?** It's taken to cover checking only.
-  Rebuilding has to sort the leaves, so it keeps an entry for each. `check --all` keeps every
-  complaint.
+  Rebuilding has to sort the leaves, so it keeps an entry for each, and for each pointer to one that
+  isn't there. That's about 90 bytes a page, but more than the file's own size if it's full of forged
+  branches. `check --all` keeps every complaint.
+- **May `check` use more memory to save time?** Here it may not, so under wholesale damage its time
+  grows faster than the file does.
 - **How narrow must a doubtful range be?** Here a leaf is trusted only if a chain of pointers leads to
   it from a page with the newest stamp. A little more could be deduced. For one, a leaf under a torn
   branch is current if it has the very stamp that a current page expects of that branch. It's still

@@ -42,7 +42,8 @@ couldn't be done or its output was lost. A closed pipe ends it quietly with 141.
 ## Speed and memory
 `check` keeps eleven bits for each page, and a few megabytes besides, whatever the damage. To stay
 within that, it rereads the pages that lead to damage for every 8,192 pages that are cut off, so it's
-slower on a file that has tens of thousands of damaged branches or free pages.
+slower on a file that has tens of thousands of damaged branches or free pages: 25 s for 1.4 million
+pages of which 400,000 are torn, and a minute for 500 MB that were forged to be slow.
 
 It lists up to 1,000 root causes with five complaints each, and counts the rest. `--all` lists
 everything, and holds it all in memory. `make` holds its whole database in memory.

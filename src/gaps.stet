@@ -4,6 +4,7 @@
 import ./overlaps { Contender, Span }
 import ./page { PageNumber, Role }
 
+data LevelGaps { level: Int, spans: List<Span> }
 data FreeGap { rank: Int, culprit: PageNumber }
 
 // The lower distance is the better explanation.
@@ -45,7 +46,13 @@ pub fn Search.culprits(take self) -> List<PageNumber?> {
 }
 
 fn Search.use_up_gaps(edit self) {
-  branches = @branches.map(level => overlaps.settle(level))
+  var branches = List<LevelGaps>()
+  for level, gaps in @branches {
+    if not gaps.is_empty() {
+      branches.push(LevelGaps { level, spans: overlaps.settle(gaps) })
+    }
+  }
+
   @free_pages.sort_by_int(gap => gap.rank)
   for edit orphan in @orphans {
     found = nearest_gap(orphan.role, branches, @free_pages) else continue
@@ -58,13 +65,13 @@ fn Search.use_up_gaps(edit self) {
   @held = 0
 }
 
-fn nearest_gap(orphan: Role, branches: [List<Span>], free_pages: [FreeGap]) -> Candidate? {
+fn nearest_gap(orphan: Role, branches: [LevelGaps], free_pages: [FreeGap]) -> Candidate? {
   match orphan {
     :header => none
     :node(level, keys) => {
-      for above in level + 1..branches.size {
-        gap = overlaps.winner_of(branches[above], keys.low) else continue
-        return Candidate { distance: (above, -gap.stamp, gap.page), culprit: gap.page }
+      for above in branches[branches.partition_point(each => each.level <= level)..] {
+        gap = overlaps.winner_of(above.spans, keys.low) else continue
+        return Candidate { distance: (above.level, -gap.stamp, gap.page), culprit: gap.page }
       }
 
       none
