@@ -205,10 +205,12 @@ pub type Records {
   at: Size = body_at,
 }
   claim @bytes.size == page_size and @done <= @count
+  claim @count == 0 or layout.high_of(@bytes) <= key_end
   claim layout.has_sound_records(@bytes, @count) and @at == layout.start_of(@bytes, @done)
 
 pub Records is Iterator {
   fn next(edit self) -> (Int, [u8])? {
+    claim never panics
     claim @bytes == old @bytes and @count == old @count
     claim match result {
       some((key, value)) => @done == old @done + 1
