@@ -20,6 +20,10 @@
   any intact page tells of. If that page is stale, and there's more damage, the guess can be another
   damaged page than the one that cut it off. Trusting only current pages would always name one on
   the way to it, but less often its own parent: 84% of the time in trials, against 95%.
+- **Should one unreadable sector stop a rebuild?** Here any read error refuses the whole file. The
+  page could count as torn instead, but then a passing fault would lose its keys.
+- **Should a rebuilt file be as private as the original?** Here it has the permissions of any new
+  file.
 
 ## Rules that must always hold
 1. My damaged file is never changed.

@@ -78,7 +78,9 @@ The proofs stop at these points.
 - They say which records are in the new file's leaves. That each is there only once, that they're in
   order, and that the checksums, ranges, branches and header around them are right, is only tested.
   So is that `rebuild` does finish, and that it prints the ranges that it worked out.
-- They take the checksum function, and the saving of the written pages, from Stet's library.
+- They take the checksum function, and each step of saving the written pages, from Stet's library.
+  On a disk with neither that kind of rename nor hard links, it looks and then renames. It also
+  removes what an interrupted save left. That `rebuild` refuses such an original is only tested.
 - They say nothing of `check`'s verdicts, of `dump`, or of the other three kinds of doubt.
 
 ## What's only tested
@@ -102,4 +104,6 @@ to the very top, huge stamps and values of up to 4,034 bytes, and it moves recor
   1 GB, whether they're healthy, torn, stale or forged. test/memory.stet measures that with GNU
   `time`, and is skipped on a machine without it.
 - Forged pages with good checksums don't crash or hang `check` or `rebuild`.
+- A file that's written to while it's being read is refused, by `check`, `rebuild` and `dump`.
+- Output that's lost is reported, and a `rebuild` that can't list its doubts makes no file.
 - A kill, a power loss or a failing disk leaves the new file whole or absent.
