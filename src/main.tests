@@ -2,7 +2,7 @@
 import file_details
 import server/scenarios {
   CommandResult, start_command, check_all_or_nothing, check_concurrent, read_file, read_file_bytes,
-  run_command, write_file,
+  main_host, run_command, write_file,
 }
 import system { FakeDisk, FakeStdout }
 import ./samples { file_with, file_with_torn, forged, healthy_pages }
@@ -191,4 +191,15 @@ test "a rebuild whose doubts can't be printed makes no file"
   Stdout.lost = true
   expect rebuild("bad", "new") fails io.Error { .. }
   expect io.list_names(".") == ["bad"]
+}
+
+fn mode_of(path: Path) -> Int? { file_details.metadata(path, follow: false)?.mode }
+
+test "a private file is rebuilt as a private one" with scenarios {
+  with_tool(() => {
+    write_file("bad", file_with_torn([2]))
+    main_host().run_function(() => file_details.chmod("bad", 0o600))
+    expect run_command("rebuild bad -o new").exit_code == 1
+    expect main_host().run_function(() => mode_of("new")) == 0o600
+  })
 }
