@@ -34,6 +34,9 @@ claim never uses files except [
 claim before Disk.draft(_, _, overwrite, _) { overwrite is :nothing }
 claim before Disk.publish(_, _, _) { io.File.sync returned _ }
 
+// Whichever command has opened someone's records, it creates no file that others may read or write.
+claim before Disk.draft(_, _, _, mode) { mode == 0o600 or not tree_file.open called }
+
 // Makes, checks and rebuilds tree files that a power failure has damaged.
 type Command =
   | make(Make)                        // make a file, and damage it if asked to
@@ -110,6 +113,9 @@ fn rebuild(path: Path, out: Path) -> u8 {
   claim before file_changes.Writer.rewrite(_, at, bytes) {
     at == 0 and bytes.size == 4096 and not layout.says_leaf(bytes)
   }
+
+  // The new file is its owner's alone from the start, and nothing in the program can change a mode.
+  claim before Disk.draft(_, _, _, mode) { mode == 0o600 }
 
   tree = tree_file.open(path)
   output.refuse_if_removable(path)

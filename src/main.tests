@@ -203,3 +203,51 @@ test "a private file is rebuilt as a private one" with scenarios {
     expect main_host().run_function(() => mode_of("new")) == 0o600
   })
 }
+
+type Mode = Int where 0 <= it <= 0o777
+
+// It kills the rebuild before each change to the disk in turn, until one run gets to the end.
+test "whatever a rebuild leaves has mode 600 less the umask" (mode: Mode, umask: Mode) {
+  group = each(0, 50)
+  var changes = 0, left = Map<Text, Int?>(), was_killed = true, has_left_draft = false
+  while was_killed {
+    (left, was_killed) = modes_after_rebuild(mode, group, umask, changes)
+    expect left.swap_remove("bad") == some(mode)
+    for _, new_mode in left { expect new_mode == 0o600 & ~umask }
+    has_left_draft = has_left_draft or left.any((name, _) => name != "new")
+    changes += 1
+  }
+
+  expect left.keys() == ["new"] and has_left_draft
+}
+
+// Returns the mode of every file, and whether the rebuild was killed after that many changes.
+fn modes_after_rebuild(
+  mode: Mode,
+  group: Int,
+  umask: Mode,
+  changes: Int,
+) -> (Map<Text, Int?>, Bool) {
+  var disk = FakeDisk.new()
+  disk.ignores_modes = true  // As for root, who can read an original of any mode.
+  disk.default_umask = umask
+  disk.files["bad"] = file_with_torn([2])
+  with Fs, Disk, FileInfo, FileControl = edit disk, Stdout, Console = FakeStdout.new() {
+    file_details.chown("bad", none, group)
+    file_details.chmod("bad", mode)
+    Fs.snapshot_at = changes
+    _ = rebuild("bad", "new")
+  }
+
+  with Fs, Disk, FileInfo, FileControl = disk.at_snapshot() {
+    (Map.of(io.list_names("."), name => (name, mode_of("./{name}"))), disk.has_snapshot())
+  }
+}
+
+test "make gives the usual permissions" (umask: Mode) with scenarios {
+  with_tool(() => {
+    main_host().edit_disk(disk => { disk.default_umask = umask })
+    expect run_command("make -o new --records 5 --changes 0").exit_code == 0
+    expect main_host().run_function(() => mode_of("new")) == 0o666 & ~umask
+  })
+}
