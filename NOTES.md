@@ -22,8 +22,6 @@
   the way to it, but less often its own parent: 84% of the time in trials, against 95%.
 - **Should one unreadable sector stop a rebuild?** Here any read error refuses the whole file. The
   page could count as torn instead, but then a passing fault would lose its keys.
-- **Should a rebuilt file be as private as the original?** Here it has the permissions of any new
-  file.
 
 ## Rules that must always hold
 1. My damaged file is never changed.
@@ -36,6 +34,8 @@
 7. No file, however damaged, crashes the doctor or keeps it going forever.
 8. However damaged my file is, `check` needs only a few bits of memory for each page, beyond a fixed
    few megabytes, unless I ask for `--all`.
+9. At no moment do a rebuilt file's permissions let anyone but its owner read or write it, whether
+   it's finished or not.
 
 ## Other rules that a user would notice
 - A stale page is blamed only if some intact page shows it up. One under a torn branch may go

@@ -33,6 +33,11 @@ Build it with `stet build -o pagedoc`. Then crash a database and look at the dam
     $ ./pagedoc check fresh.db
     healthy: 67 pages, no complaints
 
+A rebuilt file has mode 600, less the umask, whatever the original's mode or group. So does the hidden
+file that an interrupted rebuild leaves. **Set its owner and mode when you put it into service,** with
+`chown` and `chmod`. Rebuild onto a disk that keeps modes: on FAT and many SMB mounts, every file has
+the mount's mode instead. `make` gives the usual permissions.
+
 `pagedoc dump FILE` prints a healthy file's records. `make` with the same seed and no `--torn` or
 `--stale` gives the file as it should have been, to compare with. `make --help` has its other options.
 
@@ -61,6 +66,10 @@ These were measured on a cached file of 4.4 GB, with 1.1 million pages and 70 mi
 **The original is never written or replaced.** The only file that the program writes is a new one,
 which gets its name by a rename that fails if the name is taken. At run time it's also denied any
 file but the one after `-o`.
+
+**A rebuilt file is private from the start.** `rebuild` asks for mode 600 as it creates its hidden
+file, and the program never changes a mode. Applying that mode and the umask is left to Stet's library
+and the system, and is only tested.
 
 **A rebuild writes just the right records.** If `rebuild` finishes, then the pages that it wrote have
 a record, with its key and every byte of its value, exactly when that record is in the leaf that wins
@@ -107,3 +116,5 @@ to the very top, huge stamps and values of up to 4,034 bytes, and it moves recor
 - A file that's written to while it's being read is refused, by `check`, `rebuild` and `dump`.
 - Output that's lost is reported, and a `rebuild` that can't list its doubts makes no file.
 - A kill, a power loss or a failing disk leaves the new file whole or absent.
+- Wherever a rebuild is killed, what it leaves has mode 600 less the umask, and the original's mode
+  is as it was. A file from `make` has mode 666 less the umask.

@@ -81,7 +81,7 @@ fn make(options: Make, out: Path) -> u8 {
   synced = workload.load(options.records, options.fanout, edit rng)
   changes = workload.changes(options.changes, options.records, options.fanout, edit rng)
   aftermath = power_failure.strike(synced, changes, options.torn, options.stale, edit rng)
-  output.save_new(out, (edit writer) => {
+  output.save_new(out, :usual, (edit writer) => {
     for number in 0..aftermath.page_count() { writer.add(aftermath.page(number)) }
   })
 
@@ -121,7 +121,7 @@ fn rebuild(path: Path, out: Path) -> u8 {
   output.refuse_if_removable(path)
   plan = salvage.plan(tree)
   var record_count = 0
-  output.save_new(out, (edit writer) => {
+  output.save_new(out, :owner_only, (edit writer) => {
     // The new file shows no sign of its doubts, so it mustn't exist until they've been listed.
     for range in plan.doubtful { Console.print("{range.keys}: {range.doubt.text}") }
     confirm_printed()

@@ -164,7 +164,7 @@ test "rebuild doesn't remove an original that an interrupted run left" with scen
 test "an original survives a rebuild under any name that a save has used"
     with Fs, Disk, FileInfo, FileControl = FakeDisk.new(), Stdout, Console = FakeStdout.new() {
   var names = List<Text>()
-  output.save_new("new", (edit _writer) => { names = io.list_names(".") })
+  output.save_new("new", :owner_only, (edit _writer) => { names = io.list_names(".") })
   io.remove("new")
   names.extend(["new", "other"])
 

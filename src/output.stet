@@ -6,11 +6,18 @@ import system { Disk }
 
 pub data UnfinishedName {}
 
+// Who may read and write a new file. It's created with this mode, less the umask.
+pub table Permissions | mode: Int {
+  usual               | 0o666
+  owner_only          | 0o600
+}
+
 // Saves a file whole or not at all. The rename itself fails if the name is taken, so neither a slip
 // on the command line nor another run can make it replace a file.
 //
 // It takes the steps of `io.save_new`, which needs the whole file in memory.
-pub fn save_new<E>(path: Path, fill: fn(edit Writer) fails E | io.Error) fails E | io.Error {
+pub fn save_new<E>(path: Path, permissions: Permissions, fill: fn(edit Writer) fails E | io.Error)
+    fails E | io.Error {
   if io.exists(path) { fail io.error(path, :exists) }
   if path.display().ends_with("/") { fail io.error(path, :invalid) }
   name = path.name() else fail io.error(path, :invalid)
@@ -19,7 +26,7 @@ pub fn save_new<E>(path: Path, fill: fn(edit Writer) fails E | io.Error) fails E
     :failed(reason) => fail io.error(path, reason)
   }
 
-  draft = match Disk.draft(folder, name.bytes, :nothing, mode: 0o666) {
+  draft = match Disk.draft(folder, name.bytes, :nothing, mode: permissions.mode) {
     :ok(handle) => io.File.of(handle, path.display())
     :failed(reason) => fail io.error(path, reason)
   }

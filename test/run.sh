@@ -45,13 +45,30 @@ for name in damaged.db ./damaged.db soft.db hard.db; do
 done
 cmp damaged.db backup.db
 
-# A new file has the usual permissions. One that fails, or is named as a folder, leaves nothing.
+# A made file has the usual permissions. One that fails, or is named as a folder, leaves nothing.
 mkdir saves
 (umask 022 && expect_exit 0 make -o saves/new.db)
 ls -l saves/new.db | grep -q '^-rw-r--r--'
 (ulimit -f 100 && expect_exit 2 make -o saves/too-large.db)
 expect_exit 2 make -o saves/folder/
 test "$(ls -A saves)" = new.db
+
+# A rebuilt file is private, whatever the original's mode, which stays as it is.
+expect_mode() {
+  if [ -z "$(find "$1" -perm "$2")" ]; then
+    echo "expected mode $2: $(ls -l "$1")"
+    exit 1
+  fi
+}
+
+for modes in "600 022 600" "666 000 600" "444 077 600" "640 277 400"; do
+  set -- $modes
+  cp damaged.db "original$1.db"
+  chmod "$1" "original$1.db"
+  (umask "$2" && expect_exit 1 rebuild "original$1.db" -o "rebuilt$1.db")
+  expect_mode "rebuilt$1.db" "$3"
+  expect_mode "original$1.db" "$1"
+done
 
 # Whatever a command found, it says so and exits with 2 if what it printed was lost.
 if [ -c /dev/full ]; then
