@@ -36,6 +36,7 @@
    few megabytes, unless I ask for `--all`.
 9. At no moment do a rebuilt file's permissions let anyone but its owner read or write it, whether
    it's finished or not.
+10. A file in which any page starts with `PFD1` is never turned away as no tree file.
 
 ## Other rules that a user would notice
 - A stale page is blamed only if some intact page shows it up. One under a torn branch may go

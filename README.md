@@ -79,6 +79,9 @@ out. "Intact" and "record" mean what FORMAT.md says, as restated in [src/layout.
 
 **A key is in a *lost* range exactly when no intact leaf claims it.**
 
+**A file is refused as no tree file only if none of its pages starts with `PFD1`,** counting a last
+page that's cut short. No such file gets past being opened.
+
 **No bytes can crash the decoder,** and it never accepts a page whose checksum fails.
 
 The proofs stop at these points.

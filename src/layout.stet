@@ -1,5 +1,5 @@
-// What FORMAT.md says of a leaf, for claims. The numbers are written out again, so that a slip in
-// the code's constants can't change both.
+// What FORMAT.md says of pages and leaves, for claims. The numbers are written out again, so that a
+// slip in the code's constants can't change both.
 import crc
 
 // Each field reads as 0 where there are no bytes, so that these have a value for any input.
@@ -98,6 +98,11 @@ pub spec fn page_of(file: [u8], number: Int) -> [u8] {
   } else {
     []
   }
+}
+
+// One of the pages below `end` starts as a tree file's do, even if it's damaged or cut short.
+pub spec fn has_magic_below(file: [u8], end: Int) -> Bool {
+  any number in 0..end { page_of(file, number).starts_with("PFD1") }
 }
 
 pub spec fn has_intact_leaf(file: [u8], number: Int) -> Bool {

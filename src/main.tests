@@ -65,9 +65,72 @@ const torn_leaf_report = """
 test "check refuses what isn't a tree file" with scenarios {
   with_tool(() => {
     write_file("empty", "")
-    expect run_command("check {each("notes", "empty")}")
+    write_file("notes.txt", "xPFD1\n")
+    expect run_command("check {each("notes", "empty", "notes.txt")}")
       == refusal("that isn't a tree file: none of its pages starts like one")
     expect run_command("check nothing") == refusal("\"nothing\": no such file or folder")
+  })
+}
+
+test "a file whose tail never reached the disk is checked and rebuilt" with scenarios {
+  with_tool(() => {
+    expect run_command("make -o crashed.db --records 73 --changes 5 --fanout 4 --seed 53 --torn 3")
+      == CommandResult {
+        stdout: "left page 0 torn\nleft page 44 torn\nleft page 64 torn\nmade 65 pages\n",
+      }
+
+    crashed = read_file_bytes("crashed.db") else panic("it was made")
+    expect crashed[64 * 4096..].starts_with([0, 0, 0, 0])
+    expect run_command("check crashed.db")
+      == CommandResult { exit_code: 1, stdout: lost_tail_report }
+    unconfirmed = "unconfirmed (taken from a leaf that no current page vouches for)"
+    expect run_command("rebuild crashed.db -o fresh.db") == CommandResult {
+      exit_code: 1,
+      stdout: "keys 200 to 239: {unconfirmed}\nkeys from 680 up: {unconfirmed}\n"
+        + "rebuilt: 76 records as of stamp 78, 2 doubtful ranges\n",
+    }
+
+    expect main_host().run_function(() => mode_of("fresh.db")) == 0o600
+    expect run_command("check fresh.db")
+      == CommandResult { stdout: "healthy: 2 pages, no complaints\n" }
+  })
+}
+
+const lost_tail_report = """
+  page 0 is torn: only part of a write reached it
+    page 0 fails its checksum
+    nothing leads to page 45, the level 4 branch for all keys
+  page 44 is torn: only part of a write reached it
+    page 44 fails its checksum
+    page 46 can't reach the level 2 branch for keys 160 to 239 at page 44
+    nothing leads to page 40, the level 1 branch for keys 160 to 199
+    nothing leads to page 43, the level 1 branch for keys 200 to 239
+  page 64 is torn: only part of a write reached it
+    page 64 fails its checksum
+    page 60 can't reach the level 1 branch for keys from 680 up at page 64
+    nothing leads to page 58, the leaf for keys 680 to 699
+    nothing leads to page 62, the leaf for keys 700 to 710
+    nothing leads to page 63, the leaf for keys from 711 up
+  damaged: 65 pages, 11 complaints, 3 root causes
+
+  """
+
+test "a small file with a wiped header is checked and rebuilt" with scenarios {
+  with_tool(() => {
+    write_file("headless.db", "x".repeat(4096) + "PFD1")
+    expect run_command("check headless.db") == CommandResult {
+      exit_code: 1,
+      stdout: "page 0 is torn: only part of a write reached it\n  page 0 fails its checksum\n"
+        + "page 1 is cut off: the file ends too soon\n  page 1 is incomplete\n"
+        + "damaged: 2 pages, 2 complaints, 2 root causes\n",
+    }
+
+    expect run_command("rebuild headless.db -o fresh.db") == CommandResult {
+      exit_code: 1,
+      stdout: "all keys: lost (no intact leaf claims them)\nrebuilt: 0 records, 1 doubtful range\n",
+    }
+
+    expect main_host().run_function(() => mode_of("fresh.db")) == 0o600
   })
 }
 

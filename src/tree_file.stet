@@ -58,6 +58,14 @@ pub fn open(path: Path) -> TreeFile {
     if succeeds and io.holds(path.display(), contents) { result.knows_leaves(contents) }
   }
 
+  // A file is turned away as no tree file only if none of its pages starts like one, and no such
+  // file is opened.
+  claim every contents: List<u8> {
+    if (succeeds or fails Unusable.not_a_tree_file) and io.holds(path.display(), contents) {
+      succeeds == layout.has_magic_below(contents, contents.size.ceil_div(4096))
+    }
+  }
+
   file = io.open(path)
   opened_as = file.stat()
   if opened_as.kind is not :file { fail file.error(:not_file) }
@@ -72,9 +80,21 @@ pub fn open(path: Path) -> TreeFile {
       }
     }
 
+    invariant every contents: List<u8> {
+      if tree.holds(contents) { has_magic == layout.has_magic_below(contents, first) }
+    }
+
     size = min(buffer.size, tree.size - first * page_size)
     tree.read_exactly(first, edit buffer[..size])
     has_magic = has_magic or buffer[..size].chunks(page_size).any(it => it.starts_with(page.magic))
+    prove every contents: List<u8> {
+      if tree.holds(contents) {
+        has_magic == layout.has_magic_below(contents, first + size.ceil_div(4096))
+      }
+    } by {
+      magic_in_run(contents, first, buffer[..size])
+    }
+
     tree.add_pages(first, buffer[..size])
     first += size.ceil_div(page_size)
   }
@@ -182,6 +202,31 @@ spec fn is_run_of(contents: [u8], first: Int, run: [u8]) -> Bool {
     and first * 4096 + run.size <= contents.size
     and run == contents[first * 4096..first * 4096 + run.size]
     and (run.size % 4096 == 0 or first * 4096 + run.size == contents.size)
+}
+
+// A run's chunks are the file's pages from `first` on.
+proof fn magic_in_run(contents: [u8], first: Int, run: [u8]) {
+  require is_run_of(contents, first, run)
+  claim layout.has_magic_below(contents, first + run.size.ceil_div(4096))
+    == (layout.has_magic_below(contents, first)
+      or run.chunks(4096).any(it => it.starts_with("PFD1")))
+
+  pages = run.chunks(4096).remaining()
+  chunk_sizes(run)
+  prove pages.size == run.size.ceil_div(4096)
+  prove every index in 0..pages.size { pages[index] == page_of(contents, first + index) }
+  prove every number in first..first + pages.size {
+    pages[number - first] == page_of(contents, number)
+  }
+}
+
+// Only the last chunk is short.
+proof fn chunk_sizes(run: [u8]) {
+  claim every index, chunk in run.chunks(4096).remaining() {
+    chunk.size == min(4096, run.size - index * 4096)
+  }
+
+  if run.size > 4096 { chunk_sizes(run[4096..]) }
 }
 
 fn head_if_intact(number: Int, bytes: [u8]) -> Head? {
