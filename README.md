@@ -82,18 +82,20 @@ out. "Intact" and "record" mean what FORMAT.md says, as restated in [src/layout.
 **A file is refused as no tree file only if none of its pages starts with `PFD1`,** counting a last
 page that's cut short. No such file gets past being opened.
 
-**No bytes can crash the decoder,** and it never accepts a page whose checksum fails.
+**No bytes can crash the decoder,** and it never accepts a page whose checksum fails. Nor can
+`dump` crash in following a pointer, wherever it leads and whatever has been written to the file.
 
 The proofs stop at these points.
-- They suppose that nothing changes the damaged file while it's being read. That's checked at run
-  time, by its size and its modification time, and by each leaf's checksum as it's copied.
+- Those about what a file holds suppose that nothing changes it while it's being read. That's checked
+  at run time, by its size and its modification time, and by each leaf's checksum as it's copied.
 - They say which records are in the new file's leaves. That each is there only once, that they're in
   order, and that the checksums, ranges, branches and header around them are right, is only tested.
   So is that `rebuild` does finish, and that it prints the ranges that it worked out.
 - They take the checksum function, and each step of saving the written pages, from Stet's library.
   On a disk with neither that kind of rename nor hard links, it looks and then renames. It also
   removes what an interrupted save left. That `rebuild` refuses such an original is only tested.
-- They say nothing of `check`'s verdicts, of `dump`, or of the other three kinds of doubt.
+- They say nothing of `check`'s verdicts, of what `dump` prints, or of the other three kinds of
+  doubt.
 
 ## What's only tested
 These are tried on pages made by hand, and on simulated power failures whose true story is known.

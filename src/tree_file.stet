@@ -146,6 +146,9 @@ pub fn TreeFile.with_page<T: Owned, E>(
 // Reads the page that a link leads to, in a file where every link was found to match.
 pub fn TreeFile.follow<E>(self, link: Link, use: fn(Page) fails E | Defect | io.Error)
     fails E | io.Error {
+  // Whatever has been written to the file, and wherever the link leads.
+  claim never panics
+
   if not @intact.has(link.page) { fail @file.error(:changed) }
   @with_page(link.page, target => {
     if not link.matches(target.head) { fail @file.error(:changed) }

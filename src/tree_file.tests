@@ -6,6 +6,7 @@ import ./checker
 import ./forgeries
 import ./output
 import ./page { Head }
+import ./plain
 import ./records
 import ./report
 import ./salvage
@@ -24,6 +25,18 @@ test "a dump is refused if a leaf splits while it's under way" {
   tree = open("tree")
   write_later(2 * 4096, leaf(Head { ..middle_leaf, next: 7 }, [110]))
   expect records.each(tree, (_, _) => {}) fails io.Error { reason: :changed, .. }
+}
+
+// Page 7 is just past the end of the file.
+test "a dump is refused wherever a pointer is turned while it's under way" {
+  file = file_with([])
+  Fs.files["tree"] = file
+  tree = open("tree")
+  (holder, index) = each((0, 0), (4, 0), (4, 1), (4, 2))
+  var sheet = plain.intact_sheet(file, holder) else panic("it's intact")
+  sheet.pointers[index].page = each(0, 1, 2, 3, 4, 5, 6, 7, 8, page.max_page_count)
+  write_later(holder * 4096, sheet.bytes())
+  expect dump(tree) fails io.Error { reason: :changed, .. }
 }
 
 test "whatever is written to an open file, each job refuses it" (seed: u32) {
