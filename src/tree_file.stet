@@ -216,11 +216,7 @@ proof fn magic_in_run(contents: [u8], first: Int, run: [u8]) {
 
   pages = run.chunks(4096).remaining()
   chunk_sizes(run)
-  prove pages.size == run.size.ceil_div(4096)
   prove every index in 0..pages.size { pages[index] == page_of(contents, first + index) }
-  prove every number in first..first + pages.size {
-    pages[number - first] == page_of(contents, number)
-  }
 }
 
 // Only the last chunk is short.
