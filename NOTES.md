@@ -20,8 +20,6 @@
   any intact page tells of. If that page is stale, and there's more damage, the guess can be another
   damaged page than the one that cut it off. Trusting only current pages would always name one on
   the way to it, but less often its own parent: 84% of the time in trials, against 95%.
-- **Should one unreadable sector stop a rebuild?** Here any read error refuses the whole file. The
-  page could count as torn instead, but then a passing fault would lose its keys.
 
 ## Rules that must always hold
 1. My damaged file is never changed.
@@ -37,6 +35,7 @@
 9. At no moment do a rebuilt file's permissions let anyone but its owner read or write it, whether
    it's finished or not.
 10. A file in which any page starts with `PFD1` is never turned away as no tree file.
+11. A file that changes while it's being read is refused.
 
 ## Other rules that a user would notice
 - A stale page is blamed only if some intact page shows it up. One under a torn branch may go
@@ -65,7 +64,7 @@
   say that it's busy.
 - An interrupted `make` or `rebuild` leaves a hidden file, whose name ends in `.saving~`, until the
   next save to the same name removes it. So `rebuild` refuses an original with such a name.
-- A file in which no page starts with `PFD1` is refused, as is one that isn't a regular file, can't
-  be read, or changes while it's being read.
+- A file in which no page starts with `PFD1` is refused, as is one that isn't a regular file.
+- One read error refuses the whole file. The page doesn't count as torn.
 - `dump` refuses a file that draws any complaint. It prints a key, a tab and a value on each line,
   with `%` and any byte that isn't printable ASCII written as `%XX`.

@@ -44,6 +44,12 @@ the mount's mode instead. `make` gives the usual permissions.
 The exit code is 1 if `check` or `dump` finds damage or `rebuild` has doubts, and 2 if the command
 couldn't be done or its output was lost. A closed pipe ends it quietly with 141.
 
+One read error refuses the whole file. If yours has unreadable sectors, first copy it with a tool that
+puts zeros in their place, and rebuild the copy. The `umask` here keeps the copy private too.
+
+    $ (umask 077 && dd if=crashed.db of=copy.db bs=512 conv=noerror,sync)
+    $ ./pagedoc rebuild copy.db -o fresh.db
+
 ## Speed and memory
 `check` keeps eleven bits for each page, and a few megabytes besides, whatever the damage. To stay
 within that, it rereads the pages that lead to damage for every 8,192 pages that are cut off, so it's
@@ -119,6 +125,7 @@ to the very top, huge stamps and values of up to 4,034 bytes, and it moves recor
   `time`, and is skipped on a machine without it.
 - Forged pages with good checksums don't crash or hang `check` or `rebuild`.
 - A file that's written to while it's being read is refused, by `check`, `rebuild` and `dump`.
+- If any one read fails, `rebuild` refuses the file and makes no new one.
 - Output that's lost is reported, and a `rebuild` that can't list its doubts makes no file.
 - A kill, a power loss or a failing disk leaves the new file whole or absent.
 - Wherever a rebuild is killed, what it leaves has mode 600 less the umask, and the original's mode

@@ -256,6 +256,20 @@ test "a rebuild whose doubts can't be printed makes no file"
   expect io.list_names(".") == ["bad"]
 }
 
+test "one read error refuses the whole file, whichever read it is"
+    with Fs, Disk, FileInfo, FileControl = FakeDisk.new(), Stdout, Console = FakeStdout.new() {
+  Fs.files["bad"] = file_with_torn([2])
+  calls_before = each(0..=60)
+  Fs.failing_calls = [calls_before]
+  code = rebuild("bad", "new") catch io.Error(_) { trouble }
+  if Disk.read_at_yielding returned :failed(_) {
+    expect code == trouble and io.list_names(".") == ["bad"]
+  }
+
+  // The last run ends before its failure is due, so every read has had its turn.
+  if calls_before == 60 { expect not Fs.failing_calls.is_empty() }
+}
+
 fn mode_of(path: Path) -> Int? { file_details.metadata(path, follow: false)?.mode }
 
 test "a private file is rebuilt as a private one" with scenarios {
