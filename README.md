@@ -33,6 +33,10 @@ Build it with `stet build -o pagedoc`. Then crash a database and look at the dam
     $ ./pagedoc check fresh.db
     healthy: 67 pages, no complaints
 
+A page that damage has cut off from the tree is listed under the nearest damaged page above it that
+any intact page tells of. Where stale pages lie among other damage, this can be another damaged page
+than the one that cut it off.
+
 A rebuilt file has mode 600, less the umask, whatever the original's mode or group. So does the hidden
 file that an interrupted rebuild leaves. **Set its owner and mode when you put it into service,** with
 `chown` and `chmod`. Rebuild onto a disk that keeps modes: on FAT and many SMB mounts, every file has
@@ -57,7 +61,11 @@ slower on a file that has tens of thousands of damaged branches or free pages: 2
 pages of which 400,000 are torn, and a minute for 500 MB that were forged to be slow.
 
 It lists up to 1,000 root causes with five complaints each, and counts the rest. `--all` lists
-everything, and holds it all in memory. `make` holds its whole database in memory.
+everything, and holds it all in memory.
+
+`rebuild` needs about 100 bytes for each page (70 to 130 in trials), since it sorts the leaves. It also
+keeps an entry for each pointer to a leaf that isn't there, so a forged file can take more, even more
+than its own size: one of 130 MB took 290 MB. `make` holds its whole database in memory.
 
 These were measured on a cached file of 4.4 GB, with 1.1 million pages and 70 million records.
 
@@ -86,7 +94,7 @@ out. "Intact" and "record" mean what FORMAT.md says, as restated in [src/layout.
 **A key is in a *lost* range exactly when no intact leaf claims it.**
 
 **A file is refused as no tree file only if none of its pages starts with `PFD1`,** counting a last
-page that's cut short. No such file gets past being opened.
+page that's cut short. A file is only ever examined if one of them does.
 
 **No bytes can crash the decoder,** and it never accepts a page whose checksum fails. Nor can
 `dump` crash in following a pointer, wherever it leads and whatever has been written to the file.
