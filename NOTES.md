@@ -1,7 +1,10 @@
 # Notes
 
 ## Open questions about the spec
-None.
+- Should rule 5 hold even with a stranger's backup? One that passes can have a leaf with just the
+  page, stamp and range that a current page expects, and its records then come in with no doubt.
+  Nothing tells it from a true backup, whose leaf has to come back with no doubt. So for now rule 5
+  supposes a true backup, and README.md shows the harm.
 
 ## Rules that must always hold
 1. My damaged file is never changed.
@@ -9,7 +12,7 @@ None.
 3. Where two intact leaves claim the same key, the later one wins.
 4. Every record in the rebuilt file came from a page whose checksum passed.
 5. I can trust every key outside the doubtful ranges: it's just as the database had it at the
-   newest stamp that survives in the file.
+   newest stamp that survives in the file. If I give a backup, it has to be a true one.
 6. After a power failure, every complaint is put under a page that really is torn or stale.
 7. No file, however damaged, crashes the doctor or keeps it going forever.
 8. However damaged my file is, `check` needs only a few bits of memory for each page, beyond a fixed
@@ -18,6 +21,11 @@ None.
 9. At no moment do a rebuilt file's permissions let anyone but its owner read or write it, whether
    it's finished or not.
 10. A file in which any page starts with `PFD1` is never turned away as no tree file.
+11. With a true backup, no key is older than the backup: each is as the database had it at the
+    backup's stamp or later.
+12. No backup, even a wrong one, changes or casts doubt on a key that a rebuild without it would
+    trust.
+13. Every rule that guards my damaged file guards my backup too.
 
 ## Other rules that a user would notice
 - A stale page is blamed only if some intact page shows it up. One under a torn branch may go
@@ -44,13 +52,30 @@ None.
     current and an intact page has a later pointer to its page, or to a leaf for any of its keys.
   - *Unconfirmed*: its leaf isn't known to be current. Sibling links don't count either way, so
     `check` may call such a leaf stale.
+- With `--backup`, the backup's pages count as the file's own do in all of those rules, and a page
+  that's the same in both counts once, as the file's. So a tie goes to the lower page, whichever file
+  has it, and no key is lost. A doubtful key whose leaf is only in the backup is *restored*, in
+  place of any other word. The last line counts the records from such leaves, doubtful or not.
+- A backup's stamp is its header's. It's refused, with nothing on standard output, for the first of
+  these that fits.
+  1. It isn't healthy.
+  2. No intact page of the file has a stamp as late as the backup's.
+  3. The file has an intact page whose stamp is no later than the backup's, and the backup's page of
+     that number is missing, is earlier, or has the same stamp and other bytes. The message names
+     the lowest such page.
+  4. A leaf that the file alone would trust is overlapped by a leaf that only the backup has, whose
+     stamp is as late or later. The message names both pages, for the lowest such keys.
+- With `--backup`, a message about either file names it, and one about the backup calls it that. If
+  the file changed while it was being read, that's reported in place of reasons 2 to 4.
+- `rebuild` may need memory for each page of the file and of the backup, but holds neither whole.
 - `rebuild` lists the doubtful ranges before it writes the file. If it can't print them all, as on a
   full disk or after `| head`, it makes no file.
 - A rebuilt file has full leaves, no free pages, and stamp 1 on every page.
 - `make` and `rebuild` refuse a name that's taken. If another run is still saving under it, they
   say that it's busy.
 - An interrupted `make` or `rebuild` leaves a hidden file, whose name ends in `.saving~`, until the
-  next save to the same name removes it. So `rebuild` refuses an original with such a name.
+  next save to the same name removes it. So `rebuild` refuses an original or a backup with such a
+  name.
 - A file in which no page starts with `PFD1` is refused, as is one that isn't a regular file, or
   that changes while it's being read.
 - One read error refuses the whole file. The page doesn't count as torn.
