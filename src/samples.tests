@@ -65,3 +65,14 @@ pub fn file_with_torn(numbers: [Int]) -> List<u8> {
   for number in numbers { bytes[number * 4096 + 4095] ^= 1 }
   bytes
 }
+
+// That file as it was at stamp 8, when leaf 2 had this stamp and these keys.
+pub fn earlier_file(leaf_stamp: Int, keys: [Int]) -> List<u8> {
+  root = Link { page: 4, stamp: 8, role: node(1, 0, page.key_end) }
+  children = [(0, 1, 5), (100, 2, leaf_stamp), (200, 3, 7)]
+  file_with([
+    (0, copy draft.header_page(8, 7, root, Link { page: 5, stamp: 3, role: :free(2) })[..]),
+    (2, leaf(Head { ..middle_leaf, stamp: leaf_stamp }, keys)),
+    (4, branch(Head { number: 4, stamp: 8, role: root.role }, children)),
+  ])
+}

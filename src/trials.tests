@@ -3,7 +3,7 @@ import random { Rng }
 import ./database { Change, Database }
 import ./plain { Record }
 import ./power_failure { Victim }
-import ./stranger
+import ./stranger { Stranger }
 import ./workload
 
 // Whose database it was: the one behind `make`, or the stranger's.
@@ -16,6 +16,57 @@ pub data Trial {
   // The whole file, and its records, as of the newest stamp that survives.
   true_file: List<u8>,
   true_records: List<Record>,
+
+  past: Past,
+  surviving: Int,  // The moment of the past that has that stamp.
+}
+
+// All that a database went through. Moment 0 is before its first change.
+pub type Past = own(changes: List<Change>) | stranger(moments: List<Stranger>)
+
+pub fn Past.last_moment(self) -> Int {
+  match self {
+    :own(changes) => changes.size
+    :stranger(moments) => moments.size - 1
+  }
+}
+
+pub fn Past.file_at(self, moment: Int) -> List<u8> {
+  match self {
+    :own(changes) => file_after(changes[..moment])
+    :stranger(moments) => moments[moment].file()
+  }
+}
+
+// A true backup. It's often a recent one, and may have the very stamp that survives.
+pub fn Trial.backup_moment(self, edit rng: Rng) -> Int {
+  @surviving - rng.below(min(if rng.chance(0.5) { 4 } else { 100 }, @surviving) + 1)
+}
+
+// A backup that's often wrong: another database's, one from a copy that went its own way for a few
+// changes, or this one's at any moment.
+pub fn Trial.any_backup(self, edit rng: Rng) -> List<u8> {
+  match rng.below(8) {
+    0 => trial(if @past is :own(_) { :own } else { :stranger }, rng.below(1 << 32), 1, 1).file
+    1 => @past.file_at(rng.between(@surviving, @past.last_moment()))
+    2 => @past.file_at(@backup_moment(edit rng))
+    else => @past.fork(@backup_moment(edit rng), 1 + rng.below(3), edit rng)
+  }
+}
+
+// The file of a copy that was made at this moment, and then had up to this many other changes.
+fn Past.fork(self, moment: Int, most: Size, edit rng: Rng) -> List<u8> {
+  match self {
+    :own(changes) => file_after(changes[..moment] + workload.changes(most, 50, 4, edit rng))
+    :stranger(moments) => {
+      var forked = copy moments[moment]
+      for later in moments[moment + 1..].first_items(most) {
+        forked.change(later.stamp(), edit rng)
+      }
+
+      forked.file()
+    }
+  }
 }
 
 // Trees of one to five levels, with up to this many torn pages and this many stale ones.
@@ -46,11 +97,25 @@ fn own_trial(max_torn: Size, max_stale: Size, edit rng: Rng) -> Trial {
   for number in 0..aftermath.page_count() { file.extend(aftermath.page(number)) }
 
   // The change at index i has stamp i + 1.
-  surviving = (history + changes)[..newest_stamp(file)]
-  var truth = Database.new(4), true_file = List<u8>()
-  for change in surviving { truth.apply(change) }
-  for number in 0..truth.page_count() { true_file.extend(truth.encode(number)) }
-  Trial { file, victims: aftermath.victims, true_file, true_records: records_after(surviving) }
+  history.append(changes)
+  surviving = newest_stamp(file)
+  (true_file, true_records) =
+    (file_after(history[..surviving]), records_after(history[..surviving]))
+  Trial {
+    file,
+    victims: aftermath.victims,
+    true_file,
+    true_records,
+    past: :own(history),
+    surviving,
+  }
+}
+
+fn file_after(history: [Change]) -> List<u8> {
+  var truth = Database.new(4), file = List<u8>()
+  for change in history { truth.apply(change) }
+  for number in 0..truth.page_count() { file.extend(truth.encode(number)) }
+  file
 }
 
 fn records_after(history: [Change]) -> List<Record> {
@@ -85,9 +150,10 @@ fn strangers_trial(max_torn: Size, max_stale: Size, edit rng: Rng) -> Trial {
 
   while file.last_items(4096).all(byte => byte == 0) { file.truncate(file.size - 4096) }
   newest = newest_stamp(file)
-  truth = moments.first_where(moment => moment.stamp() == newest) else panic("a change made it")
+  surviving = moments.find_where(moment => moment.stamp() == newest) else panic("a change made it")
+  (true_file, true_records) = (moments[surviving].file(), copy moments[surviving].records)
   victims.sort_by(victim => victim.page)
-  Trial { file, victims, true_file: truth.file(), true_records: truth.records }
+  Trial { file, victims, true_file, true_records, past: :stranger(moments), surviving }
 }
 
 // One page at least is spared, since with none left it wouldn't be a tree file.

@@ -1,0 +1,58 @@
+// Opens an earlier copy of a damaged file, and refuses one that plainly isn't.
+import bitset { BitSet }
+import io
+import ./checker
+import ./page { Page }
+import ./report
+import ./tree_file { TreeFile }
+
+// Why a backup is the wrong one. The first that fits is given.
+pub type Mismatch = unhealthy | too_late(stamp: Int) | lacks_write(page: Int)
+
+pub type Backup {
+  pub readonly tree: TreeFile,
+  pub readonly stamp: Int,
+
+  // The pages that only it has. The rest are the same in the damaged file, and count as that one's.
+  pub readonly own_pages: BitSet,
+}
+
+pub fn accept(take tree: TreeFile, damaged: TreeFile) -> Backup {
+  claim never uses files except [files.read]
+
+  if not checker.diagnose(tree, report.brief).is_healthy() { fail Mismatch.unhealthy }
+  stamp = tree.intact_head(0).stamp
+  var backup = Backup { stamp, own_pages: copy tree.intact, tree }
+  if not (damaged.newest_stamp is some(newest) and newest >= stamp) {
+    backup.refuse(:too_late(stamp), damaged)
+  }
+
+  for number in damaged.intact.iter() {
+    match damaged.with_page(number, found => backup.compare(found)) {
+      :same => backup.own_pages.remove(number)
+      :another_version => {}
+      :lacking => backup.refuse(:lacks_write(number), damaged)
+    }
+  }
+
+  backup
+}
+
+// A file that's being written to can make a true backup look wrong, so that's ruled out first.
+pub fn Backup.refuse(self, mismatch: Mismatch, damaged: TreeFile) {
+  damaged.confirm_unchanged()
+  @tree.confirm_unchanged()
+  fail mismatch
+}
+
+// What the backup has in the place of an intact page of the damaged file.
+type Counterpart = same | another_version | lacking
+
+fn Backup.compare(self, found: Page) -> Counterpart fails io.Error {
+  if found.head.stamp > @stamp { return :another_version }
+  if not @tree.intact.has(found.head.number) { return :lacking }
+  @tree.with_page(found.head.number, kept => {
+    if kept.bytes == found.bytes { return Counterpart.same }
+    if kept.head.stamp > found.head.stamp { :another_version } else { :lacking }
+  })
+}
