@@ -2,7 +2,7 @@
 import bitset { BitSet }
 import io
 import ./checker
-import ./page { Page }
+import ./page { Link, Page }
 import ./report
 import ./tree_file { TreeFile }
 
@@ -36,6 +36,11 @@ pub fn accept(take tree: TreeFile, damaged: TreeFile) -> Backup {
   }
 
   backup
+}
+
+// Whether the page that the link expects is one that only the backup has.
+pub fn Backup.has_target(self, link: Link) -> Bool {
+  @own_pages.has(link.page) and link.matches(@tree.intact_head(link.page))
 }
 
 // A file that's being written to can make a true backup look wrong, so that's ruled out first.

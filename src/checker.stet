@@ -46,7 +46,11 @@ pub fn diagnose(tree: TreeFile, detail: Detail) -> Report {
   claim never uses files except [files.read]
 
   var marks = Marks {}
-  current = trace.current_pages(tree, (holder, link, target) => marks.add(holder, link, target))
+  current = trace.current_pages(
+    tree,
+    none,
+    (holder, link, target) => marks.add(holder, link, target),
+  ).in_file
   declared_page_count = if current.has(0) { tree.declared_page_count() } else { none }
   report = Report.new(tree.page_count(), detail)
   var checker = Checker { tree, current, declared_page_count, report }

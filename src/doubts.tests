@@ -2,6 +2,7 @@
 // in NOTES.md worked out a key at a time, and against what really happened.
 import random
 import system { FakeDisk }
+import ./backup { Mismatch }
 import ./forgeries
 import ./page { KeyRange }
 import ./plain { Place, Sheet, key_end }
@@ -14,6 +15,12 @@ with Fs, Disk, FileInfo, FileControl = FakeDisk.new()
 fn listed_doubts(file: [u8]) -> List<Doubtful> {
   Fs.files["damaged"] = copy file
   salvage.plan(tree_file.open("damaged")).doubtful
+}
+
+fn listed_with_backup(file: [u8], earlier: [u8]) -> List<Doubtful> {
+  (Fs.files["damaged"], Fs.files["backup"]) = (copy file, copy earlier)
+  damaged = tree_file.open("damaged")
+  salvage.plan(damaged, backup.accept(tree_file.open("backup"), damaged)).doubtful
 }
 
 fn overlap(a: Place, b: Place) -> Bool { a.low < b.high and b.low < a.high }
@@ -33,9 +40,10 @@ fn current_pages(sheets: [Sheet]) -> List<Sheet> {
   var current = sheets.filter(sheet => sheet.stamp == newest), done = 0
   while done < current.size {
     for pointer in copy current[done].pointers {
-      target = sheets.first_where(sheet => sheet.number == pointer.page) else continue
-      if target.stamp == pointer.stamp and target.place == pointer.place {
-        current.push_unique(target)
+      for target in sheets.filter(sheet => sheet.number == pointer.page) {
+        if target.stamp == pointer.stamp and target.place == pointer.place {
+          current.push_unique(target)
+        }
       }
     }
 
@@ -48,7 +56,7 @@ fn current_pages(sheets: [Sheet]) -> List<Sheet> {
 fn doubt_by_the_rules(sheets: [Sheet], current: [Sheet], key: Int) -> Doubt? {
   leaf = plain.latest_leaf(sheets, key) else return :lost
   rivals = sheets.filter(other => {
-    other.place.kind is :leaf and other.number != leaf.number and overlap(other.place, leaf.place)
+    other.place.kind is :leaf and other != leaf and overlap(other.place, leaf.place)
   })
 
   if rivals.any(rival => rival.stamp == leaf.stamp) { return :tied }
@@ -62,10 +70,18 @@ fn doubt_by_the_rules(sheets: [Sheet], current: [Sheet], key: Int) -> Doubt? {
   if is_shown_up { :outdated } else { :unconfirmed }
 }
 
-fn doubts_by_the_rules(file: [u8]) -> List<Doubtful> {
-  sheets = plain.intact_sheets(file)
+fn doubts_by_the_rules(file: [u8], earlier: [u8] = []) -> List<Doubtful> {
+  (own, sheets) = (plain.intact_sheets(file), plain.sheets_of_both(file, earlier))
   (current, starts) = (current_pages(sheets), run_starts(sheets))
-  words = starts.map(key => (key, doubt_by_the_rules(sheets, current, key)))
+  var words = starts.map(key => (key, doubt_by_the_rules(sheets, current, key)))
+  for edit word in words {
+    if word.1 is not none
+        and plain.latest_leaf(sheets, word.0) is some(leaf)
+        and not own.has(leaf) {
+      word.1 = :restored(plain.intact_sheets(earlier)[0].stamp)
+    }
+  }
+
   runs = words.chunks_by(word => word.1).map(run => run[0])
   var ranges = List<Doubtful>()
   for index, (low, word) in runs {
@@ -88,6 +104,24 @@ test "so they are in a forged file" (seed: u32) {
   var rng = random.new(seed), file = trial(each(Source.all), seed, 2, 6).file
   forgeries.forge(edit file, 8, edit rng)
   if plain.intact_sheets(file).size > 0 { expect listed_doubts(file) == doubts_by_the_rules(file) }
+}
+
+test "so they are with a true backup" (seed: u32) {
+  var rng = random.new(seed)
+  (max_torn, max_stale) = each((3, 4), (20, 60))
+  struck = trial(each(Source.all), seed, max_torn, max_stale)
+  earlier = struck.past.file_at(struck.backup_moment(edit rng))
+  expect listed_with_backup(struck.file, earlier) == doubts_by_the_rules(struck.file, earlier)
+}
+
+test "so they are with any backup that passes" (seed: u32) {
+  var rng = random.new(seed), struck = trial(each(Source.all), seed, 20, 20)
+  if each(false, true) { forgeries.forge(edit struck.file, 4, edit rng) }
+  for _ in 0..3 {
+    earlier = struck.any_backup(edit rng)
+    listed = listed_with_backup(struck.file, earlier) catch Mismatch(_) { continue }
+    expect listed == doubts_by_the_rules(struck.file, earlier)
+  }
 }
 
 // This knows nothing of how the doubts are found. It follows each key down the true tree.

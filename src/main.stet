@@ -123,9 +123,9 @@ fn rebuild(path: Path, out: Path) -> u8 {
   var record_count = 0
   output.save_new(out, :owner_only, (edit writer) => {
     // The new file shows no sign of its doubts, so it mustn't exist until they've been listed.
-    for range in plan.doubtful { Console.print("{range.keys}: {range.doubt.text}") }
+    for range in plan.doubtful { Console.print("{range.keys}: {range.doubt.text()}") }
     confirm_printed()
-    record_count = plan.write(tree, edit writer)
+    record_count = plan.write(tree, none, edit writer).records
   })
 
   as_of = if tree.newest_stamp is some(stamp) { " as of stamp {stamp}" } else { "" }

@@ -1,8 +1,8 @@
 // Settles which page has each key, where the ranges of several overlap.
-import bitset { BitSet }
+import ./origin { Origin, PageSet }
 import ./page { KeyRange, PageNumber, key_end }
 
-pub data Contender { keys: KeyRange, stamp: Int, page: PageNumber }
+pub data Contender { keys: KeyRange, stamp: Int, page: PageNumber, origin: Origin = :file }
 
 // A run of keys with one winner, or with none if nothing claims them.
 pub data Span { keys: KeyRange, winner: Contender? }
@@ -28,17 +28,17 @@ pub fn touching(spans: [Span], keys: KeyRange) -> [Span] {
 }
 
 // Returns the pages that overlap another with the same stamp. It reorders the list.
-pub fn tied_pages(edit contenders: [Contender]) -> BitSet {
+pub fn tied_pages(edit contenders: [Contender]) -> PageSet {
   claim is_permutation(contenders, old contenders)
 
   contenders.sort_by_int(contender => contender.keys.low)
   contenders.sort_by_int(contender => contender.stamp)
-  var tied = BitSet.new(), furthest: Contender? = none
+  var tied = PageSet {}, furthest: Contender? = none
   for contender in contenders {
     if furthest is some(rival) and rival.stamp == contender.stamp {
       if contender.keys.low < rival.keys.high {
-        tied.add(rival.page)
-        tied.add(contender.page)
+        tied.add(rival.origin, rival.page)
+        tied.add(contender.origin, contender.page)
       }
 
       if contender.keys.high <= rival.keys.high { continue }

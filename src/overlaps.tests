@@ -48,5 +48,5 @@ test "the tied pages are those that a plain search finds" (drawn: List<(Small, S
       and b.keys.low < a.keys.high
   }))
 
-  expect tied_pages(edit contenders).list() == expected.map(each => Size(each.page))
+  expect tied_pages(edit contenders).in_file.list() == expected.map(each => Size(each.page))
 }

@@ -89,6 +89,12 @@ pub fn intact_sheets(file: [u8]) -> List<Sheet> {
   List.filled_by(file.size / 4096, number => intact_sheet(file, number)).filter_map(sheet => sheet)
 }
 
+// The intact pages of a file, and then those that only its backup has.
+pub fn sheets_of_both(file: [u8], backup: [u8]) -> List<Sheet> {
+  own = intact_sheets(file)
+  own + intact_sheets(backup).filter(sheet => not own.has(sheet))
+}
+
 // Of the leaves that claim the key, the one with the latest stamp, and then the lowest number.
 pub fn latest_leaf(sheets: [Sheet], key: Int) -> Sheet? {
   sheets

@@ -1,18 +1,25 @@
 // Chooses the leaves to rebuild a file from, and says which keys are in doubt.
 import bitset { BitSet }
 import file_changes { Writer }
+import ./backup { Backup }
 import ./builder
 import ./layout { page_of }
+import ./origin { Origin, PageSet }
 import ./overlaps { Contender, Span }
 import ./page { KeyRange }
 import ./trace
 import ./tree_file { TreeFile }
 
-pub table Doubt | text: Str {
-  lost          | "lost (no intact leaf claims them)"
-  tied          | "tied (taken from one of two leaves with the same stamp)"
-  outdated      | "outdated (taken from a leaf that missed a later write)"
-  unconfirmed   | "unconfirmed (taken from a leaf that no current page vouches for)"
+pub type Doubt = lost | tied | outdated | unconfirmed | restored(as_of: Int)
+
+pub fn Doubt.text(self) -> Text {
+  match self {
+    :lost => "lost (no intact leaf claims them)"
+    :tied => "tied (taken from one of two leaves with the same stamp)"
+    :outdated => "outdated (taken from a leaf that missed a later write)"
+    :unconfirmed => "unconfirmed (taken from a leaf that no current page vouches for)"
+    :restored(stamp) => "restored (taken from the backup, as of stamp {stamp})"
+  }
 }
 
 pub data Doubtful { keys: KeyRange, doubt: Doubt }
@@ -22,12 +29,17 @@ pub type Plan {
   pub readonly doubtful: List<Doubtful>,  // In key order.
 }
 
+// How many records a fresh file has, and how many of those are from leaves that only the backup
+// has.
+pub data Tally { records: Int, from_backup: Int }
+
 // What's known about whether each leaf is the database's last word on its keys.
 type Evidence {
-  current: BitSet,
-  tied: BitSet,
-  behind: BitSet,           // The pages that are older than some link to them expects.
-  lost_writes: List<Span>,  // The leaves that an intact page names, but that aren't there.
+  current: PageSet,
+  tied: PageSet,
+  behind: BitSet,           // The file's pages that are older than some link to them expects.
+  lost_writes: List<Span>,  // The leaves that an intact page names, but that aren't in the file.
+  backup_stamp: Int?,
 }
 
 // The spans cover every key, and each has the leaf that wins its keys in a file with these
@@ -58,7 +70,7 @@ spec fn is_given_up(spans: [Span], key: Int) -> Bool {
   }
 }
 
-pub fn plan(tree: TreeFile) -> Plan {
+pub fn plan(tree: TreeFile, earlier: Backup? = none) -> Plan {
   claim never uses files except [files.read]
   claim every contents: List<u8> {
     if succeeds and tree.holds(contents) and tree.knows_leaves(contents) { result.is_for(contents) }
@@ -74,9 +86,10 @@ pub fn plan(tree: TreeFile) -> Plan {
     }
   }
 
-  var leaves = intact_leaves(tree)
+  var leaves = intact_leaves(tree, :file)
+  if earlier is some(backup) { leaves.append(own_leaves(backup)) }
   var behind = BitSet.new(), lost_writes = List<Contender>()
-  current = trace.current_pages(tree, (_, link, target) => {
+  current = trace.current_pages(tree, earlier, (_, link, target) => {
     if target is some(found) and found.stamp < link.stamp { behind.add(link.page) }
     is_there = target is some(head) and link.matches(head)
     if not is_there and link.role is :node(0, keys) {
@@ -85,13 +98,24 @@ pub fn plan(tree: TreeFile) -> Plan {
   })
 
   tied = overlaps.tied_pages(edit leaves)
-  evidence = Evidence { current, tied, behind, lost_writes: overlaps.settle(lost_writes) }
+  evidence = Evidence {
+    current,
+    tied,
+    behind,
+    lost_writes: overlaps.settle(lost_writes),
+    backup_stamp: earlier?.stamp,
+  }
+
   spans = overlaps.settle(leaves)
   doubtful = doubtful_ranges(spans, evidence)
   Plan { spans, doubtful }
 }
 
-fn intact_leaves(tree: TreeFile) -> List<Contender> {
+fn own_leaves(backup: Backup) -> List<Contender> {
+  intact_leaves(backup.tree, :backup).filter(leaf => backup.own_pages.has(leaf.page))
+}
+
+fn intact_leaves(tree: TreeFile, origin: Origin) -> List<Contender> {
   claim every contents: List<u8> {
     if succeeds and tree.holds(contents) and tree.knows_leaves(contents) {
       are_leaves_below(result, tree.page_count(), contents)
@@ -107,7 +131,7 @@ fn intact_leaves(tree: TreeFile) -> List<Contender> {
     }
 
     if tree.head(number) is some(head) and head.role is :node(0, keys) {
-      leaves.push(Contender { keys, stamp: head.stamp, page: number })
+      leaves.push(Contender { keys, stamp: head.stamp, page: number, origin })
     }
   }
 
@@ -129,8 +153,8 @@ spec fn are_leaves_below(leaves: [Contender], end: Int, contents: [u8]) -> Bool 
     }
 }
 
-// Writes the fresh file, and returns how many records it has.
-pub fn Plan.write(self, tree: TreeFile, edit out: Writer) -> Int {
+// Writes the fresh file, from the files that the plan was made for.
+pub fn Plan.write(self, tree: TreeFile, earlier: Backup?, edit out: Writer) -> Tally {
   claim every contents: List<u8> {
     if succeeds and tree.holds(contents) and @is_for(contents) {
       every record: layout.Record {
@@ -139,7 +163,7 @@ pub fn Plan.write(self, tree: TreeFile, edit out: Writer) -> Int {
     }
   }
 
-  var fresh = builder.start(edit out)
+  var fresh = builder.start(edit out), from_backup = 0
   for done, span in @spans {
     invariant every contents: List<u8> {
       if tree.holds(contents) and @is_for(contents) {
@@ -152,15 +176,23 @@ pub fn Plan.write(self, tree: TreeFile, edit out: Writer) -> Int {
       }
     }
 
-    if span.winner is some(leaf) {
-      tree.with_page(leaf.page, source => fresh.copy_records(source, span.keys, edit out))
+    leaf = span.winner else continue
+    match leaf.origin {
+      :file => tree.with_page(leaf.page, source => fresh.copy_records(source, span.keys, edit out))
+      :backup => {
+        backup = earlier else panic("the plan was made with a backup")
+        count_before = fresh.record_count
+        backup.tree.with_page(leaf.page, source => fresh.copy_records(source, span.keys, edit out))
+        from_backup += fresh.record_count - count_before
+      }
     }
   }
 
-  record_count = fresh.record_count
+  tally = Tally { records: fresh.record_count, from_backup }
   fresh.finish(edit out)
   tree.confirm_unchanged()
-  record_count
+  if earlier is some(backup) { backup.tree.confirm_unchanged() }
+  tally
 }
 
 fn doubtful_ranges(spans: [Span], evidence: Evidence) -> List<Doubtful> {
@@ -185,11 +217,14 @@ fn Evidence.doubt_about(self, span: Span) -> Doubt? {
   claim (result == :lost) == (span.winner is none)
 
   leaf = span.winner else return :lost
-  if @tied.has(leaf.page) { return :tied }
+  is_tied = @tied.has(leaf.origin, leaf.page)
 
   // If a later leaf has taken some of its keys, then this one should have been written too.
-  if span.keys != leaf.keys { return :outdated }
-  if @current.has(leaf.page) { return none }
+  is_overtaken = span.keys != leaf.keys
+  if @current.has(leaf.origin, leaf.page) and not is_tied and not is_overtaken { return none }
+  if leaf.origin is :backup { return :restored(@backup_stamp else panic("it has a leaf")) }
+  if is_tied { return :tied }
+  if is_overtaken { return :outdated }
   is_superseded = overlaps.touching(@lost_writes, leaf.keys)
     .any(lost => lost.winner is some(write) and write.stamp > leaf.stamp)
   if is_superseded or @behind.has(leaf.page) { :outdated } else { :unconfirmed }

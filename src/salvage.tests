@@ -8,26 +8,36 @@ import ./page { Head, key_end }
 import ./plain { Record }
 import ./records
 import ./report
-import ./samples { branch, file_with, file_with_torn, forged, leaf, middle_leaf, node }
+import ./samples {
+  branch, earlier_file, file_with, file_with_torn, forged, leaf, middle_leaf, node,
+}
 import ./trials { Source, trial }
 
 with Fs, Disk, FileInfo, FileControl = FakeDisk.new()
 
-data Rebuilt { records: List<Record>, doubtful: List<Doubtful> }
+data Rebuilt { records: List<Record>, doubtful: List<Doubtful>, from_backup: Int = 0 }
 
 // Also checks that the fresh file is healthy.
-fn rebuild(bytes: [u8]) -> Rebuilt {
+fn rebuild(bytes: [u8], backup_bytes: [u8]? = none) -> Rebuilt {
   Fs.files["damaged"] = copy bytes
   damaged = tree_file.open("damaged")
-  chosen = plan(damaged)
-  file_changes.save_by_writer("fresh", true, (edit out) => { _ = chosen.write(damaged, edit out) })
+  var earlier: Backup? = none, tally = Tally { records: 0, from_backup: 0 }
+  if backup_bytes is some(kept) {
+    Fs.files["backup"] = copy kept
+    earlier = backup.accept(tree_file.open("backup"), damaged)
+  }
+
+  chosen = plan(damaged, earlier)
+  file_changes.save_by_writer("fresh", true, (edit out) => {
+    tally = chosen.write(damaged, earlier, edit out)
+  })
 
   fresh = tree_file.open("fresh")
   expect checker.diagnose(fresh, report.full).is_healthy()
   var found = List<Record>()
   records.each(fresh, (key, value) => found.push(Record { key, value: copy value }))
-  expect plain.walk(io.read("fresh")) == found
-  Rebuilt { records: found, doubtful: chosen.doubtful }
+  expect plain.walk(io.read("fresh")) == found and tally.records == found.size
+  Rebuilt { records: found, doubtful: chosen.doubtful, from_backup: tally.from_backup }
 }
 
 fn Rebuilt.keys(self) -> List<Int> { @records.map(record => record.key) }
@@ -99,9 +109,46 @@ test "of two leaves with one stamp, the first wins and is doubted" {
     and rebuilt.doubtful == [doubtful(100, 200, :tied)]
 }
 
+test "a destroyed leaf comes back from the backup, with no doubt if it's just the right version" {
+  backup = earlier_file(8, [110, 150])
+  exact = rebuild(file_with_torn([1]), backup)
+  expect exact.keys() == [10, 20, 110, 120, 210] and exact.doubtful == [] and exact.from_backup == 2
+  older = rebuild(file_with_torn([2]), backup)
+  expect older.keys() == [10, 20, 110, 150, 210] and older.from_backup == 2
+  expect older.doubtful == [doubtful(100, 200, :restored(8))]
+}
+
+test "the backup neither brings back a deleted key, nor is counted for a page that's in both" {
+  rebuilt = rebuild(file_with([]), earlier_file(8, [110, 150]))
+  expect rebuilt == rebuild(file_with([]))
+}
+
+test "a destroyed branch that the backup has vouches for the pages under it" {
+  torn = each([4], [0, 4])
+  expect rebuild(file_with_torn(torn), file_with([])) == rebuild(file_with([]))
+}
+
+test "restored ranges join, and have the backup's stamp and not their leaves'" {
+  rebuilt = rebuild(file_with_torn([1, 2, 4]), earlier_file(6, [150]))
+  expect rebuilt.keys() == [10, 20, 150, 210] and rebuilt.from_backup == 3
+  expect rebuilt.doubtful == [doubtful(0, 200, :restored(8)), doubtful(200, key_end, :unconfirmed)]
+}
+
+test "a stale leaf loses to a later one in the backup, and beats an earlier one" {
+  stale = file_with([(2, leaf(Head { ..middle_leaf, stamp: 4 }, [130]))])
+  rebuilt = rebuild(stale, earlier_file(6, [150]))
+  expect rebuilt.keys() == [10, 20, 150, 210]
+    and rebuilt.doubtful == [doubtful(100, 200, :restored(8))]
+
+  root = Head { number: 4, stamp: 10, role: node(1, 0, key_end) }
+  later = file_with([(4, branch(root, [(0, 1, 5), (100, 2, 10), (200, 3, 7)]))])
+  kept = rebuild(later, earlier_file(6, [150]))
+  expect kept.keys() == [10, 20, 110, 120, 210] and kept.doubtful == [doubtful(100, 200, :outdated)]
+}
+
 // The rest compare with plain models, which read the bytes as FORMAT.md says to.
-fn latest_records(file: [u8]) -> List<Record> {
-  sheets = plain.intact_sheets(file)
+fn latest_records(file: [u8], earlier: [u8] = []) -> List<Record> {
+  sheets = plain.sheets_of_both(file, earlier)
   sheets
     .flat_map(leaf => leaf.records.filter(record => plain.latest_leaf(sheets, record.key) == leaf))
     .sorted_by(record => record.key)
@@ -122,6 +169,37 @@ test "each record is the latest that passed a checksum, and right unless it's do
   expect rebuilt.records == latest_records(struck.file)
   expect undoubted(rebuilt.records, rebuilt.doubtful)
     == undoubted(struck.true_records, rebuilt.doubtful)
+}
+
+test "with a true backup, no key is lost or older than it, and each is right unless it's doubted" (
+  seed: u32,
+  is_heavy: Bool,
+) {
+  var rng = random.new(seed)
+  (max_torn, max_stale) = if is_heavy { (20, 60) } else { (3, 4) }
+  struck = trial(each(Source.all), seed, max_torn, max_stale)
+  moment = struck.backup_moment(edit rng)
+  earlier = struck.past.file_at(moment)
+  rebuilt = rebuild(struck.file, earlier)
+  expect rebuilt.records == latest_records(struck.file, earlier)
+  expect rebuilt.from_backup == count_from_backup(struck.file, earlier)
+  expect not rebuilt.doubtful.any(range => range.doubt is :lost | :tied)
+  expect undoubted(rebuilt.records, rebuilt.doubtful)
+    == undoubted(struck.true_records, rebuilt.doubtful)
+
+  // A key that's missing has to have been missing at some moment too.
+  since = List.filled_by(struck.surviving + 1 - moment, at => struck.past.records_at(moment + at))
+  for key in Set.of((since[0] + rebuilt.records).map(record => record.key)) {
+    found = rebuilt.records.first_where(record => record.key == key)
+    expect since.any(held => held.first_where(record => record.key == key) == found)
+  }
+}
+
+fn count_from_backup(file: [u8], earlier: [u8]) -> Int {
+  (own, both) = (plain.intact_sheets(file), plain.sheets_of_both(file, earlier))
+  latest_records(file, earlier).count(record => {
+    plain.latest_leaf(both, record.key) is some(leaf) and not own.has(leaf)
+  })
 }
 
 fn undoubted(all: [Record], ranges: [Doubtful]) -> List<Record> {
@@ -157,7 +235,7 @@ test "a leaf that goes bad after it was chosen isn't copied" {
   chosen = plan(damaged)
   io.open_to_write("damaged").write_at(2 * 4096 + 60, "?")
   expect file_changes.save_by_writer("fresh", true, (edit out) => {
-    _ = chosen.write(damaged, edit out)
+    _ = chosen.write(damaged, none, edit out)
   }) fails io.Error { reason: :changed, .. }
 
   expect not io.exists("fresh")

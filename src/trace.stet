@@ -1,34 +1,64 @@
 // Finds the pages that are known to be current, which means that they hold what the database had in
 // them at the newest stamp in the file. A page with that stamp is current. So is any page that a
 // current one links to, if it's just as the link expects. That works even if the header is lost.
-import bitset { BitSet }
+// A backup's pages count as the file's own do.
 import io
+import ./backup { Backup }
+import ./origin { Origin, PageSet }
 import ./page { Head, Link }
 import ./tree_file { TreeFile }
 
 // Calls visit once for each link of an intact page, with the number of the page that holds it, and
-// the head of its target if that's intact. In a healthy file, the leaves come in key order.
-pub fn current_pages(tree: TreeFile, visit: fn(Int, Link, Head?)) -> BitSet fails io.Error {
-  var current = BitSet.new(), to_follow = List<(Int, Link)>()
+// the head of its target in `tree` if that's intact. In a healthy file, the leaves come in key
+// order.
+pub fn current_pages(tree: TreeFile, earlier: Backup?, visit: fn(Int, Link, Head?)) -> PageSet
+    fails io.Error {
+  var walk = Walk {}
   for start in tree.newest_pages() {
-    if current.add(start) { push_links(tree, start, edit to_follow) }
-    while to_follow.pop() is some((holder, link)) {
-      target = tree.head(link.page)
-      visit(holder, link, target)
-      if target is some(head) and link.matches(head) and current.add(link.page) {
-        if not head.role.is_leaf() { push_links(tree, link.page, edit to_follow) }
-      }
+    walk.reach(tree, :file, start)
+    walk.follow_links(tree, earlier, visit)
+  }
+
+  if earlier is some(backup) {
+    // If it has the newest stamp, then its header does, and leads to all its other pages.
+    if backup.stamp == tree.newest_stamp and backup.own_pages.has(0) {
+      walk.reach(backup.tree, :backup, 0)
+      walk.follow_links(tree, earlier, visit)
+    }
+
+    for holder in backup.own_pages.iter() {
+      if not walk.current.in_backup.has(holder) { visit_links(backup.tree, holder, tree, visit) }
     }
   }
 
   for holder in tree.intact.iter() {
-    if current.has(holder) or tree.intact_head(holder).role.is_leaf() { continue }
-    for link in tree.links(holder) { visit(holder, link, tree.head(link.page)) }
+    if not walk.current.in_file.has(holder) { visit_links(tree, holder, tree, visit) }
   }
 
-  current
+  walk.current
 }
 
-fn push_links(tree: TreeFile, holder: Int, edit to_follow: List<(Int, Link)>) {
-  for link in reverse tree.links(holder) { to_follow.push((holder, link)) }
+type Walk { current: PageSet = PageSet {}, to_follow: List<(Int, Link)> = [] }
+
+fn Walk.reach(edit self, source: TreeFile, origin: Origin, number: Size, is_leaf: Bool = false) {
+  if @current.add(origin, number) and not is_leaf {
+    for link in reverse source.links(number) { @to_follow.push((number, link)) }
+  }
+}
+
+fn Walk.follow_links(edit self, tree: TreeFile, earlier: Backup?, visit: fn(Int, Link, Head?)) {
+  while @to_follow.pop() is some((holder, link)) {
+    target = tree.head(link.page)
+    visit(holder, link, target)
+    if target is some(head) and link.matches(head) {
+      @reach(tree, :file, link.page, link.role.is_leaf())
+    } else if earlier is some(backup) and backup.has_target(link) {
+      @reach(backup.tree, :backup, link.page, link.role.is_leaf())
+    }
+  }
+}
+
+fn visit_links(source: TreeFile, holder: Int, tree: TreeFile, visit: fn(Int, Link, Head?)) {
+  if source.intact_head(holder).role.is_leaf() { return }
+  for link in source.links(holder) { visit(holder, link, tree.head(link.page)) }
 }

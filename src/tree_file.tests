@@ -57,7 +57,7 @@ test "whatever is written to an open file, each job refuses it" (seed: u32) {
 fn rebuild(tree: TreeFile) { write(tree, salvage.plan(tree)) }
 
 fn write(tree: TreeFile, plan: salvage.Plan) {
-  output.save_new("fresh", :owner_only, (edit out) => { _ = plan.write(tree, edit out) })
+  output.save_new("fresh", :owner_only, (edit out) => { _ = plan.write(tree, none, edit out) })
 }
 
 fn dump(tree: TreeFile) {

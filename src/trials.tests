@@ -38,6 +38,13 @@ pub fn Past.file_at(self, moment: Int) -> List<u8> {
   }
 }
 
+pub fn Past.records_at(self, moment: Int) -> List<Record> {
+  match self {
+    :own(changes) => records_after(changes[..moment])
+    :stranger(moments) => copy moments[moment].records
+  }
+}
+
 // A true backup. It's often a recent one, and may have the very stamp that survives.
 pub fn Trial.backup_moment(self, edit rng: Rng) -> Int {
   @surviving - rng.below(min(if rng.chance(0.5) { 4 } else { 100 }, @surviving) + 1)
