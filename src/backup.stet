@@ -6,8 +6,24 @@ import ./page { Link, Page }
 import ./report
 import ./tree_file { TreeFile }
 
-// Why a backup is the wrong one. The first that fits is given.
-pub type Mismatch = unhealthy | too_late(stamp: Int) | lacks_write(page: Int)
+// Why a backup is the wrong one. The first that fits is given. Salvage looks for the last, since it
+// depends on which leaves can be trusted.
+pub type Mismatch =
+  | unhealthy
+  | too_late(stamp: Int)
+  | lacks_write(page: Int)
+  | contradicts(trusted: Int, rival: Int)  // A leaf of the file, and one of the backup.
+
+pub fn Mismatch.text(self) -> Text {
+  match self {
+    :unhealthy => "it isn't healthy"
+    :too_late(stamp) => "no intact page of the file to rebuild is as late as its stamp, {stamp}, "
+      + "so it may be the best copy that you have"
+    :lacks_write(number) => "it lacks a write to page {number} that it should have"
+    :contradicts(trusted, rival) => "page {trusted} can be trusted without it, "
+      + "but its own page {rival} claims some of the same keys, with a stamp as late or later"
+  }
+}
 
 pub type Backup {
   pub readonly tree: TreeFile,

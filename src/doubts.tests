@@ -114,14 +114,35 @@ test "so they are with a true backup" (seed: u32) {
   expect listed_with_backup(struck.file, earlier) == doubts_by_the_rules(struck.file, earlier)
 }
 
-test "so they are with any backup that passes" (seed: u32) {
+test "so they are with any other backup, unless it contradicts a trusted leaf" (seed: u32) {
   var rng = random.new(seed), struck = trial(each(Source.all), seed, 20, 20)
   if each(false, true) { forgeries.forge(edit struck.file, 4, edit rng) }
   for _ in 0..3 {
     earlier = struck.any_backup(edit rng)
-    listed = listed_with_backup(struck.file, earlier) catch Mismatch(_) { continue }
+    listed = listed_with_backup(struck.file, earlier) catch Mismatch(why) {
+      if why is :contradicts(_, _) { expect why == first_contradiction(struck.file, earlier) }
+      continue
+    }
+
+    expect first_contradiction(struck.file, earlier) is none
     expect listed == doubts_by_the_rules(struck.file, earlier)
   }
+}
+
+fn first_contradiction(file: [u8], earlier: [u8]) -> Mismatch? {
+  own = plain.intact_sheets(file)
+  current = current_pages(own)
+  spares = plain.intact_sheets(earlier)
+    .filter(sheet => sheet.place.kind is :leaf and not own.has(sheet))
+    .sorted_by(sheet => sheet.place.low)
+  for key in run_starts(own).filter(key => doubt_by_the_rules(own, current, key) is none) {
+    leaf = plain.latest_leaf(own, key) else panic("it isn't lost")
+    rival = spares.first_where(it => overlap(it.place, leaf.place) and it.stamp >= leaf.stamp)
+      else continue
+    return :contradicts(leaf.number, rival.number)
+  }
+
+  none
 }
 
 // This knows nothing of how the doubts are found. It follows each key down the true tree.

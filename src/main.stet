@@ -4,6 +4,7 @@ import file_changes
 import io
 import random
 import system { Disk }
+import ./backup { Mismatch }
 import ./builder
 import ./checker
 import ./database { Fanout }
@@ -173,6 +174,7 @@ fn main() -> u8 {
       Unusable(:too_many_pages) => "that file has more pages than a tree file can number"
       UnfinishedName(_) =>
         "a save may remove a file with that name as unfinished, so rename it first"
+      Mismatch(why) => "wrong backup: {why.text()}"
       TooFewWrites(failure) =>
         "the changes wrote only {failure.pages_written} pages, so raise --changes or damage fewer"
     }

@@ -1,7 +1,7 @@
 // Chooses the leaves to rebuild a file from, and says which keys are in doubt.
 import bitset { BitSet }
 import file_changes { Writer }
-import ./backup { Backup }
+import ./backup { Backup, Mismatch }
 import ./builder
 import ./layout { page_of }
 import ./origin { Origin, PageSet }
@@ -87,7 +87,43 @@ pub fn plan(tree: TreeFile, earlier: Backup? = none) -> Plan {
   }
 
   var leaves = intact_leaves(tree, :file)
-  if earlier is some(backup) { leaves.append(own_leaves(backup)) }
+  if earlier is some(backup) {
+    spares = own_leaves(backup)
+    if find_contradiction(tree, leaves, spares) is some(mismatch) { backup.refuse(mismatch, tree) }
+    leaves.append(spares)
+  }
+
+  evidence = gather_evidence(tree, earlier, edit leaves)
+  spans = overlaps.settle(leaves)
+  doubtful = doubtful_ranges(spans, evidence)
+  Plan { spans, doubtful }
+}
+
+// Looks for a leaf that the file alone would trust, and that one of the backup's would beat or tie.
+fn find_contradiction(
+  tree: TreeFile,
+  take leaves: List<Contender>,
+  spares: [Contender],
+) -> Mismatch? {
+  alone = gather_evidence(tree, none, edit leaves)
+
+  // A healthy file's leaves don't overlap, so each of these wins all its keys.
+  rivals = overlaps.settle(copy spares)
+  for span in overlaps.settle(leaves) {
+    leaf = span.winner else continue
+    if alone.doubt_about(span) is not none { continue }
+    for overlap in overlaps.touching(rivals, leaf.keys) {
+      if overlap.winner is some(rival) and rival.stamp >= leaf.stamp {
+        return :contradicts(trusted: leaf.page, rival: rival.page)
+      }
+    }
+  }
+
+  none
+}
+
+// It reorders the leaves.
+fn gather_evidence(tree: TreeFile, earlier: Backup?, edit leaves: [Contender]) -> Evidence {
   var behind = BitSet.new(), lost_writes = List<Contender>()
   current = trace.current_pages(tree, earlier, (_, link, target) => {
     if target is some(found) and found.stamp < link.stamp { behind.add(link.page) }
@@ -97,18 +133,13 @@ pub fn plan(tree: TreeFile, earlier: Backup? = none) -> Plan {
     }
   })
 
-  tied = overlaps.tied_pages(edit leaves)
-  evidence = Evidence {
+  Evidence {
     current,
-    tied,
+    tied: overlaps.tied_pages(edit leaves),
     behind,
     lost_writes: overlaps.settle(lost_writes),
     backup_stamp: earlier?.stamp,
   }
-
-  spans = overlaps.settle(leaves)
-  doubtful = doubtful_ranges(spans, evidence)
-  Plan { spans, doubtful }
 }
 
 fn own_leaves(backup: Backup) -> List<Contender> {

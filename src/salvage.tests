@@ -146,6 +146,34 @@ test "a stale leaf loses to a later one in the backup, and beats an earlier one"
   expect kept.keys() == [10, 20, 110, 120, 210] and kept.doubtful == [doubtful(100, 200, :outdated)]
 }
 
+// The backup's stamp is 8, and its leaf 2 has stamp 6.
+test "a backup is refused if it would beat or tie with a trusted leaf" {
+  stamp = each(5, 6, 7)
+  root = Head { number: 4, stamp: 9, role: node(1, 0, key_end) }
+  var file = file_with([
+    (4, branch(root, [(0, 1, 5), (100, 6, stamp), (200, 3, 7)])),
+    (6, leaf(Head { ..middle_leaf, number: 6, stamp }, [130])),
+  ])
+  file[2 * 4096] ^= 1
+
+  // The backup has since freed the trusted leaf's page, so it lacks no write.
+  var earlier = earlier_file(6, [150])
+  for (number, stamp_at) in [(0, 64), (5, 24), (5, 52), (6, 24)] {
+    edit bytes = earlier[number * 4096..(number + 1) * 4096]
+    bytes.copy_from(forged(bytes, stamp_at, [8]))
+  }
+
+  if stamp == 7 {
+    expect rebuild(file, earlier) == rebuild(file)
+  } else {
+    expect rebuild(file, earlier) fails Mismatch.contradicts(6, 2)
+  }
+
+  // Under a torn root, that leaf isn't trusted, and a tie goes to the lower page.
+  file[4 * 4096] ^= 1
+  expect rebuild(file, earlier).keys() == [10, 20, if stamp == 7 { 130 } else { 150 }, 210]
+}
+
 // The rest compare with plain models, which read the bytes as FORMAT.md says to.
 fn latest_records(file: [u8], earlier: [u8] = []) -> List<Record> {
   sheets = plain.sheets_of_both(file, earlier)
@@ -193,6 +221,27 @@ test "with a true backup, no key is lost or older than it, and each is right unl
     found = rebuilt.records.first_where(record => record.key == key)
     expect since.any(held => held.first_where(record => record.key == key) == found)
   }
+}
+
+test "no backup changes or casts doubt on a key that's trusted without it" (seed: u32) {
+  var rng = random.new(seed), struck = trial(each(Source.all), seed, 20, 20)
+  if each(false, true) { forgeries.forge(edit struck.file, 4, edit rng) }
+  alone = rebuild(struck.file)
+  for _ in 0..3 {
+    earlier = struck.any_backup(edit rng)
+    helped = rebuild(struck.file, earlier) catch Mismatch(_) { continue }
+    expect undoubted(helped.records, alone.doubtful) == undoubted(alone.records, alone.doubtful)
+    for range in helped.doubtful {
+      expect alone.doubtful.sum(other => shared_keys(range, other)) == shared_keys(range, range)
+    }
+
+    expect helped.records == latest_records(struck.file, earlier)
+    expect helped.from_backup == count_from_backup(struck.file, earlier)
+  }
+}
+
+fn shared_keys(a: Doubtful, b: Doubtful) -> Int {
+  max(min(a.keys.high, b.keys.high) - max(a.keys.low, b.keys.low), 0)
 }
 
 fn count_from_backup(file: [u8], earlier: [u8]) -> Int {
