@@ -65,8 +65,8 @@
      the lowest such page.
   4. A leaf that the file alone would trust is overlapped by a leaf that only the backup has, whose
      stamp is as late or later. The message names both pages, for the lowest such keys.
-- With `--backup`, a message about either file names it, and one about the backup calls it that. If
-  the file changed while it was being read, that's reported in place of reasons 2 to 4.
+- With `--backup`, any other refusal of either file names that file. If one of them changed while it
+  was being read, that's reported in place of reasons 2 to 4.
 - `rebuild` may need memory for each page of the file and of the backup, but holds neither whole.
 - `rebuild` lists the doubtful ranges before it writes the file. If it can't print them all, as on a
   full disk or after `| head`, it makes no file.

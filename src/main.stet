@@ -4,7 +4,7 @@ import file_changes
 import io
 import random
 import system { Disk }
-import ./backup { Mismatch }
+import ./backup { Backup, Mismatch }
 import ./builder
 import ./checker
 import ./database { Fanout }
@@ -14,7 +14,7 @@ import ./power_failure { TooFewWrites }
 import ./records
 import ./report
 import ./salvage
-import ./tree_file { Unusable }
+import ./tree_file { TreeFile, Unusable }
 import ./workload
 
 // The only file that the program changes is a draft, which can't replace anything, and gets its
@@ -60,18 +60,25 @@ data Check {
 }
 
 data Rebuild {
-  out: cli.File,  // the new file
+  out: cli.File,      // the new file
+  backup: cli.File?,  // an earlier copy of the same database's file, to fill the holes from
 }
 
 // Few enough that the pages can all be numbered.
 type Count = Int where 0 <= it <= 1_000_000_000
 
 Command is cli.Cli
-Rebuild is cli.Cli { out as "-o --out FILE" }
+Rebuild is cli.Cli { out as "-o --out FILE", backup as "--backup OLD" }
 Make is cli.Cli { out as "-o --out FILE" }
 
 // The bytes of a value that dump prints as they are.
 const printable = ascii_set_where(c => c is ' '..='~' and c != '%')
+
+const unfinished_name_text =
+  "a save may remove a file with that name as unfinished, so rename it first"
+
+// The file to rebuild or its backup can't be used, and the message says which.
+data Refused { message: Text }
 
 const success: u8 = 0
 const damage_found: u8 = 1
@@ -98,7 +105,7 @@ fn check_file(path: Path, options: Check) -> u8 {
   if found.is_healthy() { success } else { damage_found }
 }
 
-fn rebuild(path: Path, out: Path) -> u8 {
+fn rebuild(path: Path, out: Path, backup_path: Path? = none) -> u8 {
   // The new file's pages have every record of the leaf that wins that record's key, and no other.
   claim every contents: List<u8> {
     if succeeds and io.holds(path.display(), contents) {
@@ -118,21 +125,47 @@ fn rebuild(path: Path, out: Path) -> u8 {
   // The new file is its owner's alone from the start, and nothing in the program can change a mode.
   claim before Disk.draft(_, _, _, mode) { mode == 0o600 }
 
-  tree = tree_file.open(path)
-  output.refuse_if_removable(path)
-  plan = salvage.plan(tree)
-  var record_count = 0
+  (tree, earlier) = open_inputs(path, backup_path)
+  plan = salvage.plan(tree, earlier)
+  var tally = salvage.Tally { records: 0, from_backup: 0 }
   output.save_new(out, :owner_only, (edit writer) => {
     // The new file shows no sign of its doubts, so it mustn't exist until they've been listed.
     for range in plan.doubtful { Console.print("{range.keys}: {range.doubt.text()}") }
     confirm_printed()
-    record_count = plan.write(tree, none, edit writer).records
+    tally = plan.write(tree, earlier, edit writer)
   })
 
   as_of = if tree.newest_stamp is some(stamp) { " as of stamp {stamp}" } else { "" }
+  taken = if earlier is none { "" } else { ", {tally.from_backup.with_commas()} from the backup" }
   doubts = plan.doubtful.size.with_noun("doubtful range", "doubtful ranges")
-  Console.print("rebuilt: {record_count.with_noun("record", "records")}{as_of}, {doubts}")
+  Console.print("rebuilt: {tally.records.with_noun("record", "records")}{as_of}{taken}, {doubts}")
   if plan.doubtful.is_empty() { success } else { damage_found }
+}
+
+fn open_inputs(path: Path, backup_path: Path?) -> (TreeFile, Backup?) {
+  name = backup_path else return (open_original(path), none)
+  tree = open_one_of_two(path, "")
+  earlier = backup.accept(open_one_of_two(name, "backup "), tree)
+  (tree, earlier)
+}
+
+fn open_original(path: Path) -> TreeFile {
+  tree = tree_file.open(path)
+  output.refuse_if_removable(path)
+  tree
+}
+
+// A refusal has to say which of them it's about. Any later read error names its file too.
+fn open_one_of_two(path: Path, label: Str) -> TreeFile {
+  open_original(path) catch e {
+    message = match e {
+      io.Error(failure) => "{label}{failure}"
+      Unusable(why) => "{label}\"{path.display()}\": {why.text}"
+      UnfinishedName(_) => "{label}\"{path.display()}\": {unfinished_name_text}"
+    }
+
+    fail Refused { message }
+  }
 }
 
 fn dump(path: Path) -> u8 {
@@ -157,7 +190,7 @@ fn run() -> u8 {
   match command {
     :make(options) => make(options, options.out.path())
     :check(file, options) => check_file(file.path(), options)
-    :rebuild(file, options) => rebuild(file.path(), options.out.path())
+    :rebuild(file, options) => rebuild(file.path(), options.out.path(), options.backup?.path())
     :dump(file) => dump(file.path())
   }
 }
@@ -170,10 +203,9 @@ fn main() -> u8 {
   } catch e {
     message = match e {
       io.Error(failure) => "{failure}"
-      Unusable(:not_a_tree_file) => "that isn't a tree file: none of its pages starts like one"
-      Unusable(:too_many_pages) => "that file has more pages than a tree file can number"
-      UnfinishedName(_) =>
-        "a save may remove a file with that name as unfinished, so rename it first"
+      Unusable(why) => why.text
+      UnfinishedName(_) => unfinished_name_text
+      Refused(failure) => failure.message
       Mismatch(why) => "wrong backup: {why.text()}"
       TooFewWrites(failure) =>
         "the changes wrote only {failure.pages_written} pages, so raise --changes or damage fewer"

@@ -5,7 +5,7 @@ import server/scenarios {
   main_host, run_command, write_file,
 }
 import system { FakeDisk, FakeStdout }
-import ./samples { file_with, file_with_torn, forged, healthy_pages }
+import ./samples { earlier_file, file_with, file_with_torn, forged, healthy_pages }
 
 const small = "--records 40 --changes 30 --fanout 4"
 
@@ -268,6 +268,148 @@ test "one read error refuses the whole file, whichever read it is"
 
   // The last run ends before its failure is due, so every read has had its turn.
   if calls_before == 60 { expect not Fs.failing_calls.is_empty() }
+}
+
+const crash = "--records 16 --fanout 4 --seed 9"
+
+fn make_crash_and_backups() {
+  expect run_command("make -o crashed.db {crash} --changes 8 --torn 1 --stale 1")
+    == CommandResult { stdout: "left page 1 stale\nleft page 9 torn\nmade 13 pages\n" }
+  for (name, changes) in [("night.db", 0), ("noon.db", 3)] {
+    expect run_command("make -o {name} {crash} --changes {changes}")
+      == CommandResult { stdout: "made 12 pages\n" }
+  }
+}
+
+test "a backup fills the holes, and keeps the day's work" with scenarios {
+  with_tool(() => {
+    make_crash_and_backups()
+    before = ["crashed.db", "night.db"].map(name => read_file_bytes(name))
+    expect run_command("rebuild crashed.db --backup night.db -o fresh.db") == CommandResult {
+      exit_code: 1,
+      stdout: "keys 0 to 19: outdated (taken from a leaf that missed a later write)\n"
+        + "keys 100 to 110: restored (taken from the backup, as of stamp 16)\n"
+        + "rebuilt: 19 records as of stamp 24, 2 from the backup, 2 doubtful ranges\n",
+    }
+
+    written = List.filled_by(12, at => (10 * at, at + 1))
+      + [(111, 22), (112, 23), (113, 24), (120, 20), (130, 14), (140, 15), (150, 16)]
+    expect run_command("dump fresh.db") == CommandResult {
+      stdout: written.map(((key, stamp)) => "{key}\twritten at {stamp}\n").join(""),
+    }
+
+    expect main_host().run_function(() => mode_of("fresh.db")) == 0o600
+    expect ["crashed.db", "night.db"].map(name => read_file_bytes(name)) == before
+    expect run_command("rebuild crashed.db --backup noon.db -o fresher.db") == CommandResult {
+      exit_code: 1,
+      stdout: "keys 100 to 110: restored (taken from the backup, as of stamp 19)\n"
+        + "rebuilt: 21 records as of stamp 24, 6 from the backup, 1 doubtful range\n",
+    }
+  })
+}
+
+test "the count from the backup is given even if it's 0, and has commas" with scenarios {
+  with_tool(() => {
+    expect run_command("make -o whole --records 1200 --changes 0").exit_code == 0
+    expect run_command("rebuild whole --backup whole -o same") == CommandResult {
+      stdout: "rebuilt: 1,200 records as of stamp 1200, 0 from the backup, 0 doubtful ranges\n",
+    }
+
+    write_file("header", (read_file_bytes("whole") else panic("it was made"))[..4096])
+    expect run_command("rebuild header --backup whole -o new") == CommandResult {
+      stdout: "rebuilt: 1,200 records as of stamp 1200, 1,200 from the backup, 0 doubtful ranges\n",
+    }
+
+    expect read_file_bytes("new") == read_file_bytes("same")
+  })
+}
+
+test "the wrong backup is refused with its reason, and makes no file" with scenarios {
+  with_tool(() => {
+    make_crash_and_backups()
+    expect run_command("make -o other.db --records 16 --changes 0 --fanout 6 --seed 9")
+      == CommandResult { stdout: "made 7 pages\n" }
+    expect run_command("make -o later.db {crash} --changes 9").exit_code == 0
+    too_late = "no intact page of the file to rebuild is as late as its stamp, 25, "
+      + "so it may be the best copy that you have"
+    for (name, reason) in [
+      ("crashed.db", "it isn't healthy"),
+      ("later.db", too_late),
+      ("other.db", "it lacks a write to page 8 that it should have"),
+    ] {
+      expect run_command("rebuild crashed.db --backup {name} -o mixed.db")
+        == refusal("wrong backup: {reason}")
+    }
+
+    write_file("moved", samples.file_with_moved_leaf(6))
+    write_file("rival", samples.rival_file())
+    expect run_command("rebuild moved --backup rival -o mixed.db") == refusal(
+      "wrong backup: page 6 can be trusted without it, "
+        + "but its own page 2 claims some of the same keys, with a stamp as late or later"
+    )
+
+    expect read_file_bytes("mixed.db") is none
+  })
+}
+
+test "a backup is refused for whatever the file would be, and the message says which"
+    with scenarios {
+  with_tool(() => {
+    left_over = ".new.d9ebc1bd5bcb6e15.saving~"
+    for name in ["good", left_over] { write_file(name, file_with([])) }
+    for (name, reason) in [
+      ("nothing", "no such file or folder"),
+      ("notes", "that isn't a tree file: none of its pages starts like one"),
+      (left_over, "a save may remove a file with that name as unfinished, so rename it first"),
+    ] {
+      expect run_command("rebuild good --backup {name} -o new")
+        == refusal("backup \"{name}\": {reason}")
+      expect run_command("rebuild {name} --backup good -o new") == refusal("\"{name}\": {reason}")
+    }
+
+    write_file("bad", file_with_torn([2]))
+    expect run_command("rebuild bad --backup good -o good")
+      == refusal("\"good\": it already exists")
+    expect read_file_bytes("new") is none
+    expect ["good", left_over].all(name => read_file_bytes(name) == file_with([]))
+  })
+}
+
+test "one read error in either file refuses both, and names the one that had it"
+    with Fs, Disk, FileInfo, FileControl = FakeDisk.new(), Stdout, Console = FakeStdout.new() {
+  (Fs.files["bad"], Fs.files["old"]) = (file_with_torn([2]), earlier_file(8, [110]))
+  calls_before = each(0..=200)
+  Fs.failing_calls = [calls_before]
+  message = {
+    _ = rebuild("bad", "new", "old")
+    ""
+  } catch e {
+    match e {
+      io.Error(failure) => "{failure}"
+      Refused(failure) => failure.message
+      else => fail e
+    }
+  }
+
+  if Disk.read_at_yielding returned :failed(_) {
+    expect message.contains("\"bad\"") != message.contains("\"old\"")
+
+    // The file is read first, and then the backup, each in one piece.
+    if Disk.read_at_yielding.calls.size == 1 { expect message.starts_with("\"bad\": ") }
+    if Disk.read_at_yielding.calls.size == 2 { expect message.starts_with("backup \"old\": ") }
+    expect io.list_names(".") == ["bad", "old"]
+  }
+
+  // The last run ends before its failure is due, so every read has had its turn.
+  if calls_before == 200 { expect not Fs.failing_calls.is_empty() }
+}
+
+test "whatever fails, a file that's rebuilt with a backup is whole or absent" with scenarios {
+  with_tool(() => {
+    write_file("bad", file_with_torn([1]))
+    write_file("old", earlier_file(8, [110]))
+    check_all_or_nothing("rebuild bad --backup old -o new")
+  })
 }
 
 fn mode_of(path: Path) -> Int? { file_details.metadata(path, follow: false)?.mode }

@@ -146,23 +146,10 @@ test "a stale leaf loses to a later one in the backup, and beats an earlier one"
   expect kept.keys() == [10, 20, 110, 120, 210] and kept.doubtful == [doubtful(100, 200, :outdated)]
 }
 
-// The backup's stamp is 8, and its leaf 2 has stamp 6.
 test "a backup is refused if it would beat or tie with a trusted leaf" {
   stamp = each(5, 6, 7)
-  root = Head { number: 4, stamp: 9, role: node(1, 0, key_end) }
-  var file = file_with([
-    (4, branch(root, [(0, 1, 5), (100, 6, stamp), (200, 3, 7)])),
-    (6, leaf(Head { ..middle_leaf, number: 6, stamp }, [130])),
-  ])
-  file[2 * 4096] ^= 1
-
-  // The backup has since freed the trusted leaf's page, so it lacks no write.
-  var earlier = earlier_file(6, [150])
-  for (number, stamp_at) in [(0, 64), (5, 24), (5, 52), (6, 24)] {
-    edit bytes = earlier[number * 4096..(number + 1) * 4096]
-    bytes.copy_from(forged(bytes, stamp_at, [8]))
-  }
-
+  var file = samples.file_with_moved_leaf(stamp)
+  earlier = samples.rival_file()
   if stamp == 7 {
     expect rebuild(file, earlier) == rebuild(file)
   } else {

@@ -76,3 +76,26 @@ pub fn earlier_file(leaf_stamp: Int, keys: [Int]) -> List<u8> {
     (4, branch(Head { number: 4, stamp: 8, role: root.role }, children)),
   ])
 }
+
+// That file, with leaf 2 torn, and its keys in a leaf on page 6 that has this stamp.
+pub fn file_with_moved_leaf(stamp: Int) -> List<u8> {
+  root = Head { number: 4, stamp: 9, role: node(1, 0, page.key_end) }
+  var bytes = file_with([
+    (4, branch(root, [(0, 1, 5), (100, 6, stamp), (200, 3, 7)])),
+    (6, leaf(Head { ..middle_leaf, number: 6, stamp }, [130])),
+  ])
+  bytes[2 * 4096] ^= 1
+  bytes
+}
+
+// A healthy file that has those keys in leaf 2, with stamp 6. Its free pages have stamp 8, so it
+// lacks no write to page 6.
+pub fn rival_file() -> List<u8> {
+  var file = earlier_file(6, [150])
+  for (number, stamp_at) in [(0, 64), (5, 24), (5, 52), (6, 24)] {
+    edit bytes = file[number * 4096..(number + 1) * 4096]
+    bytes.copy_from(forged(bytes, stamp_at, [8]))
+  }
+
+  file
+}

@@ -7,7 +7,10 @@ import ./page { Defect, Head, Link, Page, page_size }
 
 const pages_per_read = 64
 
-pub type Unusable = not_a_tree_file | too_many_pages
+pub table Unusable | text: Str {
+  not_a_tree_file  | "that isn't a tree file: none of its pages starts like one"
+  too_many_pages   | "that file has more pages than a tree file can number"
+}
 
 pub type TreeFile {
   file: io.File,

@@ -2,6 +2,7 @@
 import io
 import random
 import system { FakeDisk }
+import ./backup
 import ./checker
 import ./forgeries
 import ./output
@@ -52,6 +53,33 @@ test "whatever is written to an open file, each job refuses it" (seed: u32) {
   expect rebuild(tree) fails io.Error { reason: :changed, .. }
   expect dump(tree) fails io.Error { reason: :changed, .. }
   expect io.list_names(".") == ["tree"]
+}
+
+test "whatever is written to an open backup, and whenever, it's refused by name" (seed: u32) {
+  var rng = random.new(seed)
+  struck = trial(each(Source.all), seed, 3, 4)
+  var kept = struck.past.file_at(struck.backup_moment(edit rng))
+  (Fs.files["damaged"], Fs.files["tree"]) = (copy struck.file, copy kept)
+  forgeries.forge(edit kept, 12, edit rng)
+  expect rebuild_while_backup_changes(kept, each(0, 1, 2)) fails io.Error {
+    path: "tree",
+    reason: :changed,
+    ..,
+  }
+
+  expect io.list_names(".") == ["damaged", "tree"]
+}
+
+fn rebuild_while_backup_changes(bytes: [u8], step: Int) {
+  (damaged, tree) = (open("damaged"), open("tree"))
+  if step == 0 { write_later(0, bytes) }
+  earlier: backup.Backup? = backup.accept(tree, damaged)
+  if step == 1 { write_later(0, bytes) }
+  plan = salvage.plan(damaged, earlier)
+  if step == 2 { write_later(0, bytes) }
+  output.save_new("fresh", :owner_only, (edit out) => {
+    _ = plan.write(damaged, earlier, edit out)
+  })
 }
 
 fn rebuild(tree: TreeFile) { write(tree, salvage.plan(tree)) }
