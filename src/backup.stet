@@ -2,7 +2,8 @@
 import bitset { BitSet }
 import io
 import ./checker
-import ./page { Link, Page }
+import ./layout { page_of }
+import ./page { Link }
 import ./report
 import ./tree_file { TreeFile }
 
@@ -33,8 +34,36 @@ pub type Backup {
   pub readonly own_pages: BitSet,
 }
 
+// Every read of the backup so far has agreed with these contents, which are empty if there's none.
+pub spec fn holds(earlier: Backup?, kept: [u8]) -> Bool {
+  match earlier {
+    some(backup) => backup.tree.holds(kept)
+    none => kept.is_empty()
+  }
+}
+
+// It knows the backup's intact leaves, and leaves out none but those that the damaged file has too.
+pub spec fn Backup.is_for(self, contents: [u8], kept: [u8]) -> Bool {
+  @tree.knows_leaves(kept) and layout.leaves_agree(contents, kept) and @shares_rest(contents, kept)
+}
+
+spec fn Backup.shares_rest(self, contents: [u8], kept: [u8]) -> Bool {
+  every number: Int {
+    if layout.has_intact_leaf(kept, number) and not @own_pages.has(number) {
+      page_of(contents, number) == page_of(kept, number)
+    }
+  }
+}
+
+// Fails with the first mismatch that it finds.
 pub fn accept(take tree: TreeFile, damaged: TreeFile) -> Backup {
   claim never uses files except [files.read]
+  claim if succeeds { result.tree.name() == (old tree).name() }
+  claim every contents: List<u8>, kept: List<u8> {
+    if succeeds and damaged.is_for(contents) and (old tree).is_for(kept) {
+      result.is_for(contents, kept)
+    }
+  }
 
   if not checker.diagnose(tree, report.brief).is_healthy() { fail Mismatch.unhealthy }
   stamp = tree.intact_head(0).stamp
@@ -43,15 +72,35 @@ pub fn accept(take tree: TreeFile, damaged: TreeFile) -> Backup {
     backup.refuse(:too_late(stamp), damaged)
   }
 
-  for number in damaged.intact.iter() {
-    match damaged.with_page(number, found => backup.compare(found)) {
-      :same => backup.own_pages.remove(number)
-      :another_version => {}
-      :lacking => backup.refuse(:lacks_write(number), damaged)
-    }
+  backup.drop_shared_pages(damaged)
+  backup
+}
+
+// Refuses the backup if it lacks a write.
+fn Backup.drop_shared_pages(edit self, damaged: TreeFile) {
+  proved require every number: Int { @own_pages.has(number) == @tree.intact.has(number) }
+  claim identical(@tree, old @tree)
+  claim every contents: List<u8>, kept: List<u8> {
+    if succeeds and damaged.is_for(contents) and @tree.is_for(kept) { @is_for(contents, kept) }
   }
 
-  backup
+  for number in 0..damaged.page_count() {
+    invariant every contents: List<u8>, kept: List<u8> {
+      if damaged.is_for(contents) and @tree.is_for(kept) { @shares_rest(contents, kept) }
+    }
+
+    invariant every contents: List<u8>, kept: List<u8> {
+      if damaged.is_for(contents) and @tree.is_for(kept) {
+        every done in 0..number { layout.agree_on(contents, kept, done) }
+      }
+    }
+
+    match @compare(damaged, number) {
+      :same => @own_pages.remove(number)
+      :different => {}
+      :lacking => @refuse(:lacks_write(number), damaged)
+    }
+  }
 }
 
 // Whether the page that the link expects is one that only the backup has.
@@ -61,19 +110,35 @@ pub fn Backup.has_target(self, link: Link) -> Bool {
 
 // A file that's being written to can make a true backup look wrong, so that's ruled out first.
 pub fn Backup.refuse(self, mismatch: Mismatch, damaged: TreeFile) {
+  claim fails
+
   damaged.confirm_unchanged()
   @tree.confirm_unchanged()
   fail mismatch
 }
 
-// What the backup has in the place of an intact page of the damaged file.
-type Counterpart = same | another_version | lacking
+// What the backup has in the place of a page of the damaged file.
+type Counterpart = same | different | lacking
 
-fn Backup.compare(self, found: Page) -> Counterpart fails io.Error {
-  if found.head.stamp > @stamp { return :another_version }
-  if not @tree.intact.has(found.head.number) { return :lacking }
-  @tree.with_page(found.head.number, kept => {
-    if kept.bytes == found.bytes { return Counterpart.same }
-    if kept.head.stamp > found.head.stamp { :another_version } else { :lacking }
+fn Backup.compare(self, damaged: TreeFile, number: Int) -> Counterpart {
+  claim every contents: List<u8>, kept: List<u8> {
+    if succeeds and damaged.is_for(contents) and @tree.is_for(kept) {
+      (result is :lacking or layout.agree_on(contents, kept, number))
+        and if result is :same { page_of(contents, number) == page_of(kept, number) }
+    }
+  }
+
+  if not damaged.intact.has(number) { return :different }
+  damaged.with_page(number, found => {
+    is_due = found.head.stamp <= @stamp
+    if not @tree.intact.has(number) {
+      return if is_due { Counterpart.lacking } else { :different }
+    }
+
+    @tree.with_page(number, twin => {
+      if twin.bytes == found.bytes { return Counterpart.same }
+      is_behind = is_due and twin.head.stamp < found.head.stamp
+      if is_behind or twin.head.stamp == found.head.stamp { :lacking } else { :different }
+    })
   })
 }

@@ -115,19 +115,52 @@ pub spec fn claims_key(file: [u8], number: Int, key: Int) -> Bool {
     and low_of(page_of(file, number)) <= key < high_of(page_of(file, number))
 }
 
-// Of all the intact leaves that claim the key, this is the latest, or the first of the latest.
-pub spec fn wins_key(file: [u8], number: Int, key: Int) -> Bool {
-  claims_key(file, number, key) and every other: Int {
+// Of all the intact leaves of both files that claim the key, this page of the first is the latest,
+// or is on the lowest page of the latest.
+pub spec fn wins_key(file: [u8], other_file: [u8], number: Int, key: Int) -> Bool {
+  stamp = stamp_of(page_of(file, number))
+  claims_key(file, number, key)
+    and is_unbeaten_in(file, stamp, number, key)
+    and is_unbeaten_in(other_file, stamp, number, key)
+}
+
+pub spec fn is_unbeaten_in(file: [u8], stamp: Int, number: Int, key: Int) -> Bool {
+  every other: Int {
     if claims_key(file, other, key) {
-      stamp_of(page_of(file, other)) < stamp_of(page_of(file, number))
-        or (stamp_of(page_of(file, other)) == stamp_of(page_of(file, number)) and other >= number)
+      stamp_of(page_of(file, other)) < stamp
+        or (stamp_of(page_of(file, other)) == stamp and other >= number)
     }
   }
 }
 
+pub spec fn is_unclaimed(file: [u8], backup: [u8], key: Int) -> Bool {
+  every number: Int {
+    not claims_key(file, number, key) and not claims_key(backup, number, key)
+  }
+}
+
+pub spec fn leaves_agree(file: [u8], backup: [u8]) -> Bool {
+  every number: Int { agree_on(file, backup, number) }
+}
+
+// If both have an intact leaf on this page, with the same stamp, then it has the same bytes.
+pub spec fn agree_on(file: [u8], backup: [u8], number: Int) -> Bool {
+  (first, second) = (page_of(file, number), page_of(backup, number))
+  if has_intact_leaf(file, number) and has_intact_leaf(backup, number) {
+    stamp_of(first) != stamp_of(second) or first == second
+  } else {
+    true
+  }
+}
+
 // The record is in the leaf that wins its key. A rebuilt file should have all such, and no others.
-pub spec fn is_salvageable(file: [u8], record: Record) -> Bool {
+// Having no backup is like having an empty one.
+pub spec fn is_salvageable(file: [u8], backup: [u8], record: Record) -> Bool {
+  has_in_winner(file, backup, record) or has_in_winner(backup, file, record)
+}
+
+pub spec fn has_in_winner(file: [u8], other_file: [u8], record: Record) -> Bool {
   any number: Int {
-    wins_key(file, number, record.key) and records_in(page_of(file, number)).has(record)
+    wins_key(file, other_file, number, record.key) and records_in(page_of(file, number)).has(record)
   }
 }

@@ -107,10 +107,10 @@ fn check_file(path: Path, options: Check) -> u8 {
 
 fn rebuild(path: Path, out: Path, backup_path: Path? = none) -> u8 {
   // The new file's pages have every record of the leaf that wins that record's key, and no other.
-  claim every contents: List<u8> {
-    if succeeds and io.holds(path.display(), contents) {
+  claim every contents: List<u8>, kept: List<u8> {
+    if succeeds and io.holds(path.display(), contents) and backup_holds(backup_path, kept) {
       every record: layout.Record {
-        builder.was_written(record) == layout.is_salvageable(contents, record)
+        builder.was_written(record) == layout.is_salvageable(contents, kept, record)
       }
     }
   }
@@ -140,6 +140,11 @@ fn rebuild(path: Path, out: Path, backup_path: Path? = none) -> u8 {
   doubts = plan.doubtful.size.with_noun("doubtful range", "doubtful ranges")
   Console.print("rebuilt: {tally.records.with_noun("record", "records")}{as_of}{taken}, {doubts}")
   if plan.doubtful.is_empty() { success } else { damage_found }
+}
+
+// Having no backup is like having an empty one.
+spec fn backup_holds(backup_path: Path?, kept: [u8]) -> Bool {
+  if backup_path is some(name) { io.holds(name.display(), kept) } else { kept.is_empty() }
 }
 
 fn open_inputs(path: Path, backup_path: Path?) -> (TreeFile, Backup?) {

@@ -42,19 +42,31 @@ type Evidence {
   backup_stamp: Int?,
 }
 
-// The spans cover every key, and each has the leaf that wins its keys in a file with these
-// contents.
-pub spec fn Plan.is_for(self, contents: [u8]) -> Bool {
-  overlaps.runs_up_to(@spans, page.key_end) and every span in @spans { is_right(span, contents) }
+// The spans cover every key, and each has the leaf that wins its keys in a file and a backup with
+// these contents.
+pub spec fn Plan.is_for(self, contents: [u8], kept: [u8]) -> Bool {
+  overlaps.runs_up_to(@spans, page.key_end)
+    and layout.leaves_agree(contents, kept)
+    and every span in @spans { is_right(span, contents, kept) }
 }
 
-spec fn is_right(span: Span, contents: [u8]) -> Bool {
+spec fn is_right(span: Span, contents: [u8], kept: [u8]) -> Bool {
   every key in span.keys.low..span.keys.high {
     match span.winner {
-      some(leaf) => layout.wins_key(contents, leaf.page, key)
-      none => every number: Int { not layout.claims_key(contents, number, key) }
+      some(leaf) => match leaf.origin {
+        :file => layout.wins_key(contents, kept, leaf.page, key)
+        :backup => layout.wins_key(kept, contents, leaf.page, key)
+      }
+      none => layout.is_unclaimed(contents, kept, key)
     }
   }
+}
+
+// The file and its backup have these contents, and were examined with them.
+spec fn are_known(tree: TreeFile, earlier: Backup?, contents: [u8], kept: [u8]) -> Bool {
+  tree.is_for(contents)
+    and backup.holds(earlier, kept)
+    and if earlier is some(backup) { backup.is_for(contents, kept) }
 }
 
 // The key is in one of the ranges that have this doubt.
@@ -72,31 +84,83 @@ spec fn is_given_up(spans: [Span], key: Int) -> Bool {
 
 pub fn plan(tree: TreeFile, earlier: Backup? = none) -> Plan {
   claim never uses files except [files.read]
-  claim every contents: List<u8> {
-    if succeeds and tree.holds(contents) and tree.knows_leaves(contents) { result.is_for(contents) }
+  claim every contents: List<u8>, kept: List<u8> {
+    if succeeds and are_known(tree, earlier, contents, kept) { result.is_for(contents, kept) }
   }
 
   // A key is listed as lost just if no intact leaf claims it.
-  claim every contents: List<u8> {
-    if succeeds and tree.holds(contents) and tree.knows_leaves(contents) {
+  claim every contents: List<u8>, kept: List<u8> {
+    if succeeds and are_known(tree, earlier, contents, kept) {
       every key in 0..page.key_end {
-        is_listed(result.doubtful, :lost, key)
-          == every number: Int { not layout.claims_key(contents, number, key) }
+        is_listed(result.doubtful, :lost, key) == layout.is_unclaimed(contents, kept, key)
       }
     }
   }
 
-  var leaves = intact_leaves(tree, :file)
-  if earlier is some(backup) {
-    spares = own_leaves(backup)
-    if find_contradiction(tree, leaves, spares) is some(mismatch) { backup.refuse(mismatch, tree) }
-    leaves.append(spares)
-  }
-
+  var leaves = leaves_of_both(tree, earlier)
   evidence = gather_evidence(tree, earlier, edit leaves)
-  spans = overlaps.settle(leaves)
+  spans = choose(leaves)
   doubtful = doubtful_ranges(spans, evidence)
   Plan { spans, doubtful }
+}
+
+// The winners among these leaves are the winners in the files that they're from.
+fn choose(take leaves: List<Contender>) -> List<Span> {
+  claim overlaps.runs_up_to(result, page.key_end)
+  claim every contents: List<u8>, kept: List<u8> {
+    if are_leaves_of(old leaves, contents, kept) {
+      every span in result { is_right(span, contents, kept) }
+    }
+  }
+
+  claim every contents: List<u8>, kept: List<u8> {
+    if are_leaves_of(old leaves, contents, kept) {
+      every key in 0..page.key_end {
+        is_given_up(result, key) == layout.is_unclaimed(contents, kept, key)
+      }
+    }
+  }
+
+  overlaps.settle(leaves)
+}
+
+// Refuses a backup that would change or cast doubt on a key that's trusted without it.
+fn leaves_of_both(tree: TreeFile, earlier: Backup?) -> List<Contender> {
+  claim every contents: List<u8>, kept: List<u8> {
+    if succeeds and are_known(tree, earlier, contents, kept) {
+      are_leaves_of(result, contents, kept)
+    }
+  }
+
+  leaves = intact_leaves(tree, :file)
+  backup = earlier else return leaves
+  spares = intact_leaves(backup.tree, :backup).filter(leaf => backup.own_pages.has(leaf.page))
+  if find_contradiction(tree, leaves, spares) is some(mismatch) { backup.refuse(mismatch, tree) }
+  leaves + spares
+}
+
+// Each is an intact leaf of the file that it names, and every intact leaf of either is among them.
+spec fn are_leaves_of(leaves: [Contender], contents: [u8], kept: [u8]) -> Bool {
+  (every leaf in leaves {
+    if leaf.origin is :file { describes(leaf, contents) } else { describes(leaf, kept) }
+  })
+    and has_all(leaves, contents)
+    and has_all(leaves, kept)
+}
+
+spec fn has_all(leaves: [Contender], contents: [u8]) -> Bool {
+  every number: Int {
+    if layout.has_intact_leaf(contents, number) {
+      any leaf in leaves { leaf.page == number and describes(leaf, contents) }
+    }
+  }
+}
+
+spec fn describes(leaf: Contender, contents: [u8]) -> Bool {
+  layout.has_intact_leaf(contents, leaf.page)
+    and leaf.stamp == layout.stamp_of(page_of(contents, leaf.page))
+    and leaf.keys.low == layout.low_of(page_of(contents, leaf.page))
+    and leaf.keys.high == layout.high_of(page_of(contents, leaf.page))
 }
 
 // Looks for a leaf that the file alone would trust, and that one of the backup's would beat or tie.
@@ -124,6 +188,8 @@ fn find_contradiction(
 
 // It reorders the leaves.
 fn gather_evidence(tree: TreeFile, earlier: Backup?, edit leaves: [Contender]) -> Evidence {
+  claim is_permutation(leaves, old leaves)
+
   var behind = BitSet.new(), lost_writes = List<Contender>()
   current = trace.current_pages(tree, earlier, (_, link, target) => {
     if target is some(found) and found.stamp < link.stamp { behind.add(link.page) }
@@ -142,14 +208,10 @@ fn gather_evidence(tree: TreeFile, earlier: Backup?, edit leaves: [Contender]) -
   }
 }
 
-fn own_leaves(backup: Backup) -> List<Contender> {
-  intact_leaves(backup.tree, :backup).filter(leaf => backup.own_pages.has(leaf.page))
-}
-
 fn intact_leaves(tree: TreeFile, origin: Origin) -> List<Contender> {
   claim every contents: List<u8> {
     if succeeds and tree.holds(contents) and tree.knows_leaves(contents) {
-      are_leaves_below(result, tree.page_count(), contents)
+      are_leaves_below(result, origin, tree.page_count(), contents)
     }
   }
 
@@ -157,7 +219,7 @@ fn intact_leaves(tree: TreeFile, origin: Origin) -> List<Contender> {
   for number in 0..tree.page_count() {
     invariant every contents: List<u8> {
       if tree.holds(contents) and tree.knows_leaves(contents) {
-        are_leaves_below(leaves, number, contents)
+        are_leaves_below(leaves, origin, number, contents)
       }
     }
 
@@ -170,13 +232,8 @@ fn intact_leaves(tree: TreeFile, origin: Origin) -> List<Contender> {
 }
 
 // Each is an intact leaf of the file, and none of those below `end` is left out.
-spec fn are_leaves_below(leaves: [Contender], end: Int, contents: [u8]) -> Bool {
-  (every leaf in leaves {
-    layout.has_intact_leaf(contents, leaf.page)
-      and leaf.stamp == layout.stamp_of(page_of(contents, leaf.page))
-      and leaf.keys.low == layout.low_of(page_of(contents, leaf.page))
-      and leaf.keys.high == layout.high_of(page_of(contents, leaf.page))
-  })
+spec fn are_leaves_below(leaves: [Contender], origin: Origin, end: Int, contents: [u8]) -> Bool {
+  (every leaf in leaves { leaf.origin == origin and describes(leaf, contents) })
     and every number in 0..end {
       if layout.has_intact_leaf(contents, number) {
         any leaf in leaves { leaf.page == number }
@@ -186,21 +243,24 @@ spec fn are_leaves_below(leaves: [Contender], end: Int, contents: [u8]) -> Bool 
 
 // Writes the fresh file, from the files that the plan was made for.
 pub fn Plan.write(self, tree: TreeFile, earlier: Backup?, edit out: Writer) -> Tally {
-  claim every contents: List<u8> {
-    if succeeds and tree.holds(contents) and @is_for(contents) {
+  claim every contents: List<u8>, kept: List<u8> {
+    if succeeds
+        and tree.holds(contents)
+        and backup.holds(earlier, kept)
+        and @is_for(contents, kept) {
       every record: layout.Record {
-        builder.was_written(record) == layout.is_salvageable(contents, record)
+        builder.was_written(record) == layout.is_salvageable(contents, kept, record)
       }
     }
   }
 
   var fresh = builder.start(edit out), from_backup = 0
   for done, span in @spans {
-    invariant every contents: List<u8> {
-      if tree.holds(contents) and @is_for(contents) {
+    invariant every contents: List<u8>, kept: List<u8> {
+      if tree.holds(contents) and backup.holds(earlier, kept) and @is_for(contents, kept) {
         every record: layout.Record {
           (builder.was_written(record) or fresh.holds(record))
-            == (layout.is_salvageable(contents, record)
+            == (layout.is_salvageable(contents, kept, record)
               and done > 0
               and record.key < @spans[done - 1].keys.high)
         }

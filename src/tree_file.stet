@@ -27,12 +27,19 @@ pub type TreeFile {
   first_newest: Size = 0,
 }
 
+pub spec fn TreeFile.name(self) -> Str { @file.name }
+
 // Every read of the file so far has agreed with these contents.
 pub spec fn TreeFile.holds(self, contents: [u8]) -> Bool { io.holds(@file.name, contents) }
 
 // Of the pages that say that they're leaves, it knows just which are intact.
 pub spec fn TreeFile.knows_leaves(self, contents: [u8]) -> Bool {
   @size == contents.size and has_leaves_below(@intact, @page_count(), contents)
+}
+
+// It has these contents, and was examined with them.
+pub spec fn TreeFile.is_for(self, contents: [u8]) -> Bool {
+  @holds(contents) and @knows_leaves(contents)
 }
 
 spec fn has_leaves_below(intact: BitSet, end: Int, contents: [u8]) -> Bool {
