@@ -308,6 +308,20 @@ test "a backup fills the holes, and keeps the day's work" with scenarios {
   })
 }
 
+// README.md gives this as the limit of what can be refused.
+test "a stranger's backup can pass, and its records can come in with no doubt" with scenarios {
+  with_tool(() => {
+    make_crash_and_backups()
+    _ = run_command("make -o stranger.db --records 16 --changes 3 --fanout 4 --seed 2")
+    expect run_command("rebuild crashed.db --backup stranger.db -o mixed.db")
+      == run_command("rebuild crashed.db --backup noon.db -o fresher.db")
+    for (name, keys) in [("mixed.db", "0 10 11 12"), ("fresher.db", "0 1 2 10")] {
+      lines = run_command("dump {name}").stdout.lines()
+      expect lines[..4].map(line => line.cut('\t').0).join(" ") == keys
+    }
+  })
+}
+
 test "the count from the backup is given even if it's 0, and has commas" with scenarios {
   with_tool(() => {
     expect run_command("make -o whole --records 1200 --changes 0").exit_code == 0

@@ -45,6 +45,18 @@ for name in damaged.db ./damaged.db soft.db hard.db; do
 done
 cmp damaged.db backup.db
 
+# Nor does any name for a backup, which needn't be writable.
+cp healthy.db night.db
+chmod 444 night.db
+ln -s night.db soft-night.db
+ln night.db hard-night.db
+for name in night.db ./night.db soft-night.db hard-night.db; do
+  expect_exit 2 rebuild damaged.db --backup night.db -o "$name"
+done
+expect_exit 0 rebuild damaged.db --backup soft-night.db -o filled.db
+cmp filled.db fresh.db
+cmp night.db healthy.db
+
 # A made file has the usual permissions. One that fails, or is named as a folder, leaves nothing.
 mkdir saves
 (umask 022 && expect_exit 0 make -o saves/new.db)
@@ -86,3 +98,7 @@ fi
 mkfifo pipe
 expect_exit 2 check pipe
 expect_exit 2 check .
+for name in pipe .; do
+  expect_exit 2 rebuild damaged.db --backup "$name" -o unmade.db
+  grep -q "^pagedoc: backup \"$name\"" err
+done
