@@ -30,7 +30,7 @@ pub fn Search.add_gap(edit self, culprit: PageNumber, role: Role, stamp: Int) {
     :header | :node(0, _) => return
     :node(level, keys) => {
       @branches.grow_to(level + 1, [])
-      @branches[level].push(Contender { keys, stamp, page: culprit })
+      @branches[level].push(Contender { keys, stamp, page: u32(culprit) })
     }
     :free(rank) => @free_pages.push(FreeGap { rank, culprit })
   }

@@ -1,8 +1,9 @@
 // Settles which page has each key, where the ranges of several overlap.
 import ./origin { Origin, PageSet }
-import ./page { KeyRange, PageNumber, key_end }
+import ./page { KeyRange, key_end }
 
-pub data Contender { keys: KeyRange, stamp: Int, page: PageNumber, origin: Origin = :file }
+// There's one for each leaf, so the page is kept narrow, to share a word with the origin.
+pub data Contender { keys: KeyRange, stamp: Int, page: u32, origin: Origin = :file }
 
 // A run of keys with one winner, or with none if nothing claims them.
 pub data Span { keys: KeyRange, winner: Contender? }

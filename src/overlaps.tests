@@ -1,7 +1,7 @@
 type Small = Int where 0 <= it < 8
 
 fn contender(number: Int, low: Int, high: Int, stamp: Int) -> Contender {
-  Contender { keys: KeyRange { low, high }, stamp, page: number }
+  Contender { keys: KeyRange { low, high }, stamp, page: u32(number) }
 }
 
 fn outline(spans: [Span]) -> List<Text> {

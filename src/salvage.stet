@@ -195,7 +195,7 @@ fn gather_evidence(tree: TreeFile, earlier: Backup?, edit leaves: [Contender]) -
     if target is some(found) and found.stamp < link.stamp { behind.add(link.page) }
     is_there = target is some(head) and link.matches(head)
     if not is_there and link.role is :node(0, keys) {
-      lost_writes.push(Contender { keys, stamp: link.stamp, page: link.page })
+      lost_writes.push(Contender { keys, stamp: link.stamp, page: u32(link.page) })
     }
   })
 
@@ -224,7 +224,7 @@ fn intact_leaves(tree: TreeFile, origin: Origin) -> List<Contender> {
     }
 
     if tree.head(number) is some(head) and head.role is :node(0, keys) {
-      leaves.push(Contender { keys, stamp: head.stamp, page: number, origin })
+      leaves.push(Contender { keys, stamp: head.stamp, page: u32(number), origin })
     }
   }
 
