@@ -54,6 +54,54 @@ puts zeros in their place, and rebuild the copy. The `umask` here keeps the copy
     $ (umask 077 && dd if=crashed.db of=copy.db bs=512 conv=noerror,sync)
     $ ./pagedoc rebuild copy.db -o fresh.db
 
+## Filling the holes from a backup
+`rebuild FILE --backup OLD -o NEW` also takes leaves from OLD, an earlier copy of the same database's
+file. The later leaf wins each key, whichever file it's in, so the day's work is kept. OLD is guarded
+as FILE is: it's never changed, and it's refused for a read error or if it changes while it's read.
+
+    $ db="--records 16 --fanout 4 --seed 9"
+    $ ./pagedoc make -o night.db $db --changes 0
+    made 12 pages
+
+    $ ./pagedoc make -o today.db $db --changes 8 --torn 1 --stale 1
+    left page 1 stale
+    left page 9 torn
+    made 13 pages
+
+    $ ./pagedoc rebuild today.db --backup night.db -o filled.db
+    keys 0 to 19: outdated (taken from a leaf that missed a later write)
+    keys 100 to 110: restored (taken from the backup, as of stamp 16)
+    rebuilt: 19 records as of stamp 24, 2 from the backup, 2 doubtful ranges
+
+Without the backup, keys 100 to 110 would be lost. A *restored* range is as the backup had it, so it
+lacks any later change, and **it may bring back records that were deleted since.** If the backup has
+just the version of a leaf that a current page points to, that comes back with no doubt. The last
+line counts the records of both kinds.
+
+The wrong backup is refused, with exit code 2 and no new file, for the first of these that fits.
+1. It isn't healthy.
+2. No intact page of FILE is as late as it is. Keep such a backup, since **it may be the best copy
+   that you have.**
+3. It lacks a write that FILE shows it should have.
+4. It has a leaf that would beat or tie with one that FILE alone would trust.
+
+**Take a fresh backup after each rebuild.** Stamps start again at 1 in a rebuilt file, so an older
+backup is a stranger to it.
+
+**A stranger's backup can still pass,** since a file doesn't say which database it belongs to. It
+can't change or cast doubt on a key that's trusted without it. But it fills the holes with its own
+records, and not always with a doubt. Here another database wrote the same page at the same stamp:
+
+    $ ./pagedoc make -o stranger.db --records 16 --fanout 4 --seed 2 --changes 3
+    made 12 pages
+
+    $ ./pagedoc rebuild today.db --backup stranger.db -o mixed.db
+    keys 100 to 110: restored (taken from the backup, as of stamp 19)
+    rebuilt: 21 records as of stamp 24, 6 from the backup, 1 doubtful range
+
+Keys 0 to 19 aren't listed, yet mixed.db has keys 11 and 12, which this database never had, and lacks
+its keys 1 and 2.
+
 ## Speed and memory
 `check` keeps eleven bits for each page, and a few megabytes besides, whatever the damage. To stay
 within that, it rereads the pages that lead to damage for every 8,192 pages that are cut off, so it's
@@ -63,9 +111,10 @@ pages of which 400,000 are torn, and a minute for 500 MB that were forged to be 
 It lists up to 1,000 root causes with five complaints each, and counts the rest. `--all` lists
 everything, and holds it all in memory.
 
-`rebuild` needs about 100 bytes for each page (70 to 130 in trials), since it sorts the leaves. It also
-keeps an entry for each pointer to a leaf that isn't there, so a forged file can take more, even more
-than its own size: one of 130 MB took 290 MB. `make` holds its whole database in memory.
+`rebuild` needs about 100 bytes for each page (70 to 130 in trials), since it sorts the leaves. It
+also keeps an entry for each pointer to a leaf that isn't there, so a forged file can take more, even
+more than its own size: one of 130 MB took 570 MB. A backup's pages add to that, but neither file is
+held whole. `make` holds its whole database in memory.
 
 These were measured on a cached file of 4.4 GB, with 1.1 million pages and 70 million records.
 
@@ -74,12 +123,13 @@ These were measured on a cached file of 4.4 GB, with 1.1 million pages and 70 mi
 | `check`, with 40 damaged pages | 2.1 s | 2 MB |
 | `check`, with every branch torn | 7.1 s | 3 MB |
 | `rebuild` | 7.5 s | 100 MB |
+| `rebuild`, with a backup of that size | 14 s | 140 MB |
 | `make` | 28 s | 3.4 GB |
 
 ## What's proved
-**The original is never written or replaced.** The only file that the program writes is a new one,
-which gets its name by a rename that fails if the name is taken. At run time it's also denied any
-file but the one after `-o`.
+**Neither the original nor its backup is ever written or replaced.** The only file that the program
+writes is a new one, which gets its name by a rename that fails if the name is taken. At run time it's
+also denied any file but the one after `-o`.
 
 **A rebuilt file is private from the start.** `rebuild` asks for mode 600 as it creates its hidden
 file, and the program never changes a mode. Applying that mode and the umask is left to Stet's library
@@ -87,14 +137,15 @@ and the system, and is only tested.
 
 **A rebuild writes just the right records.** If `rebuild` finishes, then the pages that it wrote have
 a record, with its key and every byte of its value, exactly when that record is in the leaf that wins
-its key. That's the latest of all the file's intact leaves that claim the key, or in a tie the one on
-the lowest page. So every record came from a page whose checksum passed, and none that won is left
-out. "Intact" and "record" mean what FORMAT.md says, as restated in [src/layout.stet](src/layout.stet).
+its key. That's the latest of all the intact leaves of the file and any backup that claim the key, or
+in a tie the one on the lowest page. So every record came from a page whose checksum passed, and none
+that won is left out. "Intact" and "record" mean what FORMAT.md says, as restated in
+[src/layout.stet](src/layout.stet).
 
-**A key is in a *lost* range exactly when no intact leaf claims it.**
+**A key is in a *lost* range exactly when no intact leaf claims it,** in the file or any backup.
 
-**A file is refused as no tree file only if none of its pages starts with `PFD1`,** counting a last
-page that's cut short. A file is only ever examined if one of them does.
+**A file or a backup is refused as no tree file only if none of its pages starts with `PFD1`,**
+counting a last page that's cut short. A file is only ever examined if one of them does.
 
 **No bytes can crash the decoder,** and it never accepts a page whose checksum fails. Nor can
 `dump` crash in following a pointer, wherever it leads and whatever has been written to the file.
@@ -107,9 +158,10 @@ The proofs stop at these points.
   So is that `rebuild` does finish, and that it prints the ranges that it worked out.
 - They take the checksum function, and each step of saving the written pages, from Stet's library.
   On a disk with neither that kind of rename nor hard links, it looks and then renames. It also
-  removes what an interrupted save left. That `rebuild` refuses such an original is only tested.
-- They say nothing of `check`'s verdicts, of what `dump` prints, or of the other three kinds of
-  doubt.
+  removes what an interrupted save left. That `rebuild` refuses such an original or backup is only
+  tested.
+- They say nothing of `check`'s verdicts, of what `dump` prints, or of the other four kinds of
+  doubt. Nor do they say which backups are refused, or that the count from the backup is right.
 
 ## What's only tested
 These are tried on pages made by hand, and on simulated power failures whose true story is known.
@@ -128,12 +180,18 @@ to the very top, huge stamps and values of up to 4,034 bytes, and it moves recor
 - Each doubtful range has just the ends and the word that the rules in NOTES.md give. A key is doubted
   exactly when damage has really cut its leaf off from every page that has the newest stamp. A leaf
   that's called outdated really did miss a write.
+- A true backup is never refused. With one, no key is lost, each is as the database had it at the
+  backup's stamp or later, and those outside the doubtful ranges are as it had them at the last.
+- Strangers' backups, and those of copies that went their own way, are refused for just the first
+  reason that fits. One that passes neither changes nor casts doubt on a key that's trusted without
+  it. The doubts and the count from the backup are just those that the rules give.
 - The peak memory of `check` grows by no more than 24 bits a page from a file of 250 MB to one of
   1 GB, whether they're healthy, torn, stale or forged. test/memory.stet measures that with GNU
   `time`, and is skipped on a machine without it.
 - Forged pages with good checksums don't crash or hang `check` or `rebuild`.
 - A file that's written to while it's being read is refused, by `check`, `rebuild` and `dump`.
 - If any one read fails, `rebuild` refuses the file and makes no new one.
+- So it does if a backup can't be read or is written to, and the message names the backup.
 - Output that's lost is reported, and a `rebuild` that can't list its doubts makes no file.
 - A kill, a power loss or a failing disk leaves the new file whole or absent.
 - Wherever a rebuild is killed, what it leaves has mode 600 less the umask, and the original's mode
