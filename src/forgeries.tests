@@ -26,7 +26,8 @@ pub fn forge_page(edit file: List<u8>, edit rng: Rng) {
   some_page = if rng.chance(0.3) { 0 } else { rng.below(page_count + 2) }
   match rng.below(9) {
     0 => sheet.number = rng.below(page_count + 1)
-    1 => sheet.stamp = max(rng.choice([sheet.stamp, other.stamp]) else 0, 1) + nudge
+    1 => sheet.stamp =
+      (rng.choice([sheet.stamp, other.stamp]) else 0).clamp(1, Int.max_value() - 1) + nudge
     2 => sheet.previous = some_page
     3 => sheet.next = some_page
     4 => sheet.place.low = rng.choice([other.place.low, max(sheet.place.low + nudge, 0)]) else 0
