@@ -1,10 +1,9 @@
 # Notes
 
 ## Open questions about the spec
-- Should rule 5 hold even with a stranger's backup? One that passes can have a leaf with just the
-  page, stamp and range that a current page expects, and its records then come in with no doubt.
-  Nothing tells it from a true backup, whose leaf has to come back with no doubt. So for now rule 5
-  supposes a true backup, and README.md shows the harm.
+- Should `--force` replace the damaged file or the backup, if `-o` names one? It's meant to replace
+  a file "whatever it holds", but that would break rule 1 or 13. So for now both are refused under
+  any of their names, even a second hard link.
 
 ## Rules that must always hold
 1. My damaged file is never changed.
@@ -26,6 +25,9 @@
 12. No backup, even a wrong one, changes or casts doubt on a key that a rebuild without it would
     trust.
 13. Every rule that guards my damaged file guards my backup too.
+14. At every moment of a forced rebuild, even after a power loss, a name that had a file has either
+    that file, whole, or the new one, whole.
+15. Without `--force`, no file is ever replaced.
 
 ## Other rules that a user would notice
 - A stale page is blamed only if some intact page shows it up. One under a torn branch may go
@@ -71,8 +73,13 @@
 - `rebuild` lists the doubtful ranges before it writes the file. If it can't print them all, as on a
   full disk or after `| head`, it makes no file.
 - A rebuilt file has full leaves, no free pages, and stamp 1 on every page.
-- `make` and `rebuild` refuse a name that's taken. If another run is still saving under it, they
-  say that it's busy.
+- `make` refuses a name that's taken, and so does `rebuild` without `--force`. If another run is
+  still saving under it, they say that it's busy, even with `--force`.
+- `rebuild --force` replaces a regular file, even a read-only one, in the step that gives the
+  finished new file its name. The output, the exit code, and the new file's bytes, owner and mode
+  are those of a rebuild to a free name. A folder, a link, a pipe or a device is refused as taken.
+- `--force` judges what has the name before the doubts are listed, and again just before that step.
+  So whatever is put there in between is replaced or refused by the same rules.
 - An interrupted `make` or `rebuild` leaves a hidden file, whose name ends in `.saving~`, until the
   next save to the same name removes it. So `rebuild` refuses an original or a backup with such a
   name.
