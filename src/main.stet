@@ -9,7 +9,7 @@ import ./builder
 import ./checker
 import ./database { Fanout }
 import ./layout
-import ./output { UnfinishedName }
+import ./output { NameOfInput, UnfinishedName }
 import ./power_failure { TooFewWrites }
 import ./records
 import ./report
@@ -22,7 +22,7 @@ import ./workload
 claim never uses files except [
   files.read,
   Disk.open_to_change,
-  Disk.draft,
+  Disk.draft_in_turn,
   Disk.publish,
   Disk.unlink,
   file_changes.write_from,
@@ -32,11 +32,11 @@ claim never uses files except [
   io.sync_parent,
 ]
 
-claim before Disk.draft(_, _, overwrite, _) { overwrite is :nothing }
+claim before Disk.draft_in_turn(_, _, overwrite, _) { overwrite is :nothing }
 claim before Disk.publish(_, _, _) { io.File.sync returned _ }
 
 // Whichever command has opened someone's records, it creates no file that others may read or write.
-claim before Disk.draft(_, _, _, mode) { mode == 0o600 or not tree_file.open called }
+claim before Disk.draft_in_turn(_, _, _, mode) { mode == 0o600 or not tree_file.open called }
 
 // Makes, checks and rebuilds tree files that a power failure has damaged.
 type Command =
@@ -89,7 +89,7 @@ fn make(options: Make, out: Path) -> u8 {
   synced = workload.load(options.records, options.fanout, edit rng)
   changes = workload.changes(options.changes, options.records, options.fanout, edit rng)
   aftermath = power_failure.strike(synced, changes, options.torn, options.stale, edit rng)
-  output.save_new(out, :usual, (edit writer) => {
+  output.save(out, :usual, :refuse, (edit writer) => {
     for number in 0..aftermath.page_count() { writer.add(aftermath.page(number)) }
   })
 
@@ -123,12 +123,12 @@ fn rebuild(path: Path, out: Path, backup_path: Path? = none) -> u8 {
   }
 
   // The new file is its owner's alone from the start, and nothing in the program can change a mode.
-  claim before Disk.draft(_, _, _, mode) { mode == 0o600 }
+  claim before Disk.draft_in_turn(_, _, _, mode) { mode == 0o600 }
 
   (tree, earlier) = open_inputs(path, backup_path)
   plan = salvage.plan(tree, earlier)
   var tally = salvage.Tally { records: 0, from_backup: 0 }
-  output.save_new(out, :owner_only, (edit writer) => {
+  output.save(out, :owner_only, :refuse, (edit writer) => {
     // The new file shows no sign of its doubts, so it mustn't exist until they've been listed.
     for range in plan.doubtful { Console.print("{range.keys}: {range.doubt.text()}") }
     confirm_printed()
@@ -210,6 +210,7 @@ fn main() -> u8 {
       io.Error(failure) => "{failure}"
       Unusable(why) => why.text
       UnfinishedName(_) => unfinished_name_text
+      NameOfInput(name) => "\"{name.path}\": it already exists, and the file to rebuild or its backup is never replaced"
       Refused(failure) => failure.message
       Mismatch(why) => "wrong backup: {why.text()}"
       TooFewWrites(failure) =>

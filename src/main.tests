@@ -227,7 +227,7 @@ test "rebuild doesn't remove an original that an interrupted run left" with scen
 test "an original survives a rebuild under any name that a save has used"
     with Fs, Disk, FileInfo, FileControl = FakeDisk.new(), Stdout, Console = FakeStdout.new() {
   var names = List<Text>()
-  output.save_new("new", :owner_only, (edit _writer) => { names = io.list_names(".") })
+  output.save("new", :owner_only, :refuse, (edit _writer) => { names = io.list_names(".") })
   io.remove("new")
   names.extend(["new", "other"])
 

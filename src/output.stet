@@ -5,6 +5,7 @@ import io
 import system { Disk }
 
 pub data UnfinishedName {}
+pub data NameOfInput { path: Text }
 
 // Who may read and write a new file. It's created with this mode, less the umask.
 pub table Permissions | mode: Int {
@@ -12,13 +13,26 @@ pub table Permissions | mode: Int {
   owner_only          | 0o600
 }
 
-// Saves a file whole or not at all. The rename itself fails if the name is taken, so neither a slip
-// on the command line nor another run can make it replace a file.
+// What a save does if its name is taken. Only a regular file is replaced, and never one of the
+// inputs that the new file is made from.
+pub type IfTaken = refuse | replace(inputs: List<io.Stat>)
+
+// Saves a file whole or not at all, and touches no old one until the rename. Unless it may replace
+// one, the rename itself fails if the name is taken, so neither a slip on the command line nor
+// another run can make it do so.
 //
 // It takes the steps of `io.save_new`, which needs the whole file in memory.
-pub fn save_new<E>(path: Path, permissions: Permissions, fill: fn(edit Writer) fails E | io.Error)
-    fails E | io.Error {
-  if io.exists(path) { fail io.error(path, :exists) }
+pub fn save<E>(
+  path: Path,
+  permissions: Permissions,
+  if_taken: IfTaken,
+  fill: fn(edit Writer) fails E | io.Error | NameOfInput,
+) fails E | io.Error | NameOfInput {
+  if io.exists(path) {
+    :replace(inputs) = if_taken else fail io.error(path, :exists)
+    confirm_replaceable(path, inputs)
+  }
+
   if path.display().ends_with("/") { fail io.error(path, :invalid) }
   name = path.name() else fail io.error(path, :invalid)
   folder = match Disk.open_to_change(:path(path)) {
@@ -26,12 +40,21 @@ pub fn save_new<E>(path: Path, permissions: Permissions, fill: fn(edit Writer) f
     :failed(reason) => fail io.error(path, reason)
   }
 
-  draft = match Disk.draft(folder, name.bytes, :nothing, mode: permissions.mode) {
+  // The draft keeps other runs out, and takes no owner or mode from an old file.
+  overwrite: system.Overwrite = if if_taken is :refuse { :nothing } else { :any_file }
+  draft = match Disk.draft_in_turn(folder, name.bytes, overwrite, mode: permissions.mode) {
     :ok(handle) => io.File.of(handle, path.display())
     :failed(reason) => fail io.error(path, reason)
   }
 
-  fill_and_publish(draft, fill) catch e {
+  {
+    file_changes.write_from(draft, 0, fill)
+    draft.sync()
+
+    // Something else may have been given the name while the draft was being written.
+    if if_taken is :replace(inputs) { confirm_replaceable(path, inputs) }
+    publish(draft)
+  } catch e {
     _ = Disk.unlink(draft.handle)  // If this fails too, the next save removes it.
     fail e
   }
@@ -39,10 +62,13 @@ pub fn save_new<E>(path: Path, permissions: Permissions, fill: fn(edit Writer) f
   io.sync_parent(path)
 }
 
-fn fill_and_publish<E>(draft: io.File, fill: fn(edit Writer) fails E | io.Error)
-    fails E | io.Error {
-  file_changes.write_from(draft, 0, fill)
-  draft.sync()
+fn confirm_replaceable(path: Path, inputs: [io.Stat]) {
+  found = io.stat_no_follow(path) else return
+  if found.kind is not :file { fail io.error(path, :exists) }
+  if inputs.any(input => input.is_same_file(found)) { fail NameOfInput { path: path.display() } }
+}
+
+fn publish(draft: io.File) {
   match Disk.publish(draft.handle, even_if_canceled: false, stays_open: false) {
     :done => {}
     :failed(reason) => fail draft.error(reason)

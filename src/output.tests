@@ -1,11 +1,72 @@
+import file_details
 import system { FakeDisk }
 
-test "a file that appears during the save isn't replaced"
-    with Fs, Disk, FileInfo, FileControl = FakeDisk.new() {
-  expect save_new("out", :usual, (edit writer) => {
+with Fs, Disk, FileInfo, FileControl = FakeDisk.new()
+
+test "a file that appears during the save isn't replaced" {
+  expect save("out", :usual, :refuse, (edit writer) => {
     writer.add("mine")
     Fs.files["out"] = copy "theirs".bytes
   }) fails io.Error { reason: :exists, .. }
 
   expect io.read("out") == "theirs".bytes
+}
+
+test "a file is replaced only once the new one is finished, and passes on no owner or mode" {
+  io.save("out", "old")
+  file_details.chmod("out", each(0o000, 0o444, 0o666, 0o4755))
+  file_details.chown("out", each(0, 1000), 50)
+  before = io.stat("out")
+  save("out", :owner_only, :replace([]), (edit writer) => {
+    writer.add("new")
+    expect io.stat("out") == before
+  })
+
+  expect io.read("out") == "new".bytes and io.list_names(".") == ["out"]
+  details = file_details.metadata("out", follow: false) else panic("it was saved")
+  expect (details.mode, details.user, details.group) == (0o600, 0, 0)
+}
+
+type Obstacle = folder | link | broken_link | pipe | input | hard_link_to_input
+
+fn Obstacle.put_at(self, path: Path) {
+  match self {
+    :folder => io.make_folders(path)
+    :link => file_details.make_symlink("other", path)
+    :broken_link => file_details.make_symlink("nothing", path)
+    :pipe => file_details.make_pipe(path, 0o600)
+    :input => io.rename("input", path)
+    :hard_link_to_input => file_details.make_hard_link("input", path)
+  }
+}
+
+test "nothing but a regular file that's no input is replaced, whenever it gets the name" {
+  io.save("input", "precious")
+  io.save("other", "unrelated")
+  inputs = [io.open("input").stat()]
+  (obstacle, is_late) = (each(Obstacle.all), each(false, true))
+  if is_late { io.save("out", "old") } else { obstacle.put_at("out") }
+  var before = io.stat_no_follow("out")
+  refusal = {
+    save("out", :usual, :replace(inputs), (edit writer) => {
+      expect is_late
+      writer.add("new")
+      io.remove("out")
+      obstacle.put_at("out")
+      before = io.stat_no_follow("out")
+    })
+
+    "none"
+  } catch e {
+    match e {
+      io.Error(failure) => "{failure}"
+      NameOfInput(name) => "{name.path} is an input"
+    }
+  }
+
+  is_input = obstacle is :input | :hard_link_to_input
+  expect refusal == if is_input { "out is an input" } else { "\"out\": it already exists" }
+  expect io.stat_no_follow("out") == before
+  expect io.read("other") == "unrelated".bytes
+  expect io.list_names(".").all(name => name is "input" | "other" | "out")
 }

@@ -77,7 +77,7 @@ fn rebuild_while_backup_changes(bytes: [u8], step: Int) {
   if step == 1 { write_later(0, bytes) }
   plan = salvage.plan(damaged, earlier)
   if step == 2 { write_later(0, bytes) }
-  output.save_new("fresh", :owner_only, (edit out) => {
+  output.save("fresh", :owner_only, :refuse, (edit out) => {
     _ = plan.write(damaged, earlier, edit out)
   })
 }
@@ -85,7 +85,7 @@ fn rebuild_while_backup_changes(bytes: [u8], step: Int) {
 fn rebuild(tree: TreeFile) { write(tree, salvage.plan(tree)) }
 
 fn write(tree: TreeFile, plan: salvage.Plan) {
-  output.save_new("fresh", :owner_only, (edit out) => { _ = plan.write(tree, none, edit out) })
+  output.save("fresh", :owner_only, :refuse, (edit out) => { _ = plan.write(tree, none, edit out) })
 }
 
 fn dump(tree: TreeFile) {
