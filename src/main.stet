@@ -62,6 +62,7 @@ data Check {
 data Rebuild {
   out: cli.File,      // the new file
   backup: cli.File?,  // an earlier copy of the same database's file, to fill the holes from
+  force: Bool,        // replace a regular file that has the new one's name, unless it's FILE or OLD
 }
 
 // Few enough that the pages can all be numbered.
@@ -76,6 +77,9 @@ const printable = ascii_set_where(c => c is ' '..='~' and c != '%')
 
 const unfinished_name_text =
   "a save may remove a file with that name as unfinished, so rename it first"
+
+const name_of_input_text =
+  "it already exists, and the file to rebuild or its backup is never replaced"
 
 // The file to rebuild or its backup can't be used, and the message says which.
 data Refused { message: Text }
@@ -105,7 +109,7 @@ fn check_file(path: Path, options: Check) -> u8 {
   if found.is_healthy() { success } else { damage_found }
 }
 
-fn rebuild(path: Path, out: Path, backup_path: Path? = none) -> u8 {
+fn rebuild(path: Path, out: Path, backup_path: Path? = none, is_forced: Bool = false) -> u8 {
   // The new file's pages have every record of the leaf that wins that record's key, and no other.
   claim every contents: List<u8>, kept: List<u8> {
     if succeeds and io.holds(path.display(), contents) and backup_holds(backup_path, kept) {
@@ -128,7 +132,8 @@ fn rebuild(path: Path, out: Path, backup_path: Path? = none) -> u8 {
   (tree, earlier) = open_inputs(path, backup_path)
   plan = salvage.plan(tree, earlier)
   var tally = salvage.Tally { records: 0, from_backup: 0 }
-  output.save(out, :owner_only, :refuse, (edit writer) => {
+  if_taken: output.IfTaken = if is_forced { :replace(stats_of(tree, earlier)) } else { :refuse }
+  output.save(out, :owner_only, if_taken, (edit writer) => {
     // The new file shows no sign of its doubts, so it mustn't exist until they've been listed.
     for range in plan.doubtful { Console.print("{range.keys}: {range.doubt.text()}") }
     confirm_printed()
@@ -145,6 +150,12 @@ fn rebuild(path: Path, out: Path, backup_path: Path? = none) -> u8 {
 // Having no backup is like having an empty one.
 spec fn backup_holds(backup_path: Path?, kept: [u8]) -> Bool {
   if backup_path is some(name) { io.holds(name.display(), kept) } else { kept.is_empty() }
+}
+
+// These tell the files that were opened from all others, whatever names they go by.
+fn stats_of(tree: TreeFile, earlier: Backup?) -> List<io.Stat> {
+  backup = earlier else return [tree.opened_as]
+  [tree.opened_as, backup.tree.opened_as]
 }
 
 fn open_inputs(path: Path, backup_path: Path?) -> (TreeFile, Backup?) {
@@ -195,7 +206,8 @@ fn run() -> u8 {
   match command {
     :make(options) => make(options, options.out.path())
     :check(file, options) => check_file(file.path(), options)
-    :rebuild(file, options) => rebuild(file.path(), options.out.path(), options.backup?.path())
+    :rebuild(file, options) =>
+      rebuild(file.path(), options.out.path(), options.backup?.path(), options.force)
     :dump(file) => dump(file.path())
   }
 }
@@ -210,7 +222,7 @@ fn main() -> u8 {
       io.Error(failure) => "{failure}"
       Unusable(why) => why.text
       UnfinishedName(_) => unfinished_name_text
-      NameOfInput(name) => "\"{name.path}\": it already exists, and the file to rebuild or its backup is never replaced"
+      NameOfInput(name) => "\"{name.path}\": {name_of_input_text}"
       Refused(failure) => failure.message
       Mismatch(why) => "wrong backup: {why.text()}"
       TooFewWrites(failure) =>

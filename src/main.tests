@@ -281,23 +281,27 @@ fn make_crash_and_backups() {
   }
 }
 
+// What `rebuild` and then `dump` print for crashed.db with night.db.
+const filled_report = """
+  keys 0 to 19: outdated (taken from a leaf that missed a later write)
+  keys 100 to 110: restored (taken from the backup, as of stamp 16)
+  rebuilt: 19 records as of stamp 24, 2 from the backup, 2 doubtful ranges
+
+  """
+
+fn filled_records() -> Text {
+  written = List.filled_by(12, at => (10 * at, at + 1))
+    + [(111, 22), (112, 23), (113, 24), (120, 20), (130, 14), (140, 15), (150, 16)]
+  written.map(((key, stamp)) => "{key}\twritten at {stamp}\n").join("")
+}
+
 test "a backup fills the holes, and keeps the day's work" with scenarios {
   with_tool(() => {
     make_crash_and_backups()
     before = ["crashed.db", "night.db"].map(name => read_file_bytes(name))
-    expect run_command("rebuild crashed.db --backup night.db -o fresh.db") == CommandResult {
-      exit_code: 1,
-      stdout: "keys 0 to 19: outdated (taken from a leaf that missed a later write)\n"
-        + "keys 100 to 110: restored (taken from the backup, as of stamp 16)\n"
-        + "rebuilt: 19 records as of stamp 24, 2 from the backup, 2 doubtful ranges\n",
-    }
-
-    written = List.filled_by(12, at => (10 * at, at + 1))
-      + [(111, 22), (112, 23), (113, 24), (120, 20), (130, 14), (140, 15), (150, 16)]
-    expect run_command("dump fresh.db") == CommandResult {
-      stdout: written.map(((key, stamp)) => "{key}\twritten at {stamp}\n").join(""),
-    }
-
+    expect run_command("rebuild crashed.db --backup night.db -o fresh.db")
+      == CommandResult { exit_code: 1, stdout: filled_report }
+    expect run_command("dump fresh.db") == CommandResult { stdout: filled_records() }
     expect main_host().run_function(() => mode_of("fresh.db")) == 0o600
     expect ["crashed.db", "night.db"].map(name => read_file_bytes(name)) == before
     expect run_command("rebuild crashed.db --backup noon.db -o fresher.db") == CommandResult {
@@ -482,5 +486,87 @@ test "make gives the usual permissions" (umask: Mode) with scenarios {
     main_host().edit_disk(disk => { disk.default_umask = umask })
     expect run_command("make -o new --records 5 --changes 0").exit_code == 0
     expect main_host().run_function(() => mode_of("new")) == 0o666 & ~umask
+  })
+}
+
+test "a forced rebuild replaces an earlier try, and a refused one keeps it" with scenarios {
+  with_tool(() => {
+    make_crash_and_backups()
+    write_file("fresh.db", "an earlier try\n")
+    write_file("tries/notes.txt", "not a backup\n")
+    expect run_command("rebuild crashed.db -o fresh.db")
+      == refusal("\"fresh.db\": it already exists")
+    expect run_command("rebuild crashed.db -o fresh.db --force") == CommandResult {
+      exit_code: 1,
+      stdout: "keys 0 to 19: outdated (taken from a leaf that missed a later write)\n"
+        + "keys 100 to 110: lost (no intact leaf claims them)\n"
+        + "rebuilt: 17 records as of stamp 24, 2 doubtful ranges\n",
+    }
+
+    expect run_command("rebuild crashed.db --backup night.db -o fresh.db --force")
+      == CommandResult { exit_code: 1, stdout: filled_report }
+    no_tree = "that isn't a tree file: none of its pages starts like one"
+    expect run_command("rebuild crashed.db --backup tries/notes.txt -o fresh.db --force")
+      == refusal("backup \"tries/notes.txt\": {no_tree}")
+    expect run_command("rebuild crashed.db --backup crashed.db -o fresh.db --force")
+      == refusal("wrong backup: it isn't healthy")
+    expect run_command("dump fresh.db") == CommandResult { stdout: filled_records() }
+    expect run_command("rebuild crashed.db -o tries --force")
+      == refusal("\"tries\": it already exists")
+  })
+}
+
+test "a forced rebuild is just like one to a free name" with scenarios {
+  with_tool(() => {
+    write_file("bad", file_with_torn([2]))
+    write_file("old", earlier_file(8, [110]))
+    command = each("rebuild bad", "rebuild bad --backup old", "rebuild old")
+    expected = run_command("{command} -o free")
+
+    // A copy of an input isn't that input.
+    write_file("copy", file_with_torn([2]))
+    write_file("longer", "x".repeat(100_000))
+    write_file("empty", "")
+    main_host().run_function(() => file_details.chmod("notes", 0o444))
+    for name in ["also_free", "copy", "longer", "empty", "notes"] {
+      expect run_command("{command} -o {name} --force") == expected
+      expect read_file_bytes(name) == read_file_bytes("free")
+      expect main_host().run_function(() => mode_of("./{name}")) == 0o600
+    }
+  })
+}
+
+test "--force never replaces the original or its backup, under any name" with scenarios {
+  with_tool(() => {
+    write_file("bad", file_with_torn([2]))
+    write_file("old", earlier_file(8, [110]))
+    main_host().run_function(() => {
+      file_details.make_symlink(".", "here")
+      for name in ["bad", "old"] {
+        file_details.make_symlink(system.any_path(name), "./soft_{name}")
+        file_details.make_hard_link("./{name}", "./hard_{name}")
+      }
+    })
+
+    why = "it already exists, and the file to rebuild or its backup is never replaced"
+    for given in ["", "soft_", "hard_"] {
+      for out in ["bad", "./bad", "here/bad", "hard_bad", "old", "here/old", "hard_old"] {
+        alone = "rebuild {given}bad -o {out} --force"
+        expect run_command("{alone} --backup {given}old") == refusal("\"{out}\": {why}")
+        if out.ends_with("bad") { expect run_command(alone) == refusal("\"{out}\": {why}") }
+      }
+    }
+
+    expect read_file_bytes("bad") == file_with_torn([2])
+    expect read_file_bytes("old") == earlier_file(8, [110])
+  })
+}
+
+test "only rebuild has --force" with scenarios {
+  with_tool(() => {
+    expect run_command("rebuild --help").stdout.contains("--force")
+    expect not run_command("make --help").stdout.contains("--force")
+    expect run_command("make -o notes {small} --force").exit_code == 2
+    expect read_file("notes") == "not a tree\n"
   })
 }

@@ -14,7 +14,7 @@ pub table Unusable | text: Str {
 
 pub type TreeFile {
   file: io.File,
-  opened_as: io.Stat,
+  pub readonly opened_as: io.Stat,
   pub readonly size: Size,
   pub readonly intact: BitSet = BitSet.new(),
 
