@@ -235,7 +235,8 @@ test "an original survives a rebuild under any name that a save has used"
   Fs.files[name] = file_with_torn([0])
   file_details.make_symlink(system.any_path(name), "link")
   original: Path = if each(true, false) { "./{name}" } else { "link" }
-  is_rebuilt = (rebuild(original, "new") catch _ { trouble }) == success
+  is_rebuilt =
+    (rebuild(original, "new", is_forced: each(false, true)) catch _ { trouble }) == success
   expect Fs.files.get(name) == file_with_torn([0])
   expect is_rebuilt == (name == "other")
 }
@@ -445,10 +446,10 @@ type Mode = Int where 0 <= it <= 0o777
 
 // It kills the rebuild before each change to the disk in turn, until one run gets to the end.
 test "whatever a rebuild leaves has mode 600 less the umask" (mode: Mode, umask: Mode) {
-  group = each(0, 50)
+  (group, is_forced) = (each(0, 50), each(false, true))
   var changes = 0, left = Map<Text, Int?>(), was_killed = true, has_left_draft = false
   while was_killed {
-    (left, was_killed) = modes_after_rebuild(mode, group, umask, changes)
+    (left, was_killed) = modes_after_rebuild(mode, group, umask, is_forced, changes)
     expect left.swap_remove("bad") == some(mode)
     for _, new_mode in left { expect new_mode == 0o600 & ~umask }
     has_left_draft = has_left_draft or left.any((name, _) => name != "new")
@@ -458,11 +459,13 @@ test "whatever a rebuild leaves has mode 600 less the umask" (mode: Mode, umask:
   expect left.keys() == ["new"] and has_left_draft
 }
 
-// Returns the mode of every file, and whether the rebuild was killed after that many changes.
+// Returns the mode of every file, and whether the rebuild was killed after that many changes. If
+// it's forced, it replaces a file with the original's mode, which is left out while it lasts.
 fn modes_after_rebuild(
   mode: Mode,
   group: Int,
   umask: Mode,
+  is_forced: Bool,
   changes: Int,
 ) -> (Map<Text, Int?>, Bool) {
   var disk = FakeDisk.new()
@@ -472,11 +475,17 @@ fn modes_after_rebuild(
   with Fs, Disk, FileInfo, FileControl = edit disk, Stdout, Console = FakeStdout.new() {
     file_details.chown("bad", none, group)
     file_details.chmod("bad", mode)
+    if is_forced {
+      io.save("new", "an earlier try")
+      file_details.chmod("new", mode)
+    }
+
     Fs.snapshot_at = changes
-    _ = rebuild("bad", "new")
+    _ = rebuild("bad", "new", is_forced: is_forced)
   }
 
   with Fs, Disk, FileInfo, FileControl = disk.at_snapshot() {
+    if Fs.files.get("new") == "an earlier try".bytes { io.remove("new") }
     (Map.of(io.list_names("."), name => (name, mode_of("./{name}"))), disk.has_snapshot())
   }
 }
@@ -568,5 +577,66 @@ test "only rebuild has --force" with scenarios {
     expect not run_command("make --help").stdout.contains("--force")
     expect run_command("make -o notes {small} --force").exit_code == 2
     expect read_file("notes") == "not a tree\n"
+  })
+}
+
+test "whatever fails, a forced rebuild leaves the old file or the new one" with scenarios {
+  with_tool(() => {
+    write_file("bad", file_with_torn([1]))
+    write_file("old", earlier_file(8, [110]))
+    write_file("headless", file_with_torn([0]))
+    check_all_or_nothing("rebuild {each("headless", "bad --backup old")} -o notes --force")
+  })
+}
+
+test "a forced rebuild that fails keeps the old file, unless the new one has taken its place"
+    with Fs, Disk, FileInfo, FileControl = FakeDisk.new(), Stdout, Console = FakeStdout.new() {
+  Fs.files["bad"] = file_with_torn([2])
+  _ = rebuild("bad", "new")
+  (rebuilt, lines_before) = (io.read("new"), Console.print.calls.size)
+  Fs.files["new"] = copy "an earlier try".bytes
+  calls_before = each(0..=70)
+  Fs.failing_calls = [calls_before]
+  code = rebuild("bad", "new", is_forced: true) catch io.Error(_) { trouble }
+
+  // The last run ends before its failure is due, so every call has had its turn.
+  if calls_before == 70 { expect not Fs.failing_calls.is_empty() }
+  Fs.failing_calls = []
+  if Disk.publish.calls.count(call => call.result == :done) == 2 {
+    expect io.read("new") == rebuilt
+  } else {
+    expect code == trouble and io.read("new") == "an earlier try".bytes
+  }
+
+  // A draft that fails as it's being created gives no handle to remove it by. The next save does.
+  has_listed_doubts = Console.print.calls.size > lines_before
+  if not has_listed_doubts and Disk.unlink never called {
+    _ = rebuild("bad", "new", is_forced: true)
+  }
+
+  expect io.list_names(".") == ["bad", "new"]
+}
+
+test "a forced rebuild whose doubts can't be printed keeps the old file"
+    with Fs, Disk, FileInfo, FileControl = FakeDisk.new(), Stdout, Console = FakeStdout.new() {
+  (Fs.files["bad"], Fs.files["new"]) = (file_with_torn([2]), file_with([]))
+  Stdout.lost = true
+  expect rebuild("bad", "new", is_forced: true) fails io.Error { .. }
+  expect io.read("new") == file_with([]) and io.list_names(".") == ["bad", "new"]
+}
+
+// The name may be free or taken. The other command may write it, read it or rebuild it.
+test "a forced rebuild beside another command acts as if one ran after the other" with scenarios {
+  with_tool(() => {
+    write_file("bad", file_with_torn([0]))
+    if each(false, true) { write_file("new", earlier_file(8, [110])) }
+    write_file("other", file_with_torn([2]))
+    forced = "rebuild other -o new --force"
+    rival = each(writers[..] + ["rebuild bad -o new --force", "dump new", "rebuild new -o newer"])
+    if each(true, false) {
+      check_concurrent(forced, rival, busy: ["busy"])
+    } else {
+      check_concurrent(rival, forced, busy: ["busy"])
+    }
   })
 }

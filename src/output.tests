@@ -70,3 +70,17 @@ test "nothing but a regular file that's no input is replaced, whenever it gets t
   expect io.read("other") == "unrelated".bytes
   expect io.list_names(".").all(name => name is "input" | "other" | "out")
 }
+
+test "a save that may replace a file keeps other saves out" {
+  io.save("out", "old")
+  save("out", :usual, :replace([]), (edit writer) => {
+    writer.add("first")
+    expect replace_with_nothing("out") fails io.Error { reason: :busy, .. }
+  })
+
+  expect io.read("out") == "first".bytes
+}
+
+fn replace_with_nothing(path: Path) {
+  save(path, :usual, :replace([]), (edit _writer) => {})
+}

@@ -48,3 +48,8 @@ sed -n 's/: restored (taken from the backup, as of stamp 5000000)$//p' doubts | 
 records_of night.db 1 restored > restored.txt
 sort -m -n fresh.txt restored.txt | cmp - filled.txt
 tail -n 1 doubts | tr -d , | grep -q " $(($(wc -l < restored.txt))) from the backup"
+
+# A forced rebuild puts just the same file in place of the first try.
+"$PROGRAM" rebuild damaged.db --backup night.db -o fresh.db --force > forced || test $? = 1
+cmp forced doubts
+cmp fresh.db filled.db

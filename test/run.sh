@@ -41,6 +41,8 @@ ln -s damaged.db soft.db
 ln damaged.db hard.db
 for name in damaged.db ./damaged.db soft.db hard.db; do
   expect_exit 2 rebuild damaged.db -o "$name"
+  expect_exit 2 rebuild damaged.db -o "$name" --force
+  expect_exit 2 rebuild soft.db -o "$name" --force
   expect_exit 2 make -o "$name"
 done
 cmp damaged.db backup.db
@@ -52,6 +54,7 @@ ln -s night.db soft-night.db
 ln night.db hard-night.db
 for name in night.db ./night.db soft-night.db hard-night.db; do
   expect_exit 2 rebuild damaged.db --backup night.db -o "$name"
+  expect_exit 2 rebuild damaged.db --backup soft-night.db -o "$name" --force
 done
 expect_exit 0 rebuild damaged.db --backup soft-night.db -o filled.db
 cmp filled.db fresh.db
@@ -101,4 +104,24 @@ expect_exit 2 check .
 for name in pipe .; do
   expect_exit 2 rebuild damaged.db --backup "$name" -o unmade.db
   grep -q "^pagedoc: backup \"$name\"" err
+done
+
+# --force replaces a read-only file, but not if the rebuild fails, and passes on no mode.
+mkdir tries
+cp healthy.txt tries/try.db
+chmod 444 tries/try.db
+(ulimit -f 100 && expect_exit 2 rebuild damaged.db -o tries/try.db --force)
+cmp tries/try.db healthy.txt
+(umask 022 && expect_exit 1 rebuild damaged.db -o tries/try.db --force)
+cmp tries/try.db fresh.db
+expect_mode tries/try.db 600
+test "$(ls -A tries)" = try.db
+
+# It replaces nothing but a regular file.
+ln -s tries/try.db link
+ln -s nothing broken-link
+for name in tries link broken-link pipe /dev/null; do
+  expect_exit 2 rebuild damaged.db -o "$name" --force
+  test ! -s out
+  grep -qx "pagedoc: \"$name\": it already exists" err
 done
