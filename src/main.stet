@@ -17,8 +17,7 @@ import ./salvage
 import ./tree_file { TreeFile, Unusable }
 import ./workload
 
-// The only file that the program changes is a draft, which can't replace anything, and gets its
-// name only once it's on the disk.
+// The only file that the program writes is a draft.
 claim never uses files except [
   files.read,
   Disk.open_to_change,
@@ -32,8 +31,20 @@ claim never uses files except [
   io.sync_parent,
 ]
 
-claim before Disk.draft_in_turn(_, _, overwrite, _) { overwrite is :nothing }
-claim before Disk.publish(_, _, _) { io.File.sync returned _ }
+// A draft can't replace anything without `rebuild --force`. Even then it can't replace a link, and
+// takes no owner or mode from the old file.
+claim before Disk.draft_in_turn(_, _, overwrite, _) {
+  overwrite is :nothing
+    or (overwrite is :any_file and any cli.read<Command>(_, _, _, _, _) returned command {
+      command is :rebuild(_, options) and options.force
+    })
+}
+
+// It gets its name only once all of it has been written, and is on the disk.
+claim before Disk.publish(_, _, _) {
+  file_changes.write_from returned _
+    and after file_changes.write_from returned _ { io.File.sync returned _ }
+}
 
 // Whichever command has opened someone's records, it creates no file that others may read or write.
 claim before Disk.draft_in_turn(_, _, _, mode) { mode == 0o600 or not tree_file.open called }
@@ -129,6 +140,23 @@ fn rebuild(path: Path, out: Path, backup_path: Path? = none, is_forced: Bool = f
   // The new file is its owner's alone from the start, and nothing in the program can change a mode.
   claim before Disk.draft_in_turn(_, _, _, mode) { mode == 0o600 }
 
+  // Only a finished rebuild replaces a file, and only if it's forced. It first looks at what has
+  // the name by then, which mustn't be anything but a regular file, nor one that it has opened.
+  claim before Disk.open_to_change(at) { at is :path(name) and name.display() == out.display() }
+  claim before Disk.draft_in_turn(_, name, overwrite, _) {
+    out.name()?.bytes == name and (is_forced or overwrite is :nothing)
+  }
+
+  claim before Disk.publish(_, _, _) { salvage.Plan.write returned _ }
+  claim before Disk.publish(_, _, _) {
+    if is_forced {
+      (after io.File.sync returned _ { io.stat_no_follow(out) returned _ })
+        and every io.stat_no_follow(_) returned found {
+          if found is some(file) { may_go(file) }
+        }
+    }
+  }
+
   (tree, earlier) = open_inputs(path, backup_path)
   plan = salvage.plan(tree, earlier)
   var tally = salvage.Tally { records: 0, from_backup: 0 }
@@ -145,6 +173,12 @@ fn rebuild(path: Path, out: Path, backup_path: Path? = none, is_forced: Bool = f
   doubts = plan.doubtful.size.with_noun("doubtful range", "doubtful ranges")
   Console.print("rebuilt: {tally.records.with_noun("record", "records")}{as_of}{taken}, {doubts}")
   if plan.doubtful.is_empty() { success } else { damage_found }
+}
+
+spec fn may_go(file: io.Stat) -> Bool {
+  file.kind is :file and every tree_file.open(_) returned input {
+    (input.opened_as.device, input.opened_as.inode) != (file.device, file.inode)
+  }
 }
 
 // Having no backup is like having an empty one.
