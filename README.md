@@ -102,6 +102,26 @@ records, and not always with a doubt. Here another database wrote the same page 
 Keys 0 to 19 aren't listed, yet mixed.db has keys 11 and 12, which this database never had, and lacks
 its keys 1 and 2.
 
+## Replacing an earlier try
+`rebuild` refuses a name that's taken, unless you add `--force`. Then the rebuilt file replaces the
+one that has the name, whatever that holds, and even if it's read-only.
+
+    $ ./pagedoc rebuild today.db --backup night.db -o filled.db --force
+
+The output, the exit code and the new file are those of a rebuild to a free name. So the new file is
+private, and doesn't keep the old one's owner or mode.
+
+The old file goes only in the step that puts the finished new one in its place, so the disk needs room
+for both. A rebuild that's refused, or that fails or is killed before that step, leaves it as it was.
+After that step, one can still exit with 2, if it can't sync the folder or print its last line. A
+power loss leaves either file whole, unless the disk has no journal: FAT and exFAT can lose both.
+
+These are still refused, with exit code 2 and nothing on standard output.
+- A folder, a symbolic link, a pipe or a device.
+- The file to rebuild or its backup, under any name, even a second hard link.
+
+`make` has no such option.
+
 ## Speed and memory
 `check` keeps eleven bits for each page, and a few megabytes besides, whatever the damage. To stay
 within that, it rereads the pages that lead to damage for every 8,192 pages that are cut off, so it's
@@ -127,9 +147,15 @@ These were measured on a cached file of 4.4 GB, with 1.1 million pages and 70 mi
 | `make` | 28 s | 3.4 GB |
 
 ## What's proved
-**Neither the original nor its backup is ever written or replaced.** The only file that the program
-writes is a new one, which gets its name by a rename that fails if the name is taken. At run time it's
-also denied any file but the one after `-o`.
+**Neither the original nor its backup is ever written.** The only file that the program writes is a
+new one, which gets its name by one rename, after all of it has been written and synced. At run time
+it's also denied any file but the one after `-o`.
+
+**Without `rebuild --force`, no file is ever replaced.** The rename fails if the name is taken.
+
+**With it, only a finished rebuild replaces a file, and never the original or its backup.** Once the
+new file is synced, it looks at what has the name. It renames only if that's nothing, or a regular
+file whose device and inode aren't those of either file that it opened.
 
 **A rebuilt file is private from the start.** `rebuild` asks for mode 600 as it creates its hidden
 file, and the program never changes a mode. Applying that mode and the umask is left to Stet's library
@@ -159,7 +185,9 @@ The proofs stop at these points.
 - They take the checksum function, and each step of saving the written pages, from Stet's library.
   On a disk with neither that kind of rename nor hard links, it looks and then renames. It also
   removes what an interrupted save left. That `rebuild` refuses such an original or backup is only
-  tested.
+  tested. So is that a power loss during the rename leaves one file or the other.
+- With `--force`, the last look and the rename are two steps. Whatever another program gives that
+  name in the instant between them may be replaced.
 - They say nothing of `check`'s verdicts, of what `dump` prints, or of the other four kinds of
   doubt. Nor do they say which backups are refused, or that the count from the backup is right.
 
@@ -193,6 +221,9 @@ to the very top, huge stamps and values of up to 4,034 bytes, and it moves recor
 - If any one read fails, `rebuild` refuses the file and makes no new one.
 - So it does if a backup can't be read or is written to, and the message names the backup.
 - Output that's lost is reported, and a `rebuild` that can't list its doubts makes no file.
-- A kill, a power loss or a failing disk leaves the new file whole or absent.
+- A kill, a power loss or a failing disk leaves the new file whole or absent. With `--force`, a name
+  that had a file has that one or the new one, whole, and a failure before the rename keeps the old.
+- A forced rebuild does replace a regular file, with the output, exit code and bytes of a rebuild to a
+  free name. Beside another run, it acts as if one ran after the other, or says that it's busy.
 - Wherever a rebuild is killed, what it leaves has mode 600 less the umask, and the original's mode
   is as it was. A file from `make` has mode 666 less the umask.
