@@ -149,13 +149,17 @@ These were measured on a cached file of 4.4 GB, with 1.1 million pages and 70 mi
 ## What's proved
 **Neither the original nor its backup is ever written.** The only file that the program writes is a
 new one, which gets its name by one rename, after all of it has been written and synced. At run time
-it's also denied any file but the one after `-o`.
+it's also barred from writing any file but the one after `-o`.
 
 **Without `rebuild --force`, no file is ever replaced.** The rename fails if the name is taken.
 
-**With it, only a finished rebuild replaces a file, and never the original or its backup.** Once the
-new file is synced, it looks at what has the name. It renames only if that's nothing, or a regular
-file whose device and inode aren't those of either file that it opened.
+**With it, only a finished rebuild replaces a file.** It must never replace the original or its
+backup, but only part of that is proved. Once the new file is synced, it looks at the path after `-o`,
+and goes on only if it finds nothing, or a regular file that's neither of those two. Recognizing them
+under another name is only tested. The look can also miss what the rename replaces, in two ways.
+- Another program gives a file that name in the instant between the two steps.
+- The folder is renamed during the rebuild. The new file still goes into that folder, and replaces
+  what has its name there, even the original. So **don't move that folder until the rebuild ends.**
 
 **A rebuilt file is private from the start.** `rebuild` asks for mode 600 as it creates its hidden
 file, and the program never changes a mode. Applying that mode and the umask is left to Stet's library
@@ -173,21 +177,25 @@ that won is left out. "Intact" and "record" mean what FORMAT.md says, as restate
 **A file or a backup is refused as no tree file only if none of its pages starts with `PFD1`,**
 counting a last page that's cut short. A file is only ever examined if one of them does.
 
-**No bytes can crash the decoder,** and it never accepts a page whose checksum fails. Nor can
-`dump` crash in following a pointer, wherever it leads and whatever has been written to the file.
+**No bytes can crash the code that decodes a page,** and it never accepts one whose checksum fails.
+Nor can `dump` crash in following a pointer while it prints, whatever has been written to the file.
+The rest of the program is only tested for crashes, and one is known: `check`, which `dump` runs first,
+can crash if a page is overwritten with another while it runs.
 
 The proofs stop at these points.
-- Those about what a file holds suppose that nothing changes it while it's being read. That's checked
-  at run time, by its size and its modification time, and by each leaf's checksum as it's copied.
+- Those about what a file holds suppose that nothing changes it while it's being read, so **stop the
+  database first.** A change is noticed if it alters the file's size or modification time, or spoils a
+  page that's read again. A write through a memory mapping may do neither, and then a rebuild can
+  lose records without listing a doubt.
 - They say which records are in the new file's leaves. That each is there only once, that they're in
   order, and that the checksums, ranges, branches and header around them are right, is only tested.
   So is that `rebuild` does finish, and that it prints the ranges that it worked out.
-- They take the checksum function, and each step of saving the written pages, from Stet's library.
-  On a disk with neither that kind of rename nor hard links, it looks and then renames. It also
-  removes what an interrupted save left. That `rebuild` refuses such an original or backup is only
-  tested. So is that a power loss during the rename leaves one file or the other.
-- With `--force`, the last look and the rename are two steps. Whatever another program gives that
-  name in the instant between them may be replaced.
+- They trust Stet's library for the checksum and for each step of a save. That a power loss during
+  the rename leaves one file or the other is only tested.
+- Some disks have neither hard links nor a rename that refuses a taken name. There the library looks
+  and then renames, so a file that appears in between may be replaced, even without `--force`.
+- A save removes the hidden file that an interrupted one left. That `rebuild` refuses an original or
+  a backup with such a name is only tested.
 - They say nothing of `check`'s verdicts, of what `dump` prints, or of the other four kinds of
   doubt. Nor do they say which backups are refused, or that the count from the backup is right.
 
@@ -217,7 +225,8 @@ to the very top, huge stamps and values of up to 4,034 bytes, and it moves recor
   1 GB, whether they're healthy, torn, stale or forged. test/memory.stet measures that with GNU
   `time`, and is skipped on a machine without it.
 - Forged pages with good checksums don't crash or hang `check` or `rebuild`.
-- A file that's written to while it's being read is refused, by `check`, `rebuild` and `dump`.
+- A file that's written to while it's being read is refused, by `check`, `rebuild` and `dump`, if the
+  write changes its size or modification time.
 - If any one read fails, `rebuild` refuses the file and makes no new one.
 - So it does if a backup can't be read or is written to, and the message names the backup.
 - Output that's lost is reported, and a `rebuild` that can't list its doubts makes no file.
