@@ -1,5 +1,72 @@
 # Reviews
 
+## 2027-01-07, at 9f6d39b
+I looked where the review below didn't, and found two more bugs. Neither needs a file to change during
+a run. The code is the same, so its three bugs still stand.
+
+### What I tried
+- `check`'s verdicts, and `rebuild` alone and with a true backup, after 12,000 power failures in a
+  database that also moves and swaps pages, uses the middle of its free list, and has branches with
+  one child. Some lost the file's growth, or ended in part of a page. Every answer was right.
+- 4,000 more in one that also shortens its file. The rebuilds were right, and `check` is noted below.
+- 1,645 rebuilds, with and without `--force`, in which strace failed one system call, as a full or
+  failing disk would. None left a partial file under the name, or reported a false success.
+- Time and memory on files of up to 11 GB, with up to 600,000 torn and stale pages.
+- Each way to write an option, names that aren't UTF-8, file dates from 1901 to 2400, a deleted file
+  through /dev/fd, a deleted working folder, tmpfs, and a standard output that doesn't block.
+- A system with no /proc, and a kernel with no `openat2`, `statx` or `renameat2`, both imitated by
+  strace.
+
+I didn't try a real power cut, a disk that's really full, or a user other than root.
+
+### Bugs
+**1. Where there's no /proc, `rebuild` deletes an original that has the hidden file's name.** That's
+the file that an interrupted `make` or `rebuild` to the same name leaves, and a rescue chroot may well
+lack /proc. Here strace stands in for one. The only calls that it fails are three that read /proc.
+
+    hidden=.o.af63e24c8601f6be.saving~
+    pagedoc make -o $hidden --torn 1 --stale 1 --seed 2
+    strace -o /dev/null -e inject=readlinkat:error=ENOENT pagedoc rebuild $hidden -o o
+
+- Right: exit code 2, and the original stays, by rule 1. NOTES.md says that `rebuild` "refuses an
+  original or a backup with such a name", and without strace it does.
+- Seen: `rebuilt: 10,321 records as of stamp 12000, 2 doubtful ranges`, exit code 1, and the original
+  is gone. If the rebuild then fails, as with `> /dev/full`, neither file is left. A backup with that
+  name is deleted too.
+- It also happens with /proc and no strace, for a file that was opened under a name that it has since
+  lost: `ln $hidden x.db; exec 7< x.db; rm x.db; pagedoc rebuild /dev/fd/7 -o o`. Both ways are rare.
+
+**2. `dump` and `--backup` take minutes to refuse a large, badly damaged file.** This one is 11 GB.
+
+    pagedoc make -o big.db --records 3000000 --fanout 4 --changes 3000000 --torn 100000 --stale 500000
+    pagedoc dump big.db
+    pagedoc rebuild big.db -o fresh.db
+    pagedoc rebuild fresh.db --backup big.db -o other.db
+
+- Right: a refusal within seconds, since one complaint settles it. `dump` prints all of the same
+  database, undamaged, in 9 s, and `rebuild` mends the damaged one in 9 s. Rule 8 and README.md allow
+  for a slow `check` in return for its memory, but neither of these lists a complaint.
+- Seen, with the file cached: `dump` is silent for 124 s, and then says `that file is damaged, so
+  rebuild it first`. The last command takes 120 s to say `it isn't healthy`. With half of each count,
+  `dump` takes 36 s, so the time grows nearly as the square. It takes many damaged branches: a file of
+  3.9 GB with the usual fanout and 120,000 damaged pages was refused in 3 s.
+- `check --all` takes 125 s too, though rule 8 doesn't bind it, and it uses 680 MB.
+
+### For the owner to decide
+- **A rebuilt file that's copied over the damaged one, without shortening it, loses to the old pages
+  behind it.** Its stamps start again at 1, so theirs look later. I gave each record of README.md's
+  fresh.db a new value at stamp 2, and wrote that over crashed.db, as `dd conv=notrunc` would. `check`
+  found 69 root causes, though the 67 pages that the header counts were a healthy tree. `rebuild` then
+  gave 3,241 records from the old pages outside its doubtful ranges. README.md warns of restarted
+  stamps only for a backup. Should a rebuilt file's stamp go on from the original's?
+- **May a database shorten its file?** FORMAT.md doesn't say. If it may, rule 6 fails, as it did in 2%
+  of the 4,000 trials. Say it drops its last page, which was free, and the power fails once the header
+  is written but before the file is cut. `check` says `no torn or stale page explains these`. If only
+  the cut arrives, it blames the stale header, but also calls the dropped page `cut off`.
+- **Of two `--backup` options, the first is ignored without a word.** So
+  `--backup noon.db --backup night.db` gave two doubtful ranges, where noon.db alone gave one. Nor is
+  the first one guarded: adding `-o noon.db --force` replaces it. Should a second one be refused?
+
 ## 2027-01-07, at 22cfe56
 I found three bugs. Each needs something else to change the files while a command runs. With the files
 left alone, I found none.
