@@ -84,3 +84,43 @@ test "a save that may replace a file keeps other saves out" {
 fn replace_with_nothing(path: Path) {
   save(path, :usual, :replace([]), (edit _writer) => {})
 }
+
+// The path then leads nowhere, or to another folder, which has a file that may be replaced.
+test "nor is it replaced if the folder is renamed during the save" {
+  io.save("input", "precious")
+  io.save("other", "unrelated")
+  io.make_folders("new")
+  inputs = [io.open("input").stat()]
+  var before: io.Stat? = none
+  is_saved = {
+    save("new/out", :usual, :replace(inputs), (edit writer) => {
+      writer.add("new")
+      io.rename("new", "moved")
+      each(Obstacle.all).put_at("moved/out")
+      before = io.stat_no_follow("moved/out")
+      if each(false, true) {
+        io.make_folders("new")
+        io.save("new/out", "old")
+      }
+    })
+
+    true
+  } catch _ {
+    false
+  }
+
+  expect not is_saved and io.stat_no_follow("moved/out") == before
+  expect io.list_names("moved") == ["out"]
+}
+
+test "a save whose folder is renamed still survives a power loss" {
+  io.make_folders("new")
+  save("new/out", :usual, each(IfTaken.refuse, :replace([])), (edit writer) => {
+    writer.add("new")
+    io.rename("new", "moved")
+    io.make_folders("new")
+  })
+
+  Disk.restart(each(0..10))
+  expect io.read("moved/out") == "new".bytes
+}

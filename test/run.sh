@@ -125,3 +125,14 @@ for name in tries link broken-link pipe /dev/null; do
   test ! -s out
   grep -qx "pagedoc: \"$name\": it already exists" err
 done
+
+# Nor does it replace the original if that's moved into the output's folder, once the folder has
+# another name. The doubts are more than the pipe holds, so the rebuild waits for the moves.
+expect_exit 0 make -o app.db --records 100000 --fanout 8 --changes 50000 --torn 3000 --stale 1000
+cp app.db app.copy
+mkdir new
+("$PROGRAM" rebuild app.db -o new/app.db --force 2> err || echo "exit code $?") |
+  (read -r _; mv new crash; mv app.db crash/; tail -n 1 > out)
+cmp crash/app.db app.copy
+grep -qx 'exit code 2' out
+test "$(ls -A crash)" = app.db
