@@ -4,6 +4,7 @@ import file_changes
 import io
 import random
 import system { Disk }
+import unix { FileInfo, Metadata }
 import ./backup { Backup, Mismatch }
 import ./builder
 import ./checker
@@ -141,7 +142,8 @@ fn rebuild(path: Path, out: Path, backup_path: Path? = none, is_forced: Bool = f
   claim before Disk.draft_in_turn(_, _, _, mode) { mode == 0o600 }
 
   // Only a finished rebuild replaces a file, and only if it's forced. It first looks at what has
-  // the name by then, which mustn't be anything but a regular file, nor one that it has opened.
+  // the name by then, in the very folder that holds the draft, wherever that has been moved. That
+  // mustn't be anything but a regular file, nor one that it has opened.
   claim before Disk.open_to_change(at) { at is :path(name) and name.display() == out.display() }
   claim before Disk.draft_in_turn(_, name, overwrite, _) {
     out.name()?.bytes == name and (is_forced or overwrite is :nothing)
@@ -150,10 +152,9 @@ fn rebuild(path: Path, out: Path, backup_path: Path? = none, is_forced: Bool = f
   claim before Disk.publish(_, _, _) { salvage.Plan.write returned _ }
   claim before Disk.publish(_, _, _) {
     if is_forced {
-      (after io.File.sync returned _ { io.stat_no_follow(out) returned _ })
-        and every io.stat_no_follow(_) returned found {
-          if found is some(file) { may_go(file) }
-        }
+      every Disk.draft_in_turn(folder, name, _, _) returned _ {
+        after io.File.sync returned _ { may_go(folder.entry(name)) }
+      }
     }
   }
 
@@ -175,8 +176,17 @@ fn rebuild(path: Path, out: Path, backup_path: Path? = none, is_forced: Bool = f
   if plan.doubtful.is_empty() { success } else { damage_found }
 }
 
-spec fn may_go(file: io.Stat) -> Bool {
-  file.kind is :file and every tree_file.open(_) returned input {
+spec fn may_go(place: system.At) -> Bool {
+  any FileInfo.stat(at, follow) returned found {
+    at == place and not follow and match found {
+      :ok(file) => file.kind is :file and is_no_input(file)
+      :failed(reason) => reason is :missing
+    }
+  }
+}
+
+spec fn is_no_input(file: Metadata) -> Bool {
+  every tree_file.open(_) returned input {
     (input.opened_as.device, input.opened_as.inode) != (file.device, file.inode)
   }
 }
