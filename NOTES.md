@@ -1,9 +1,7 @@
 # Notes
 
 ## Open questions about the spec
-- Should `--force` replace the damaged file or the backup, if `-o` names one? It's meant to replace
-  a file "whatever it holds", but that would break rule 1 or 13. So for now both are refused under
-  any of their names, even a second hard link.
+None.
 
 ## Rules that must always hold
 1. My damaged file is never changed.
@@ -28,6 +26,7 @@
 14. At every moment of a forced rebuild, even after a power loss, a name that had a file has either
     that file, whole, or the new one, whole.
 15. Without `--force`, no file is ever replaced.
+16. A rebuild never removes or replaces my damaged file or my backup.
 
 ## Other rules that a user would notice
 - A stale page is blamed only if some intact page shows it up. One under a torn branch may go
@@ -78,8 +77,11 @@
 - `rebuild --force` replaces a regular file, even a read-only one, in the step that gives the
   finished new file its name. The output, the exit code, and the new file's bytes, owner and mode
   are those of a rebuild to a free name. A folder, a link, a pipe or a device is refused as taken.
+  So are the damaged file and the backup, under any of their names, even a second hard link.
 - `--force` judges what has the name before the doubts are listed, and again just before that step.
   So whatever is put there in between is replaced or refused by the same rules.
+- If the new file's folder is moved during a save, the file goes into that folder, wherever it now
+  is, and it's the name there that `--force` judges.
 - An interrupted `make` or `rebuild` leaves a hidden file, whose name ends in `.saving~`, until the
   next save to the same name removes it. So `rebuild` refuses an original or a backup with such a
   name.

@@ -154,12 +154,10 @@ it's also barred from writing any file but the one after `-o`.
 **Without `rebuild --force`, no file is ever replaced.** The rename fails if the name is taken.
 
 **With it, only a finished rebuild replaces a file.** It must never replace the original or its
-backup, but only part of that is proved. Once the new file is synced, it looks at the path after `-o`,
-and goes on only if it finds nothing, or a regular file that's neither of those two. Recognizing them
-under another name is only tested. The look can also miss what the rename replaces, in two ways.
-- Another program gives a file that name in the instant between the two steps.
-- The folder is renamed during the rebuild. The new file still goes into that folder, and replaces
-  what has its name there, even the original. So **don't move that folder until the rebuild ends.**
+backup, but only part of that is proved. Once the new file is synced, it looks at what has the name,
+in the very folder where it will rename, even if that has been moved. It goes on only if it finds
+nothing, or a regular file that's neither of those two. Recognizing them under another name is only
+tested. The look misses a file that another program puts there in the instant before the rename.
 
 **A rebuilt file is private from the start.** `rebuild` asks for mode 600 as it creates its hidden
 file, and the program never changes a mode. Applying that mode and the umask is left to Stet's library

@@ -25,11 +25,11 @@ claim never uses files except [
   Disk.draft_in_turn,
   Disk.publish,
   Disk.unlink,
+  Disk.sync,
   file_changes.write_from,
   file_changes.Writer.add,
   file_changes.Writer.rewrite,
   io.File.sync,
-  io.sync_parent,
 ]
 
 // A draft can't replace anything without `rebuild --force`. Even then it can't replace a link, and

@@ -2,7 +2,8 @@
 import file_changes { Writer }
 import file_trees
 import io
-import system { Disk }
+import system { Disk, OpenFile }
+import unix { FileInfo }
 
 pub data UnfinishedName {}
 pub data NameOfInput { path: Text }
@@ -21,7 +22,8 @@ pub type IfTaken = refuse | replace(inputs: List<io.Stat>)
 // one, the rename itself fails if the name is taken, so neither a slip on the command line nor
 // another run can make it do so.
 //
-// It takes the steps of `io.save_new`, which needs the whole file in memory.
+// It takes the steps of `io.save_new`, which needs the whole file in memory. Once the folder is
+// open, none of them goes by the path, which leads elsewhere if someone moves that folder.
 pub fn save<E>(
   path: Path,
   permissions: Permissions,
@@ -30,7 +32,7 @@ pub fn save<E>(
 ) fails E | io.Error | NameOfInput {
   if io.exists(path) {
     :replace(inputs) = if_taken else fail io.error(path, :exists)
-    confirm_replaceable(path, inputs)
+    confirm_replaceable(path, io.stat_no_follow(path), inputs)
   }
 
   if path.display().ends_with("/") { fail io.error(path, :invalid) }
@@ -52,18 +54,39 @@ pub fn save<E>(
     draft.sync()
 
     // Something else may have been given the name while the draft was being written.
-    if if_taken is :replace(inputs) { confirm_replaceable(path, inputs) }
+    if if_taken is :replace(inputs) {
+      confirm_replaceable(path, look_in(folder, name.bytes, path), inputs)
+    }
+
     publish(draft)
   } catch e {
     _ = Disk.unlink(draft.handle)  // If this fails too, the next save removes it.
     fail e
   }
 
-  io.sync_parent(path)
+  // Some folders can't be synced, such as one that this user can't read.
+  if Disk.sync(folder, whole: true) is :failed(reason) and reason is not :invalid | :unsupported {
+    fail io.error(path, reason)
+  }
 }
 
-fn confirm_replaceable(path: Path, inputs: [io.Stat]) {
-  found = io.stat_no_follow(path) else return
+// Returns what has this name in the folder, and follows no link. The path is only for a message.
+fn look_in(folder: OpenFile, name: [u8], path: Path) -> io.Stat? {
+  match FileInfo.stat(folder.entry(name), follow: false) {
+    :ok(it) => io.Stat {
+      kind: it.kind,
+      size: it.size,
+      modified: it.modified,
+      device: it.device,
+      inode: it.inode,
+    }
+    :failed(:missing) => none
+    :failed(reason) => fail io.error(path, reason)
+  }
+}
+
+fn confirm_replaceable(path: Path, occupant: io.Stat?, inputs: [io.Stat]) {
+  found = occupant else return
   if found.kind is not :file { fail io.error(path, :exists) }
   if inputs.any(input => input.is_same_file(found)) { fail NameOfInput { path: path.display() } }
 }

@@ -124,3 +124,13 @@ test "a save whose folder is renamed still survives a power loss" {
   Disk.restart(each(0..10))
   expect io.read("moved/out") == "new".bytes
 }
+
+test "a folder that can't be synced, or can't be read, can still be saved in" {
+  io.make_folders("drop")
+  if each(true, false) { Fs.can_sync_folders = false } else { file_details.chmod("drop", 0o300) }
+  for if_taken in [IfTaken.refuse, :replace([])] {
+    save("drop/out", :usual, if_taken, (edit writer) => writer.add("new"))
+  }
+
+  expect io.read("drop/out") == "new".bytes
+}
