@@ -241,6 +241,24 @@ test "an original survives a rebuild under any name that a save has used"
   expect is_rebuilt == (name == "other")
 }
 
+// Its real path then doesn't give it away, as it doesn't on a system with no /proc.
+test "nor does it remove one that was opened by another name, or a backup" with scenarios {
+  with_tool(() => {
+    left_over = ".o.af63e24c8601f6be.saving~"
+    for name in ["good", left_over] { write_file(name, file_with([])) }
+    main_host().run_function(() => file_details.make_hard_link("./{left_over}", "x.db"))
+    (inputs, label) = each(
+      ("x.db", ""),
+      ("x.db --backup good", "\"x.db\": "),
+      ("good --backup x.db", "backup \"x.db\": "),
+    )
+
+    expect run_command("rebuild {inputs} -o o{each("", " --force")}")
+      == refusal("{label}a save may remove a file with that name as unfinished, so rename it first")
+    expect read_file_bytes(left_over) == file_with([]) and read_file_bytes("o") is none
+  })
+}
+
 test "two writes to one name never both succeed" with scenarios {
   with_tool(() => {
     write_file("bad", file_with_torn([0]))

@@ -136,3 +136,16 @@ mkdir new
 cmp crash/app.db app.copy
 grep -qx 'exit code 2' out
 test "$(ls -A crash)" = app.db
+
+# An original or a backup that has the hidden file's name stays, though it was opened by a name that
+# it has since lost.
+hidden=.o.af63e24c8601f6be.saving~
+cp healthy.db $hidden
+ln $hidden x.db
+exec 7< x.db
+rm x.db
+expect_exit 2 rebuild /dev/fd/7 -o o
+expect_exit 2 rebuild damaged.db --backup /dev/fd/7 -o o --force
+cmp $hidden healthy.db
+test ! -e o
+expect_exit 0 rebuild /dev/fd/7 -o elsewhere.db
