@@ -1,5 +1,6 @@
 // These tests run the real main on a simulated machine.
 import file_details
+import random
 import server/scenarios {
   CommandResult, start_command, check_all_or_nothing, check_concurrent, read_file, read_file_bytes,
   main_host, run_command, write_file,
@@ -257,6 +258,43 @@ test "nor does it remove one that was opened by another name, or a backup" with 
       == refusal("{label}a save may remove a file with that name as unfinished, so rename it first")
     expect read_file_bytes(left_over) == file_with([]) and read_file_bytes("o") is none
   })
+}
+
+// The names in use are found by watching a save, so this knows nothing of how they're made up.
+test "whatever the new file is called, a rebuild takes no name from its inputs" (seed: u32)
+    with Fs, Disk, FileInfo, FileControl = FakeDisk.new(), Stdout, Console = FakeStdout.new() {
+  out: Path = "./{any_file_name(seed)}"
+  var names = List<Text>()
+  output.save(out, :owner_only, :refuse, (edit _writer) => { names = io.list_names(".") })
+  names.extend(io.list_names("."))
+  io.remove(out)
+
+  (Fs.files["today"], Fs.files["night"]) = (file_with_torn([2]), earlier_file(8, [110]))
+  (input, is_forced) = (each("today", "night"), each(false, true))
+  for name in names {
+    file_details.make_hard_link("./{input}", "./{name}")
+    before = io.list(".")
+    expect (rebuild("today", out, "night", is_forced) catch _ { trouble }) == trouble
+    expect io.list(".") == before
+    io.remove("./{name}")
+  }
+
+  // What an interrupted run left is no obstacle, even if it has the same bytes.
+  io.copy_file("./{input}", "./{names[0]}")
+  expect rebuild("today", out, "night", is_forced) == damage_found and io.list_names(".").size == 3
+}
+
+// It may have capitals or not be UTF-8, and is often so long that a name made from it is cut short.
+fn any_file_name(seed: Int) -> Text {
+  var rng = random.new(seed), name: List<u8> = ['n']
+  pieces = ["a", "Z", ".", " ", "É", "€", "𐐀"].map(it => copy it.bytes) + [[0x80], [0xc3], [0xff]]
+  (first, second) = (rng.below(pieces.size), rng.below(pieces.size))
+  while name.size < 255 {
+    name.extend(pieces[if rng.chance(0.5) { first } else { second }])
+  }
+
+  size = if rng.chance(0.5) { rng.between(1, 255) } else { rng.between(215, 235) }
+  system.decode_file_name(name[..size])
 }
 
 test "two writes to one name never both succeed" with scenarios {
