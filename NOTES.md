@@ -83,8 +83,9 @@ None.
 - If the new file's folder is moved during a save, the file goes into that folder, wherever it now
   is, and it's the name there that `--force` judges.
 - An interrupted `make` or `rebuild` leaves a hidden file, whose name ends in `.saving~`, until the
-  next save to the same name removes it. So `rebuild` refuses an original or a backup with such a
-  name.
+  next save to the same name removes it. So `rebuild` refuses an original or a backup that is its own
+  hidden file, by whatever name it was opened. It also refuses one whose real path ends in any such
+  name, if the system can tell it that path.
 - A file in which no page starts with `PFD1` is refused, as is one that isn't a regular file, or
   that changes while it's being read.
 - One read error refuses the whole file. The page doesn't count as torn.

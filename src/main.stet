@@ -10,7 +10,7 @@ import ./builder
 import ./checker
 import ./database { Fanout }
 import ./layout
-import ./output { NameOfInput, UnfinishedName }
+import ./output { Input, NameOfInput, UnfinishedName }
 import ./power_failure { TooFewWrites }
 import ./records
 import ./report
@@ -153,16 +153,21 @@ fn rebuild(path: Path, out: Path, backup_path: Path? = none, is_forced: Bool = f
   claim before Disk.publish(_, _, _) {
     if is_forced {
       every Disk.draft_in_turn(folder, name, _, _) returned _ {
-        after io.File.sync returned _ { may_go(folder.entry(name)) }
+        after io.File.sync returned _ { may_go(folder.entry(name), even_if_not_file: false) }
       }
     }
+  }
+
+  // Starting the draft removes what has the hidden name, so that mustn't be one of them either.
+  claim before Disk.draft_in_turn(folder, name, _, _) {
+    may_go(folder.entry(output.hidden_name(name)), even_if_not_file: true)
   }
 
   (tree, earlier) = open_inputs(path, backup_path)
   plan = salvage.plan(tree, earlier)
   var tally = salvage.Tally { records: 0, from_backup: 0 }
-  if_taken: output.IfTaken = if is_forced { :replace(stats_of(tree, earlier)) } else { :refuse }
-  output.save(out, :owner_only, if_taken, (edit writer) => {
+  if_taken: output.IfTaken = if is_forced { :replace } else { :refuse }
+  output.save(out, :owner_only, if_taken, inputs_of(tree, earlier), (edit writer) => {
     // The new file shows no sign of its doubts, so it mustn't exist until they've been listed.
     for range in plan.doubtful { Console.print("{range.keys}: {range.doubt.text()}") }
     confirm_printed()
@@ -176,10 +181,10 @@ fn rebuild(path: Path, out: Path, backup_path: Path? = none, is_forced: Bool = f
   if plan.doubtful.is_empty() { success } else { damage_found }
 }
 
-spec fn may_go(place: system.At) -> Bool {
+spec fn may_go(place: system.At, even_if_not_file: Bool) -> Bool {
   any FileInfo.stat(at, follow) returned found {
     at == place and not follow and match found {
-      :ok(file) => file.kind is :file and is_no_input(file)
+      :ok(file) => (even_if_not_file or file.kind is :file) and is_no_input(file)
       :failed(reason) => reason is :missing
     }
   }
@@ -197,9 +202,12 @@ spec fn backup_holds(backup_path: Path?, kept: [u8]) -> Bool {
 }
 
 // These tell the files that were opened from all others, whatever names they go by.
-fn stats_of(tree: TreeFile, earlier: Backup?) -> List<io.Stat> {
-  backup = earlier else return [tree.opened_as]
-  [tree.opened_as, backup.tree.opened_as]
+fn inputs_of(tree: TreeFile, earlier: Backup?) -> List<Input> {
+  backup = earlier else return [Input { opened_as: tree.opened_as }]
+  [
+    Input { opened_as: tree.opened_as, label: "\"{tree.name()}\": " },
+    Input { opened_as: backup.tree.opened_as, label: "backup \"{backup.tree.name()}\": " },
+  ]
 }
 
 fn open_inputs(path: Path, backup_path: Path?) -> (TreeFile, Backup?) {
@@ -265,7 +273,7 @@ fn main() -> u8 {
     message = match e {
       io.Error(failure) => "{failure}"
       Unusable(why) => why.text
-      UnfinishedName(_) => unfinished_name_text
+      UnfinishedName(input) => "{input.label}{unfinished_name_text}"
       NameOfInput(name) => "\"{name.path}\": {name_of_input_text}"
       Refused(failure) => failure.message
       Mismatch(why) => "wrong backup: {why.text()}"

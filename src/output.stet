@@ -1,11 +1,15 @@
 // Saves tree files. Nothing else in the program writes a file.
 import file_changes { Writer }
 import file_trees
+import fnv
 import io
 import system { Disk, OpenFile }
 import unix { FileInfo }
 
-pub data UnfinishedName {}
+// A file that the new one is made from. A message about it starts with the label.
+pub data Input { opened_as: io.Stat, label: Text = "" }
+
+pub data UnfinishedName { label: Text = "" }
 pub data NameOfInput { path: Text }
 
 // Who may read and write a new file. It's created with this mode, less the umask.
@@ -14,13 +18,15 @@ pub table Permissions | mode: Int {
   owner_only          | 0o600
 }
 
-// What a save does if its name is taken. Only a regular file is replaced, and never one of the
-// inputs that the new file is made from.
-pub type IfTaken = refuse | replace(inputs: List<io.Stat>)
+// What a save does if its name is taken. Only a regular file is replaced.
+pub type IfTaken = refuse | replace
+
+// How much of a file's name its hidden name has room for.
+const max_stem_size = 222
 
 // Saves a file whole or not at all, and touches no old one until the rename. Unless it may replace
 // one, the rename itself fails if the name is taken, so neither a slip on the command line nor
-// another run can make it do so.
+// another run can make it do so. It neither replaces nor removes any of the inputs.
 //
 // It takes the steps of `io.save_new`, which needs the whole file in memory. Once the folder is
 // open, none of them goes by the path, which leads elsewhere if someone moves that folder.
@@ -28,10 +34,11 @@ pub fn save<E>(
   path: Path,
   permissions: Permissions,
   if_taken: IfTaken,
+  inputs: [Input] = [],
   fill: fn(edit Writer) fails E | io.Error | NameOfInput,
-) fails E | io.Error | NameOfInput {
+) fails E | io.Error | NameOfInput | UnfinishedName {
   if io.exists(path) {
-    :replace(inputs) = if_taken else fail io.error(path, :exists)
+    if if_taken is :refuse { fail io.error(path, :exists) }
     confirm_replaceable(path, io.stat_no_follow(path), inputs)
   }
 
@@ -40,6 +47,13 @@ pub fn save<E>(
   folder = match Disk.open_to_change(:path(path)) {
     :ok(handle) => handle
     :failed(reason) => fail io.error(path, reason)
+  }
+
+  // Starting a draft removes whatever an interrupted save left under its name.
+  if look_in(folder, hidden_name(name.bytes), path) is some(left_over) {
+    for input in inputs {
+      if input.opened_as.is_same_file(left_over) { fail UnfinishedName { label: input.label } }
+    }
   }
 
   // The draft keeps other runs out, and takes no owner or mode from an old file.
@@ -54,7 +68,7 @@ pub fn save<E>(
     draft.sync()
 
     // Something else may have been given the name while the draft was being written.
-    if if_taken is :replace(inputs) {
+    if if_taken is :replace {
       confirm_replaceable(path, look_in(folder, name.bytes, path), inputs)
     }
 
@@ -68,6 +82,17 @@ pub fn save<E>(
   if Disk.sync(folder, whole: true) is :failed(reason) and reason is not :invalid | :unsupported {
     fail io.error(path, reason)
   }
+}
+
+// The name that std gives to the draft of a file. It has no call that tells us, and the limits
+// don't let us list the folder. If this were wrong, they would deny the look at it, and every save
+// would be refused.
+pub fn hidden_name(name: [u8]) -> List<u8> {
+  var end = min(name.size, max_stem_size)
+
+  // It backs up by as many as three bytes, so as not to cut a character in two.
+  while max_stem_size - 3 < end < name.size and (name[end] & 0xc0) == 0x80 { end -= 1 }
+  concat([".", name[..end], ".{fnv.hash_64(name.lower_ascii()).hex(16)}.saving~"])
 }
 
 // Returns what has this name in the folder, and follows no link. The path is only for a message.
@@ -85,10 +110,12 @@ fn look_in(folder: OpenFile, name: [u8], path: Path) -> io.Stat? {
   }
 }
 
-fn confirm_replaceable(path: Path, occupant: io.Stat?, inputs: [io.Stat]) {
+fn confirm_replaceable(path: Path, occupant: io.Stat?, inputs: [Input]) {
   found = occupant else return
   if found.kind is not :file { fail io.error(path, :exists) }
-  if inputs.any(input => input.is_same_file(found)) { fail NameOfInput { path: path.display() } }
+  if inputs.any(input => input.opened_as.is_same_file(found)) {
+    fail NameOfInput { path: path.display() }
+  }
 }
 
 fn publish(draft: io.File) {
@@ -100,9 +127,10 @@ fn publish(draft: io.File) {
   }
 }
 
-// A save removes what an interrupted one left behind, which may be the very file to be rebuilt.
+// A save to some other name, by another run, may remove this file too. That can be told only by its
+// real path, so `save` doesn't rely on this.
 pub fn refuse_if_removable(original: Path) {
-  // A file that was opened through /dev/fd may have no name left.
+  // There's none without /proc, and a file that was opened through /dev/fd may have lost its name.
   real_path = io.real_path(original) catch io.Error { reason: :missing, .. } { return }
   name = real_path.split('/').last() else panic("a split has at least one part")
   if file_trees.is_unfinished(name) { fail UnfinishedName {} }

@@ -17,7 +17,7 @@ test "a file is replaced only once the new one is finished, and passes on no own
   file_details.chmod("out", each(0o000, 0o444, 0o666, 0o4755))
   file_details.chown("out", each(0, 1000), 50)
   before = io.stat("out")
-  save("out", :owner_only, :replace([]), (edit writer) => {
+  save("out", :owner_only, :replace, (edit writer) => {
     writer.add("new")
     expect io.stat("out") == before
   })
@@ -43,12 +43,12 @@ fn Obstacle.put_at(self, path: Path) {
 test "nothing but a regular file that's no input is replaced, whenever it gets the name" {
   io.save("input", "precious")
   io.save("other", "unrelated")
-  inputs = [io.open("input").stat()]
+  inputs = [Input { opened_as: io.open("input").stat() }]
   (obstacle, is_late) = (each(Obstacle.all), each(false, true))
   if is_late { io.save("out", "old") } else { obstacle.put_at("out") }
   var before = io.stat_no_follow("out")
   refusal = {
-    save("out", :usual, :replace(inputs), (edit writer) => {
+    save("out", :usual, :replace, inputs, (edit writer) => {
       expect is_late
       writer.add("new")
       io.remove("out")
@@ -61,6 +61,7 @@ test "nothing but a regular file that's no input is replaced, whenever it gets t
     match e {
       io.Error(failure) => "{failure}"
       NameOfInput(name) => "{name.path} is an input"
+      else => fail e
     }
   }
 
@@ -73,7 +74,7 @@ test "nothing but a regular file that's no input is replaced, whenever it gets t
 
 test "a save that may replace a file keeps other saves out" {
   io.save("out", "old")
-  save("out", :usual, :replace([]), (edit writer) => {
+  save("out", :usual, :replace, (edit writer) => {
     writer.add("first")
     expect replace_with_nothing("out") fails io.Error { reason: :busy, .. }
   })
@@ -82,7 +83,7 @@ test "a save that may replace a file keeps other saves out" {
 }
 
 fn replace_with_nothing(path: Path) {
-  save(path, :usual, :replace([]), (edit _writer) => {})
+  save(path, :usual, :replace, (edit _writer) => {})
 }
 
 // The path then leads nowhere, or to another folder, which has a file that may be replaced.
@@ -90,10 +91,10 @@ test "nor is it replaced if the folder is renamed during the save" {
   io.save("input", "precious")
   io.save("other", "unrelated")
   io.make_folders("new")
-  inputs = [io.open("input").stat()]
+  inputs = [Input { opened_as: io.open("input").stat() }]
   var before: io.Stat? = none
   is_saved = {
-    save("new/out", :usual, :replace(inputs), (edit writer) => {
+    save("new/out", :usual, :replace, inputs, (edit writer) => {
       writer.add("new")
       io.rename("new", "moved")
       each(Obstacle.all).put_at("moved/out")
@@ -115,7 +116,7 @@ test "nor is it replaced if the folder is renamed during the save" {
 
 test "a save whose folder is renamed still survives a power loss" {
   io.make_folders("new")
-  save("new/out", :usual, each(IfTaken.refuse, :replace([])), (edit writer) => {
+  save("new/out", :usual, each(IfTaken.refuse, :replace), (edit writer) => {
     writer.add("new")
     io.rename("new", "moved")
     io.make_folders("new")
@@ -128,9 +129,22 @@ test "a save whose folder is renamed still survives a power loss" {
 test "a folder that can't be synced, or can't be read, can still be saved in" {
   io.make_folders("drop")
   if each(true, false) { Fs.can_sync_folders = false } else { file_details.chmod("drop", 0o300) }
-  for if_taken in [IfTaken.refuse, :replace([])] {
+  for if_taken in [IfTaken.refuse, :replace] {
     save("drop/out", :usual, if_taken, (edit writer) => writer.add("new"))
   }
 
   expect io.read("drop/out") == "new".bytes
+}
+
+test "an input that's moved over the hidden file is neither removed nor given the name" {
+  io.save("input", "precious")
+  inputs = [Input { opened_as: io.open("input").stat() }]
+  var hidden = ""
+  expect save("out", :usual, each(IfTaken.all), inputs, (edit writer) => {
+    writer.add("new")
+    hidden = io.list_names(".")[0]
+    io.rename("input", "./{hidden}")
+  }) fails io.Error { .. }
+
+  expect io.list_names(".") == [hidden] and io.read("./{hidden}") == "precious".bytes
 }

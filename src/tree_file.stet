@@ -27,7 +27,7 @@ pub type TreeFile {
   first_newest: Size = 0,
 }
 
-pub spec fn TreeFile.name(self) -> Str { @file.name }
+pub fn TreeFile.name(self) -> Str { @file.name }
 
 // Every read of the file so far has agreed with these contents.
 pub spec fn TreeFile.holds(self, contents: [u8]) -> Bool { io.holds(@file.name, contents) }
