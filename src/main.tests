@@ -6,7 +6,11 @@ import server/scenarios {
   main_host, run_command, write_file,
 }
 import system { FakeDisk, FakeStdout }
-import ./samples { earlier_file, file_with, file_with_torn, forged, healthy_pages }
+import ./meddler { Meddler, Write }
+import ./page { Head }
+import ./samples {
+  earlier_file, file_with, file_with_torn, forged, healthy_pages, leaf, middle_leaf, node,
+}
 
 const small = "--records 40 --changes 30 --fanout 4"
 
@@ -695,4 +699,23 @@ test "a forced rebuild beside another command acts as if one ran after the other
       check_concurrent(rival, forced, busy: ["busy"])
     }
   })
+}
+
+// Leaf 2 splits, and key 120 moves to a page that was free when the leaves were chosen.
+test "a rebuild is refused if a leaf splits before it's copied, though the file's time stays"
+    with Fs, Disk, FileInfo, FileControl = FakeDisk.new(), Stdout, Console = FakeStdout.new() {
+  Fs.files["live"] = file_with([])
+  _ = rebuild("live", "quiet")
+  later = file_with([
+    (2, leaf(Head { ..middle_leaf, stamp: 10, role: node(0, 100, 120), next: 5 }, [110])),
+    (5, leaf(Head { number: 5, stamp: 10, role: node(0, 120, 200), previous: 2, next: 3 }, [120])),
+  ])
+
+  // The last three reads are of the leaves to copy.
+  after_reads = Disk.read_at_yielding.calls.size - 3
+  with Disk = Meddler { writes: [Write { after_reads, name: "live", contents: later }] } {
+    expect rebuild("live", "new") fails io.Error { path: "live", reason: :changed, .. }
+  }
+
+  expect io.list_names(".") == ["live", "quiet"]
 }

@@ -137,6 +137,16 @@ cmp crash/app.db app.copy
 grep -qx 'exit code 2' out
 test "$(ls -A crash)" = app.db
 
+# A write that leaves the file's size and time alone, as one through a mapping may, is noticed too.
+expect_exit 0 make -o later.db --records 100000 --fanout 8 --changes 50000
+touch -r app.copy live.time
+("$PROGRAM" rebuild app.copy -o new.db 2> err || echo "exit code $?") |
+  (read -r _; cat later.db 1<> app.copy; touch -r live.time app.copy; tail -n 1 > out)
+test "$(wc -c < app.copy)" = "$(wc -c < crash/app.db)"
+grep -qx 'pagedoc: "app.copy": it has changed since it was read' err
+grep -qx 'exit code 2' out
+test ! -e new.db
+
 # An original or a backup that has the hidden file's name stays, though it was opened by a name that
 # it has since lost.
 hidden=.o.af63e24c8601f6be.saving~
