@@ -8,6 +8,7 @@ import server/scenarios {
 import system { FakeDisk, FakeStdout }
 import ./meddler { Meddler, Write }
 import ./page { Head }
+import ./trials { Source, trial }
 import ./samples {
   earlier_file, file_with, file_with_torn, forged, healthy_pages, leaf, middle_leaf, node,
 }
@@ -718,4 +719,52 @@ test "a rebuild is refused if a leaf splits before it's copied, though the file'
   }
 
   expect io.list_names(".") == ["live", "quiet"]
+}
+
+test "whatever is written to its inputs, and whenever, a rebuild uses one version of each page" (
+  seed: u32,
+) with Fs, Disk, FileInfo, FileControl = FakeDisk.new(), Stdout, Console = FakeStdout.new() {
+  var rng = random.new(seed)
+  struck = trial(each(Source.all), seed, 3, 4)
+  Fs.files["today"] = copy struck.file
+  Fs.files["night"] = struck.past.file_at(struck.backup_moment(edit rng))
+  (target, has_backup) = each(("today", false), ("today", true), ("night", true))
+  file = io.read("./{target}")
+  var counter = Meddler { writes: [] }
+  with Disk = edit counter { _ = try_rebuild(has_backup) }
+
+  var writer = Meddler {
+    writes: meddler.any_writes(target, file, struck, counter.read_count, edit rng),
+  }
+
+  found = with Disk = edit writer { try_rebuild(has_backup) }
+  if writer.has_mixed {
+    expect found == :refused("\"{target}\": it has changed since it was read")
+  } else {
+    // It's then just like a rebuild of a file that holds what was read, and is left alone.
+    inode = io.open("./{target}").stat().inode
+    Fs.files[target] = writer.first_seen.get(inode) else panic("it was read")
+    expect found == try_rebuild(has_backup)
+  }
+}
+
+type Outcome = rebuilt(printed: List<u8>, file: List<u8>) | refused(Text)
+
+fn try_rebuild(has_backup: Bool) -> Outcome {
+  var printer = FakeStdout.new()
+  with Stdout, Console = edit printer {
+    _ = rebuild("today", "new", if has_backup { "night" } else { none }) catch e {
+      expect io.list_names(".") == ["night", "today"]
+      return :refused(match e {
+        io.Error(failure) => "{failure}"
+        Mismatch(why) => why.text()
+        Refused(_) | Unusable(_) => "it can't be opened"
+        else => fail e
+      })
+    }
+  }
+
+  file = io.read("new")
+  io.remove("new")
+  :rebuilt(printer.out, file)
 }

@@ -2,12 +2,23 @@
 // database does that has mapped them.
 import file_details
 import io
+import random { Rng }
 import system { Disk, OpenFile }
+import ./forgeries
+import ./trials { Trial }
 
 // The file gets these contents once this many reads have been made.
 pub data Write { after_reads: Int, name: Text, contents: List<u8> }
 
-pub type Meddler { pub writes: List<Write>, pub read_count: Int = 0 }
+pub data Meddler {
+  writes: List<Write>,
+  read_count: Int = 0,
+
+  // Each file's bytes as they were first read, by its inode, and whether any were later read as
+  // something else.
+  first_seen: Map<Int, List<u8>> = Map(),
+  has_mixed: Bool = false,
+}
 
 pub Meddler is Disk {
   forward open,
@@ -47,8 +58,51 @@ pub Meddler is Disk {
     }
 
     @read_count += 1
-    Disk.read_at_yielding(f, at, edit into)
+    answer = Disk.read_at_yielding(f, at, edit into)
+    if (answer, Disk.stat_file(f)) is (:ok(count), :ok(file)) {
+      @note_read(file.inode, at, into[..count])
+    }
+
+    answer
   }
+}
+
+// A file is read in order the first time.
+fn Meddler.note_read(edit self, inode: Int, at: Int, bytes: [u8]) {
+  edit seen = @first_seen.get_or_insert(inode, [])
+  if at == seen.size { seen.extend(bytes) }
+  if seen.slice(at, at + bytes.size) != bytes { @has_mixed = true }
+}
+
+// Draws a few writes to one of these files, at any of its reads. Each may undo the earlier ones.
+pub fn any_writes(
+  name: Str,
+  file: [u8],
+  struck: Trial,
+  read_count: Int,
+  edit rng: Rng,
+) -> List<Write> {
+  var writes = List<Write>(), after_reads = rng.below(read_count)
+  for _ in 0..1 + rng.below(4) {
+    var contents = copy file
+    (first, second) = (rng.below(file.size / 4096) * 4096, rng.below(file.size / 4096) * 4096)
+    match rng.below(4) {
+      0 => forgeries.forge(edit contents, 12, edit rng)
+      1 => contents[first..first + 4096].copy_from(file[second..second + 4096])
+      2 => contents[first + rng.below(4096)] ^= 1
+      else => contents = struck.past.file_at(rng.between(0, struck.past.last_moment()))
+    }
+
+    contents.grow_to(file.size, 0)
+    contents.truncate(file.size)
+    writes.push(Write { after_reads, name, contents })
+    after_reads += 1 + rng.below(if rng.chance(0.5) { 3 } else { read_count })
+    if rng.chance(0.5) {
+      writes.push(Write { after_reads, name, contents: copy file })
+    }
+  }
+
+  writes
 }
 
 fn Write.make(self) {
