@@ -27,6 +27,8 @@ None.
     that file, whole, or the new one, whole.
 15. Without `--force`, no file is ever replaced.
 16. A rebuild never removes or replaces my damaged file or my backup.
+17. A rebuild that finishes has used just one version of each page, however the files were written
+    to.
 
 ## Other rules that a user would notice
 - A stale page is blamed only if some intact page shows it up. One under a torn branch may go
@@ -87,7 +89,7 @@ None.
   hidden file, by whatever name it was opened. It also refuses one whose real path ends in any such
   name, if the system can tell it that path.
 - A file in which no page starts with `PFD1` is refused, as is one that isn't a regular file, or
-  that changes while it's being read.
+  that's seen to change while it's being read. README.md says which changes can go unseen.
 - One read error refuses the whole file. The page doesn't count as torn.
 - `dump` refuses a file that draws any complaint. It prints a key, a tab and a value on each line,
   with `%` and any byte that isn't printable ASCII written as `%XX`.

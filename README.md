@@ -122,6 +122,21 @@ These are still refused, with exit code 2 and nothing on standard output.
 
 `make` has no such option.
 
+## If a file changes during a run
+**Stop the database first.** Every command refuses a file whose size or modification time changes
+while it's being read, with `it has changed since it was read` and exit code 2. But a write through a
+memory mapping may change neither, and nor may one whose time is put back, or that comes within a tick
+of the disk's clock.
+
+`rebuild` never mixes two versions of one page, even then. It keeps 64-bit hashes of each page of the
+file and the backup, and refuses in the same way if a page reads differently the second time. It can
+still miss such a write if that comes before its first read of the page, or after its last. It then
+works from pages of different moments, as it does after a power failure, and lacks the later changes.
+
+`check` and `dump` keep no hashes. They notice such a write only if they read the page again and find
+it spoiled, or if `dump` finds that a pointer no longer fits. Otherwise `check` can call a healthy file
+damaged or a damaged one healthy, and `dump` can print records from another version than it checked.
+
 ## Speed and memory
 `check` keeps eleven bits for each page, and a few megabytes besides, whatever the damage. To stay
 within that, it rereads the pages that lead to damage for every 8,192 pages that are cut off, so it's
@@ -181,10 +196,8 @@ The rest of the program is only tested for crashes, and one is known: `check`, w
 can crash if a page is overwritten with another while it runs.
 
 The proofs stop at these points.
-- Those about what a file holds suppose that nothing changes it while it's being read, so **stop the
-  database first.** A change is noticed if it alters the file's size or modification time, or spoils a
-  page that's read again. A write through a memory mapping may do neither, and then a rebuild can
-  lose records without listing a doubt.
+- Those about what a file holds suppose that every read of a page gives the same bytes. `rebuild`
+  checks that on every read, by its hashes, and that check is only tested.
 - They say which records are in the new file's leaves. That each is there only once, that they're in
   order, and that the checksums, ranges, branches and header around them are right, is only tested.
   So is that `rebuild` does finish, and that it prints the ranges that it worked out.
@@ -225,6 +238,9 @@ to the very top, huge stamps and values of up to 4,034 bytes, and it moves recor
 - Forged pages with good checksums don't crash or hang `check` or `rebuild`.
 - A file that's written to while it's being read is refused, by `check`, `rebuild` and `dump`, if the
   write changes its size or modification time.
+- Whatever is written to the file or the backup, between any two reads, and even if the time stays,
+  `rebuild` refuses it just if it has read two versions of a page. Otherwise it does what it would
+  with a quiet file that held what it read.
 - If any one read fails, `rebuild` refuses the file and makes no new one.
 - So it does if a backup can't be read or is written to, and the message names the backup.
 - Output that's lost is reported, and a `rebuild` that can't list its doubts makes no file.

@@ -218,7 +218,7 @@ fn open_inputs(path: Path, backup_path: Path?) -> (TreeFile, Backup?) {
 }
 
 fn open_original(path: Path) -> TreeFile {
-  tree = tree_file.open(path)
+  tree = tree_file.open(path, is_pinned: true)
   output.refuse_if_removable(path)
   tree
 }

@@ -721,6 +721,18 @@ test "a rebuild is refused if a leaf splits before it's copied, though the file'
   expect io.list_names(".") == ["live", "quiet"]
 }
 
+// These five bytes are CRC-32C's polynomial, so flipping their bits leaves the checksum as it was.
+test "so is one whose leaf gets another value, with the same head and checksum"
+    with Fs, Disk, FileInfo, FileControl = FakeDisk.new(), Stdout, Console = FakeStdout.new() {
+  var later = file_with([])
+  Fs.files["live"] = copy later
+  for index, bits in [u8(0xf1), 0x76, 0xec, 0x05, 0x01] { later[2 * 4096 + 58 + index] ^= bits }
+  expect page.decode(2, later[2 * 4096..3 * 4096]).head == middle_leaf
+  with Disk = Meddler { writes: [Write { after_reads: 1, name: "live", contents: later }] } {
+    expect rebuild("live", "new") fails io.Error { path: "live", reason: :changed, .. }
+  }
+}
+
 test "whatever is written to its inputs, and whenever, a rebuild uses one version of each page" (
   seed: u32,
 ) with Fs, Disk, FileInfo, FileControl = FakeDisk.new(), Stdout, Console = FakeStdout.new() {

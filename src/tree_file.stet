@@ -1,9 +1,10 @@
 // Reads a tree file that may be damaged. Opening it checks every page once, in order, and keeps two
-// bits about each. Anything else is read again when it's needed.
+// bits about each, and if it's pinned, two hashes. Anything else is read again when it's needed.
 import bitset { BitSet }
 import io
 import ./layout { page_of }
 import ./page { Defect, Head, Link, Page, page_size }
+import ./pins { Pins }
 
 const pages_per_read = 64
 
@@ -25,6 +26,8 @@ pub type TreeFile {
   // clearing the set each time that a higher stamp turns up.
   once_newest: BitSet = BitSet.new(),
   first_newest: Size = 0,
+
+  pins: Pins? = none,  // Only if the file is pinned.
 }
 
 pub fn TreeFile.name(self) -> Str { @file.name }
@@ -61,7 +64,9 @@ spec fn is_judged(is_intact: Bool, bytes: [u8], number: Int) -> Bool {
   }
 }
 
-pub fn open(path: Path) -> TreeFile {
+// A write through a memory mapping may change neither a file's size nor its time. If the file is
+// pinned, a page that's read again still has to be just as it was, at a cost of 16 bytes a page.
+pub fn open(path: Path, is_pinned: Bool = false) -> TreeFile {
   claim never uses files except [files.read]
   claim if succeeds { result.file.name == path.display() }
   claim every contents: List<u8> {
@@ -81,6 +86,7 @@ pub fn open(path: Path) -> TreeFile {
   if opened_as.kind is not :file { fail file.error(:not_file) }
   var tree = TreeFile { size: file.size(), file, opened_as }
   if tree.page_count() > page.max_page_count { fail Unusable.too_many_pages }
+  if is_pinned { tree.pins = Pins.new(tree.whole_page_count()) }
 
   var buffer = List.filled(pages_per_read * page_size, u8(0)), has_magic = false, first = 0
   while first < tree.page_count() {
@@ -106,6 +112,7 @@ pub fn open(path: Path) -> TreeFile {
     }
 
     tree.add_pages(first, buffer[..size])
+    if edit tree.pins is some(pins) { pins.add(buffer[..size]) }
     first += size.ceil_div(page_size)
   }
 
@@ -136,7 +143,7 @@ pub fn TreeFile.intact_head(self, number: Int) -> Head {
   }
 
   var bytes = [u8(0); page.body_at]
-  @read_exactly(number, edit bytes)
+  @read_again(number, edit bytes)
   page.decode_head(bytes) catch _ { fail @file.error(:changed) }
 }
 
@@ -149,7 +156,7 @@ pub fn TreeFile.with_page<T: Owned, E>(
   require @intact.has(number)
 
   var bytes = [u8(0); page_size]
-  @read_exactly(number, edit bytes)
+  @read_again(number, edit bytes)
   use(page.decode(number, bytes)) catch Defect(_) { fail @file.error(:changed) }
 }
 
@@ -178,7 +185,7 @@ pub fn TreeFile.defect(self, number: Int) -> Defect? {
   if @intact.has(number) { return none }
   if number >= @whole_page_count() { return :missing }
   var bytes = [u8(0); page_size]
-  @read_exactly(number, edit bytes)
+  @read_again(number, edit bytes)
   _ = page.decode(number, bytes) catch defect { return defect }
   fail @file.error(:changed)
 }
@@ -250,6 +257,12 @@ fn TreeFile.add_intact(edit self, head: Head) {
   if @newest_stamp is some(newest) and head.stamp < newest { return }
   if @newest_stamp != head.stamp { (@newest_stamp, @first_newest) = (head.stamp, head.number) }
   @once_newest.add(head.number)
+}
+
+// Reads a page's head or all of it. Once the file is open, every read goes through here.
+fn TreeFile.read_again(self, number: Int, edit into: [u8]) {
+  @read_exactly(number, edit into)
+  if @pins is some(pins) and not pins.has(number, into) { fail @file.error(:changed) }
 }
 
 fn TreeFile.read_exactly(self, first_page: Int, edit into: [u8]) {
