@@ -780,3 +780,49 @@ fn try_rebuild(has_backup: Bool) -> Outcome {
   io.remove("new")
   :rebuilt(printer.out, file)
 }
+
+// The files of the owner's cases for options that are given twice, and for folders.
+fn make_today_and_noon() {
+  write_file("night.db", "not a tree file\n")
+  write_file("tries/notes.txt", "first try\n")
+  expect run_command("make -o today.db {crash} --changes 8 --torn 1 --stale 1")
+    == CommandResult { stdout: "left page 1 stale\nleft page 9 torn\nmade 13 pages\n" }
+  expect run_command("make -o noon.db {crash} --changes 4")
+    == CommandResult { stdout: "made 12 pages\n" }
+}
+
+fn list_files() -> List<io.Entry> { main_host().run_function(() => io.list(".")) }
+
+test "an option that takes a value is refused if it's given twice" with scenarios {
+  with_tool(() => {
+    make_today_and_noon()
+    var cases: List<(Text, Text)> = [
+      ("rebuild today.db --backup night.db --backup noon.db -o night.db --force", "--backup"),
+      ("rebuild today.db --backup noon.db --backup=noon.db -o fresh.db", "--backup"),
+      ("rebuild today.db --backup noon.db -o fresh.db --out other.db", "--out"),
+      ("rebuild today.db -o fresh.db -ofresh.db", "--out"),
+      ("make --out fresh.db -o fresh.db", "--out"),
+    ]
+
+    for name in ["records", "changes", "torn", "stale", "fanout"] {
+      cases.push(("make --{name} 4 -o fresh.db --{name}=5", "--{name}"))
+    }
+
+    cases.push(("make -o fresh.db --seed 1 --seed 1", "--seed"))
+    before = list_files()
+    for (command, option) in cases {
+      expect run_command(command) == refusal("{option} was given twice (see --help)")
+    }
+
+    expect list_files() == before
+    expect run_command("rebuild today.db --backup noon.db -o fresh.db") == CommandResult {
+      exit_code: 1,
+      stdout: "keys 100 to 110: restored (taken from the backup, as of stamp 20)\n"
+        + "rebuilt: 21 records as of stamp 24, 6 from the backup, 1 doubtful range\n",
+    }
+
+    // One that takes no value may be repeated.
+    expect run_command("rebuild noon.db -o fresh.db --force --force").exit_code == 0
+    expect run_command("check fresh.db --all --all").exit_code == 0
+  })
+}
