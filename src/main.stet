@@ -254,7 +254,10 @@ fn confirm_printed() {
 }
 
 fn run() -> u8 {
-  command = cli.read<Command>("pagedoc", prints_help: false) catch e { return cli.report(e) }
+  command = cli.read<Command>("pagedoc", reject_repeats: true, prints_help: false) catch e {
+    return cli.report(e)
+  }
+
   match command {
     :make(options) => make(options, options.out.path())
     :check(file, options) => check_file(file.path(), options)
