@@ -826,3 +826,23 @@ test "an option that takes a value is refused if it's given twice" with scenario
     expect run_command("check fresh.db --all --all").exit_code == 0
   })
 }
+
+// The torn page's head still reads well, and says that it's page 2.
+test "check and dump refuse a file in which a torn page is written over a branch"
+    with Fs, Disk, FileInfo, FileControl = FakeDisk.new(), Stdout, Console = FakeStdout.new() {
+  file = file_with_torn([2])
+  Fs.files["live"] = copy file
+  later = concat([file[..4 * 4096], file[2 * 4096..3 * 4096], file[5 * 4096..]])
+  _ = check_file("live", Check { all: false })
+  after_reads = each(0..Disk.read_at_yielding.calls.size)
+  write = Write { after_reads, name: "live", contents: later, is_mapped: false }
+  with Disk = Meddler { writes: [write] } {
+    expect examine("live", each(Examination.all)) fails io.Error { reason: :changed, .. }
+  }
+}
+
+type Examination = check | check_all | dump
+
+fn examine(path: Path, how: Examination) -> u8 {
+  if how is :dump { dump(path) } else { check_file(path, Check { all: how is :check_all }) }
+}

@@ -1,5 +1,4 @@
-// Writes to files between the program's reads, and leaves their modification times alone, as a
-// database does that has mapped them.
+// Writes to files between the program's reads.
 import file_details
 import io
 import random { Rng }
@@ -7,8 +6,9 @@ import system { Disk, OpenFile }
 import ./forgeries
 import ./trials { Trial }
 
-// The file gets these contents once this many reads have been made.
-pub data Write { after_reads: Int, name: Text, contents: List<u8> }
+// The file gets these contents once this many reads have been made. A mapped write leaves its
+// modification time alone.
+pub data Write { after_reads: Int, name: Text, contents: List<u8>, is_mapped: Bool = true }
 
 pub data Meddler {
   writes: List<Write>,
@@ -108,7 +108,8 @@ pub fn any_writes(
 fn Write.make(self) {
   path: Path = "./{@name}"
   file = io.open_to_write(path)
-  modified = file.stat().modified
+  var modified = file.stat().modified
+  if not @is_mapped { modified.seconds += 1 }
   file.write_at(0, @contents)
   file.resize(@contents.size)
   file_details.set_times(path, modified, modified)
