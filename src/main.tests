@@ -846,3 +846,49 @@ type Examination = check | check_all | dump
 fn examine(path: Path, how: Examination) -> u8 {
   if how is :dump { dump(path) } else { check_file(path, Check { all: how is :check_all }) }
 }
+
+test "whatever is written to a file, and whenever, check and dump finish or refuse it" (seed: u32)
+    with Fs, Disk, FileInfo, FileControl = FakeDisk.new(), Stdout, Console = FakeStdout.new() {
+  var rng = random.new(seed), counter = Meddler { writes: [] }
+  most_damage = if rng.chance(0.3) { 0 } else { 8 }
+  (struck, how) = (trial(each(Source.all), seed, most_damage, most_damage), each(Examination.all))
+  Fs.files["live"] = copy struck.file
+  with Disk = edit counter { _ = try_examining(how) }
+
+  for _ in 0..8 {
+    Fs.files["live"] = copy struck.file
+    var writes = meddler.any_writes("live", struck.file, struck, counter.read_count, edit rng)
+    is_mapped = rng.chance(0.7)
+    for edit write in writes {
+      write.is_mapped = is_mapped
+      if not is_mapped and rng.chance(0.3) { write.contents.truncate(rng.below(struck.file.size)) }
+    }
+
+    var writer = Meddler { writes }
+    found = with Disk = edit writer { try_examining(how) }
+    if found is :changed {
+      expect writer.has_mixed or not is_mapped
+    } else {
+      expect is_mapped or found is :no_tree_file
+      Fs.files["live"] = writer.first_seen.values()[0]
+      expect writer.has_mixed or found == try_examining(how)
+    }
+  }
+}
+
+type Finding = finished(code: u8, printed: List<u8>) | changed | no_tree_file
+
+fn try_examining(how: Examination) -> Finding {
+  var printer = FakeStdout.new()
+  code = with Stdout, Console = edit printer {
+    examine("live", how) catch e {
+      match e {
+        io.Error(failure) if failure.reason is :changed => return :changed
+        Unusable(:not_a_tree_file) => return :no_tree_file
+        else => fail e
+      }
+    }
+  }
+
+  :finished(code, printer.out)
+}

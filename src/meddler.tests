@@ -86,10 +86,11 @@ pub fn any_writes(
   for _ in 0..1 + rng.below(4) {
     var contents = copy file
     (first, second) = (rng.below(file.size / 4096) * 4096, rng.below(file.size / 4096) * 4096)
-    match rng.below(4) {
+    match rng.below(5) {
       0 => forgeries.forge(edit contents, 12, edit rng)
       1 => contents[first..first + 4096].copy_from(file[second..second + 4096])
       2 => contents[first + rng.below(4096)] ^= 1
+      3 => contents = copies_of(file[first..first + 4096], file.size / 4096, edit rng)
       else => contents = struck.past.file_at(rng.between(0, struck.past.last_moment()))
     }
 
@@ -113,4 +114,13 @@ fn Write.make(self) {
   file.write_at(0, @contents)
   file.resize(@contents.size)
   file_details.set_times(path, modified, modified)
+}
+
+// Whichever page is read next, it's this one, which may have another number or other fields.
+fn copies_of(original: [u8], count: Int, edit rng: Rng) -> List<u8> {
+  var bytes = copy original, file = List<u8>()
+  if rng.chance(0.5) { bytes.store_le32(8, u32(rng.below(2 * count))) }
+  if rng.chance(0.5) { forgeries.forge_byte(edit bytes, edit rng) }
+  for _ in 0..count { file.extend(bytes) }
+  file
 }

@@ -136,6 +136,9 @@ pub fn TreeFile.head(self, number: Int) -> Head? {
 // Reads only the start of the page, since its checksum has already passed.
 pub fn TreeFile.intact_head(self, number: Int) -> Head {
   require @intact.has(number)
+
+  // Whatever has been written to the file, its number can be used to read that page again.
+  claim if succeeds { result.number == number }
   claim every contents: List<u8> {
     if succeeds and @holds(contents) and number < contents.size / 4096 {
       result.is_read_from(page_of(contents, number))
