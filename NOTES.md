@@ -29,6 +29,7 @@ None.
 16. A rebuild never removes or replaces my damaged file or my backup.
 17. A rebuild that finishes has used just one version of each page, however the files were written
     to.
+18. No write to a file during a run crashes the doctor.
 
 ## Other rules that a user would notice
 - A stale page is blamed only if some intact page shows it up. One under a torn branch may go

@@ -192,8 +192,7 @@ counting a last page that's cut short. A file is only ever examined if one of th
 
 **No bytes can crash the code that decodes a page,** and it never accepts one whose checksum fails.
 Nor can `dump` crash in following a pointer while it prints, whatever has been written to the file.
-The rest of the program is only tested for crashes, and one is known: `check`, which `dump` runs first,
-can crash if a page is overwritten with another while it runs.
+The rest of the program is only tested for crashes.
 
 The proofs stop at these points.
 - Those about what a file holds suppose that every read of a page gives the same bytes. `rebuild`
@@ -241,6 +240,7 @@ to the very top, huge stamps and values of up to 4,034 bytes, and it moves recor
 - Whatever is written to the file or the backup, between any two reads, and even if the time stays,
   `rebuild` refuses it just if it has read two versions of a page. Otherwise it does what it would
   with a quiet file that held what it read.
+- No write between any two reads crashes `check`, `dump` or `rebuild`.
 - If any one read fails, `rebuild` refuses the file and makes no new one.
 - So it does if a backup can't be read or is written to, and the message names the backup.
 - Output that's lost is reported, and a `rebuild` that can't list its doubts makes no file.

@@ -147,7 +147,9 @@ pub fn TreeFile.intact_head(self, number: Int) -> Head {
 
   var bytes = [u8(0); page.body_at]
   @read_again(number, edit bytes)
-  page.decode_head(bytes) catch _ { fail @file.error(:changed) }
+  head = page.decode_head(bytes) catch _ { fail @file.error(:changed) }
+  if head.number != number { fail @file.error(:changed) }
+  head
 }
 
 // Reads a page that was found to be intact, and checks it again.
