@@ -827,6 +827,33 @@ test "an option that takes a value is refused if it's given twice" with scenario
   })
 }
 
+test "a folder is refused as a folder, and a pipe as a pipe" with scenarios {
+  with_tool(() => {
+    make_today_and_noon()
+    main_host().run_function(() => file_details.make_pipe("pipe", 0o600))
+    before = list_files()
+    for (name, what) in [
+      (".", "a folder"),
+      ("tries", "a folder"),
+      ("pipe", "a pipe, a socket or a device that can't be used here"),
+    ] {
+      for command in [
+        "check",
+        "dump",
+        "rebuild -o fresh.db",
+        "rebuild -o fresh.db --backup noon.db",
+      ] {
+        expect run_command("{command} {name}") == refusal("\"{name}\": it's {what}")
+      }
+
+      expect run_command("rebuild today.db --backup {name} -o fresh.db")
+        == refusal("backup \"{name}\": it's {what}")
+    }
+
+    expect list_files() == before
+  })
+}
+
 // The torn page's head still reads well, and says that it's page 2.
 test "check and dump refuse a file in which a torn page is written over a branch"
     with Fs, Disk, FileInfo, FileControl = FakeDisk.new(), Stdout, Console = FakeStdout.new() {

@@ -101,6 +101,7 @@ fi
 mkfifo pipe
 expect_exit 2 check pipe
 expect_exit 2 check .
+grep -qx "pagedoc: \".\": it's a folder" err
 for name in pipe .; do
   expect_exit 2 rebuild damaged.db --backup "$name" -o unmade.db
   grep -q "^pagedoc: backup \"$name\"" err
