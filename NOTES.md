@@ -91,6 +91,7 @@ None.
   name, if the system can tell it that path.
 - A file in which no page starts with `PFD1` is refused, as is one that isn't a regular file, or
   that's seen to change while it's being read. README.md says which changes can go unseen.
+- The message for a folder names it, and says that it's a folder.
 - In every command, an option that takes a value is refused if it's given twice, in either spelling,
   even with the same value. The message names it by its long form. A flag may be repeated.
 - One read error refuses the whole file. The page doesn't count as torn.

@@ -83,6 +83,7 @@ pub fn open(path: Path, is_pinned: Bool = false) -> TreeFile {
 
   file = io.open(path)
   opened_as = file.stat()
+  if opened_as.kind is :folder { fail file.error(:is_folder) }
   if opened_as.kind is not :file { fail file.error(:not_file) }
   var tree = TreeFile { size: file.size(), file, opened_as }
   if tree.page_count() > page.max_page_count { fail Unusable.too_many_pages }
