@@ -2,7 +2,8 @@
 
 A tree file is a B+ tree in pages of 4,096 bytes, which are updated in place. Page 0 is the header.
 Every other page is either a node of the tree or on the free list, exactly once. A key is a number
-from 0 to 2^63 − 2, and a value is up to 4,034 bytes.
+from 0 to 2^63 − 2, and a value is up to 4,034 bytes. A database never shortens its file: a page that
+it no longer needs goes on the free list.
 
 ## Stamps
 Each change to the database has a stamp, which is higher than the last. A page holds the stamp of

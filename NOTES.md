@@ -1,7 +1,9 @@
 # Notes
 
 ## Open questions about the spec
-None.
+- Is it enough that rule 16 can be broken only by another program's move in one instant? A rebuild
+  looks at a name just before it replaces or removes what has it, but the system can't do both in one
+  step. For now that gap stays, and README.md names it.
 
 ## Rules that must always hold
 1. My damaged file is never changed.

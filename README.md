@@ -42,6 +42,10 @@ file that an interrupted rebuild leaves. **Set its owner and mode when you put i
 `chown` and `chmod`. Rebuild onto a disk that keeps modes: on FAT and many SMB mounts, every file has
 the mount's mode instead. `make` gives the usual permissions.
 
+**Move a rebuilt file into place,** with `mv`, and never write it over the start of the old one, as
+`dd conv=notrunc` would. Its stamps start again at 1, so the old pages that are left behind it would
+look later, and the next rebuild would trust their records.
+
 `pagedoc dump FILE` prints a healthy file's records. `make` with the same seed and no `--torn` or
 `--stale` gives the file as it should have been, to compare with. `make --help` has its other options.
 
@@ -88,6 +92,9 @@ The wrong backup is refused, with exit code 2 and no new file, for the first of 
 **Take a fresh backup after each rebuild.** Stamps start again at 1 in a rebuilt file, so an older
 backup is a stranger to it.
 
+**An earlier try is no true backup.** A file that was rebuilt from FILE may pass as one, but it has
+the same holes. Keys that were lost are then called restored, though none of them comes back.
+
 **A stranger's backup can still pass,** since a file doesn't say which database it belongs to. It
 can't change or cast doubt on a key that's trusted without it. But it fills the holes with its own
 records, and not always with a doubt. Here another database wrote the same page at the same stamp:
@@ -120,6 +127,8 @@ These are still refused, with exit code 2 and nothing on standard output.
 - A folder, a symbolic link, a pipe or a device.
 - The file to rebuild or its backup, under any name, even a second hard link.
 
+Each is also refused if it gets the name during the rebuild, though the doubts are listed by then.
+
 `make` has no such option.
 
 ## If a file changes during a run
@@ -129,9 +138,11 @@ memory mapping may change neither, and nor may one whose time is put back, or th
 of the disk's clock.
 
 `rebuild` never mixes two versions of one page, even then. It keeps 64-bit hashes of each page of the
-file and the backup, and refuses in the same way if a page reads differently the second time. It can
-still miss such a write if that comes before its first read of the page, or after its last. It then
-works from pages of different moments, as it does after a power failure, and lacks the later changes.
+file and the backup, and refuses in the same way if a page reads differently the second time. The
+hashes are drawn afresh for each run, so two versions can pass as one only by a remote chance.
+
+It can still miss such a write if that comes before its first read of the page, or after its last. It
+then works from pages of different moments, as after a power failure, and may lack the latest changes.
 
 `check` and `dump` keep no hashes. They notice such a write only if they read the page again and find
 it spoiled, or if `dump` finds that a pointer no longer fits. Otherwise `check` can call a healthy file
@@ -141,12 +152,14 @@ damaged or a damaged one healthy, and `dump` can print records from another vers
 `check` keeps eleven bits for each page, and a few megabytes besides, whatever the damage. To stay
 within that, it rereads the pages that lead to damage for every 8,192 pages that are cut off, so it's
 slower on a file that has tens of thousands of damaged branches or free pages: 25 s for 1.4 million
-pages of which 400,000 are torn, and a minute for 500 MB that were forged to be slow.
+pages of which 400,000 are torn, and a minute for 500 MB that were forged to be slow. `dump`
+and `--backup` make the same check, so they can be as slow to refuse a file as `check` is to examine
+it: two minutes for one of 11 GB with 600,000 damaged pages.
 
 It lists up to 1,000 root causes with five complaints each, and counts the rest. `--all` lists
 everything, and holds it all in memory.
 
-`rebuild` needs about 100 bytes for each page (70 to 130 in trials), since it sorts the leaves. It
+`rebuild` needs about 110 bytes for each page, for its leaves and hashes. It
 also keeps an entry for each pointer to a leaf that isn't there, so a forged file can take more, even
 more than its own size: one of 130 MB took 570 MB. A backup's pages add to that, but neither file is
 held whole. `make` holds its whole database in memory.
@@ -157,8 +170,8 @@ These were measured on a cached file of 4.4 GB, with 1.1 million pages and 70 mi
 |-|-:|-:|
 | `check`, with 40 damaged pages | 2.1 s | 2 MB |
 | `check`, with every branch torn | 7.1 s | 3 MB |
-| `rebuild` | 7.5 s | 100 MB |
-| `rebuild`, with a backup of that size | 14 s | 140 MB |
+| `rebuild` | 7.5 s | 115 MB |
+| `rebuild`, with a backup of that size | 15 s | 165 MB |
 | `make` | 28 s | 3.4 GB |
 
 ## What's proved
@@ -173,6 +186,11 @@ backup, but only part of that is proved. Once the new file is synced, it looks a
 in the very folder where it will rename, even if that has been moved. It goes on only if it finds
 nothing, or a regular file that's neither of those two. Recognizing them under another name is only
 tested. The look misses a file that another program puts there in the instant before the rename.
+
+**It checks before it removes the hidden file that an interrupted save left.** Before it starts
+its own, `rebuild` looks at the hidden name in the same way, and goes on only if neither input has
+it. That look has the same limits. That it's at the very name that Stet's library removes is only
+tested.
 
 **A rebuilt file is private from the start.** `rebuild` asks for mode 600 as it creates its hidden
 file, and the program never changes a mode. Applying that mode and the umask is left to Stet's library
@@ -204,8 +222,6 @@ The proofs stop at these points.
   the rename leaves one file or the other is only tested.
 - Some disks have neither hard links nor a rename that refuses a taken name. There the library looks
   and then renames, so a file that appears in between may be replaced, even without `--force`.
-- A save removes the hidden file that an interrupted one left. That `rebuild` refuses an original or
-  a backup with such a name is only tested.
 - They say nothing of `check`'s verdicts, of what `dump` prints, or of the other four kinds of
   doubt. Nor do they say which backups are refused, or that the count from the backup is right.
 
@@ -248,5 +264,8 @@ to the very top, huge stamps and values of up to 4,034 bytes, and it moves recor
   that had a file has that one or the new one, whole, and a failure before the rename keeps the old.
 - A forced rebuild does replace a regular file, with the output, exit code and bytes of a rebuild to a
   free name. Beside another run, it acts as if one ran after the other, or says that it's busy.
+- An original or a backup that has the hidden name is refused and kept, whatever the new file is
+  called, by whatever name it was opened, and with no /proc. test/no_proc.sh imitates that with
+  `strace`, and is skipped on a machine without it.
 - Wherever a rebuild is killed, what it leaves has mode 600 less the umask, and the original's mode
   is as it was. A file from `make` has mode 666 less the umask.
