@@ -267,7 +267,7 @@ test "no leaked page is blamed, where the damaged pages led to no others" (seed:
   expect found.unexplained.kept.any(it => it is :orphan(number, _) and number == leaked.number)
 }
 
-// A stale page among other damage can mislead, which is an open question in NOTES.md.
+// A stale page among other damage can mislead, as README.md warns, so this never mixes the two.
 test "an unharmed page that's cut off goes under a damaged page on the way to it" (seed: u32) {
   (max_torn, max_stale) = each((12, 0), (0, 1))
   struck = trial(each(Source.all), seed, max_torn, max_stale)
