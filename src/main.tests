@@ -919,3 +919,84 @@ fn try_examining(how: Examination) -> Finding {
 
   :finished(code, printer.out)
 }
+
+const deep_crash = "--records 24 --fanout 4 --seed 33"
+
+fn make_deep_crash() {
+  expect run_command("make -o crashed.db {deep_crash} --changes 10 --torn 1 --stale 2")
+    == CommandResult {
+      stdout: "left page 19 stale\nleft page 21 stale\nleft page 22 torn\nmade 23 pages\n",
+    }
+}
+
+test "check lists five complaints for a cause and counts the rest, unless it's given --all"
+    with scenarios {
+  with_tool(() => {
+    make_deep_crash()
+    expect run_command("check crashed.db")
+      == CommandResult { exit_code: 1, stdout: deep_crash_report("and 1 more (see --all)") }
+    sixth = "nothing leads to page 19, the level 2 branch for keys from 80 up"
+    expect run_command("check crashed.db --all")
+      == CommandResult { exit_code: 1, stdout: deep_crash_report(sixth) }
+    expect run_command("dump crashed.db") == CommandResult {
+      exit_code: 1,
+      stderr: "pagedoc: that file is damaged, so rebuild it first\n",
+    }
+  })
+}
+
+fn deep_crash_report(sixth_line: Str) -> Text {
+  """
+    page 19 is stale: its last write was lost
+      page 18 expects page 19 to have stamp 34, but it has 24
+      page 19 expects page 11 to have stamp 19, but it has 30
+      page 19 expects page 17 to have stamp 24, but it has 34
+      nothing leads to page 11, the level 1 branch for keys 80 to 119
+      nothing leads to page 17, the level 1 branch for keys from 160 up
+      {sixth_line}
+    page 21 is blank: no write reached it
+      page 21 is all zeros
+      page 11 can't reach the leaf for keys 84 to 99 at page 21
+      page 9 can't reach its previous leaf at page 21
+      page 20 can't reach its next leaf at page 21
+    page 22 is torn: only part of a write reached it
+      page 22 fails its checksum
+      page 17 can't reach the leaf for keys from 220 up at page 22
+      page 16 can't reach its next leaf at page 22
+    damaged: 23 pages, 13 complaints, 3 root causes
+
+    """
+}
+
+test "a backup that's later than the file is refused, though it can be its own backup"
+    with scenarios {
+  with_tool(() => {
+    make_deep_crash()
+    expect run_command("make -o later.db {deep_crash} --changes 11")
+      == CommandResult { stdout: "made 25 pages\n" }
+    before = list_files()
+    expect run_command("rebuild crashed.db --backup later.db -o fresh.db") == refusal(
+      "wrong backup: no intact page of the file to rebuild is as late as its stamp, 35, "
+        + "so it may be the best copy that you have"
+    )
+
+    expect list_files() == before
+    expect run_command("rebuild later.db --backup later.db -o same.db") == CommandResult {
+      stdout: "rebuilt: 32 records as of stamp 35, 0 from the backup, 0 doubtful ranges\n",
+    }
+  })
+}
+
+test "a backup with the hidden file's name is refused for that, before its health is judged"
+    with scenarios {
+  with_tool(() => {
+    make_deep_crash()
+    left_over = ".o.af63e24c8601f6be.saving~"
+    write_file(left_over, "PFD1")
+    before = list_files()
+    why = "a save may remove a file with that name as unfinished, so rename it first"
+    expect run_command("rebuild crashed.db --backup {left_over} -o o")
+      == refusal("backup \"{left_over}\": {why}")
+    expect list_files() == before and read_file(left_over) == "PFD1"
+  })
+}
