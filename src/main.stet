@@ -5,17 +5,18 @@ import io
 import random
 import system { Disk }
 import unix { FileInfo, Metadata }
-import ./backup { Backup, Mismatch }
+import ./backup { Mismatch }
 import ./builder
 import ./checker
 import ./database { Fanout }
+import ./inputs { Refused }
 import ./layout
-import ./output { Input, NameOfInput, UnfinishedName }
+import ./output { NameOfInput }
 import ./power_failure { TooFewWrites }
 import ./records
 import ./report
 import ./salvage
-import ./tree_file { TreeFile, Unusable }
+import ./tree_file
 import ./workload
 
 // The only file that the program writes is a draft.
@@ -87,14 +88,8 @@ Make is cli.Cli { out as "-o --out FILE" }
 // The bytes of a value that dump prints as they are.
 const printable = ascii_set_where(c => c is ' '..='~' and c != '%')
 
-const unfinished_name_text =
-  "a save may remove a file with that name as unfinished, so rename it first"
-
 const name_of_input_text =
   "it already exists, and the file to rebuild or its backup is never replaced"
-
-// The file to rebuild or its backup can't be used, and the message says which.
-data Refused { message: Text }
 
 const success: u8 = 0
 const damage_found: u8 = 1
@@ -115,8 +110,8 @@ fn make(options: Make, out: Path) -> u8 {
 }
 
 fn check_file(path: Path, options: Check) -> u8 {
-  found =
-    checker.diagnose(tree_file.open(path), if options.all { report.full } else { report.brief })
+  tree = inputs.open_to_examine(path)
+  found = checker.diagnose(tree, if options.all { report.full } else { report.brief })
   found.print()
   if found.is_healthy() { success } else { damage_found }
 }
@@ -163,19 +158,24 @@ fn rebuild(path: Path, out: Path, backup_path: Path? = none, is_forced: Bool = f
     may_go(folder.entry(output.hidden_name(name)), even_if_not_file: true)
   }
 
-  (tree, earlier) = open_inputs(path, backup_path)
-  plan = salvage.plan(tree, earlier)
+  opened = inputs.open_to_rebuild(path, backup_path)
+  plan = salvage.plan(opened.damaged, opened.backup)
   var tally = salvage.Tally { records: 0, from_backup: 0 }
   if_taken: output.IfTaken = if is_forced { :replace } else { :refuse }
-  output.save(out, :owner_only, if_taken, inputs_of(tree, earlier), (edit writer) => {
+  output.save(out, :owner_only, if_taken, opened.identities(), (edit writer) => {
     // The new file shows no sign of its doubts, so it mustn't exist until they've been listed.
     for range in plan.doubtful { Console.print("{range.keys}: {range.doubt.text()}") }
     confirm_printed()
-    tally = plan.write(tree, earlier, edit writer)
+    tally = plan.write(opened.damaged, opened.backup, edit writer)
   })
 
-  as_of = if tree.newest_stamp is some(stamp) { " as of stamp {stamp}" } else { "" }
-  taken = if earlier is none { "" } else { ", {tally.from_backup.with_commas()} from the backup" }
+  as_of = if opened.damaged.newest_stamp is some(stamp) { " as of stamp {stamp}" } else { "" }
+  taken = if opened.backup is none {
+    ""
+  } else {
+    ", {tally.from_backup.with_commas()} from the backup"
+  }
+
   doubts = plan.doubtful.size.with_noun("doubtful range", "doubtful ranges")
   Console.print("rebuilt: {tally.records.with_noun("record", "records")}{as_of}{taken}, {doubts}")
   if plan.doubtful.is_empty() { success } else { damage_found }
@@ -201,43 +201,8 @@ spec fn backup_holds(backup_path: Path?, kept: [u8]) -> Bool {
   if backup_path is some(name) { io.holds(name.display(), kept) } else { kept.is_empty() }
 }
 
-// These tell the files that were opened from all others, whatever names they go by.
-fn inputs_of(tree: TreeFile, earlier: Backup?) -> List<Input> {
-  backup = earlier else return [Input { opened_as: tree.opened_as }]
-  [
-    Input { opened_as: tree.opened_as, label: "\"{tree.name()}\": " },
-    Input { opened_as: backup.tree.opened_as, label: "backup \"{backup.tree.name()}\": " },
-  ]
-}
-
-fn open_inputs(path: Path, backup_path: Path?) -> (TreeFile, Backup?) {
-  name = backup_path else return (open_original(path), none)
-  tree = open_one_of_two(path, "")
-  earlier = backup.accept(open_one_of_two(name, "backup "), tree)
-  (tree, earlier)
-}
-
-fn open_original(path: Path) -> TreeFile {
-  tree = tree_file.open(path, is_pinned: true)
-  output.refuse_if_removable(path)
-  tree
-}
-
-// A refusal has to say which of them it's about. Any later read error names its file too.
-fn open_one_of_two(path: Path, label: Str) -> TreeFile {
-  open_original(path) catch e {
-    message = match e {
-      io.Error(failure) => "{label}{failure}"
-      Unusable(why) => "{label}\"{path.display()}\": {why.text}"
-      UnfinishedName(_) => "{label}\"{path.display()}\": {unfinished_name_text}"
-    }
-
-    fail Refused { message }
-  }
-}
-
 fn dump(path: Path) -> u8 {
-  tree = tree_file.open(path)
+  tree = inputs.open_to_examine(path)
   if not checker.diagnose(tree, report.brief).is_healthy() {
     return io.report(damage_found, "pagedoc: that file is damaged, so rebuild it first")
   }
@@ -275,10 +240,8 @@ fn main() -> u8 {
   } catch e {
     message = match e {
       io.Error(failure) => "{failure}"
-      Unusable(why) => why.text
-      UnfinishedName(input) => "{input.label}{unfinished_name_text}"
       NameOfInput(name) => "\"{name.path}\": {name_of_input_text}"
-      Refused(failure) => failure.message
+      Refused(refusal) => refusal.text()
       Mismatch(why) => "wrong backup: {why.text()}"
       TooFewWrites(failure) =>
         "the changes wrote only {failure.pages_written} pages, so raise --changes or damage fewer"

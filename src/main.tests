@@ -323,7 +323,14 @@ test "one read error refuses the whole file, whichever read it is"
   Fs.files["bad"] = file_with_torn([2])
   calls_before = each(0..=60)
   Fs.failing_calls = [calls_before]
-  code = rebuild("bad", "new") catch io.Error(_) { trouble }
+  code = rebuild("bad", "new") catch e {
+    if e is io.Error(_) | Refused(Refused { reason: :unreadable(_), .. }) {
+      trouble
+    } else {
+      fail e
+    }
+  }
+
   if Disk.read_at_yielding returned :failed(_) {
     expect code == trouble and io.list_names(".") == ["bad"]
   }
@@ -466,7 +473,7 @@ test "one read error in either file refuses both, and names the one that had it"
   } catch e {
     match e {
       io.Error(failure) => "{failure}"
-      Refused(failure) => failure.message
+      Refused(refusal) => refusal.text()
       else => fail e
     }
   }
@@ -658,7 +665,13 @@ test "a forced rebuild that fails keeps the old file, unless the new one has tak
   Fs.files["new"] = copy "an earlier try".bytes
   calls_before = each(0..=70)
   Fs.failing_calls = [calls_before]
-  code = rebuild("bad", "new", is_forced: true) catch io.Error(_) { trouble }
+  code = rebuild("bad", "new", is_forced: true) catch e {
+    if e is io.Error(_) | Refused(Refused { reason: :unreadable(_), .. }) {
+      trouble
+    } else {
+      fail e
+    }
+  }
 
   // The last run ends before its failure is due, so every call has had its turn.
   if calls_before == 70 { expect not Fs.failing_calls.is_empty() }
@@ -770,7 +783,7 @@ fn try_rebuild(has_backup: Bool) -> Outcome {
       return :refused(match e {
         io.Error(failure) => "{failure}"
         Mismatch(why) => why.text()
-        Refused(_) | Unusable(_) => "it can't be opened"
+        Refused(refusal) => refusal.text()
         else => fail e
       })
     }
@@ -911,7 +924,11 @@ fn try_examining(how: Examination) -> Finding {
     examine("live", how) catch e {
       match e {
         io.Error(failure) if failure.reason is :changed => return :changed
-        Unusable(:not_a_tree_file) => return :no_tree_file
+        Refused(refusal) => match refusal.reason {
+          :unreadable(failure) if failure.reason is :changed => return :changed
+          :unusable(:not_a_tree_file) => return :no_tree_file
+          else => fail e
+        }
         else => fail e
       }
     }

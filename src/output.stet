@@ -5,11 +5,8 @@ import fnv
 import io
 import system { Disk, OpenFile }
 import unix { FileInfo }
+import ./inputs { Identity, Refused, Subject }
 
-// A file that the new one is made from. A message about it starts with the label.
-pub data Input { opened_as: io.Stat, label: Text = "" }
-
-pub data UnfinishedName { label: Text = "" }
 pub data NameOfInput { path: Text }
 
 // Who may read and write a new file. It's created with this mode, less the umask.
@@ -34,9 +31,9 @@ pub fn save<E>(
   path: Path,
   permissions: Permissions,
   if_taken: IfTaken,
-  inputs: [Input] = [],
+  inputs: [Identity] = [],
   fill: fn(edit Writer) fails E | io.Error | NameOfInput,
-) fails E | io.Error | NameOfInput | UnfinishedName {
+) fails E | io.Error | NameOfInput | Refused {
   if io.exists(path) {
     if if_taken is :refuse { fail io.error(path, :exists) }
     confirm_replaceable(path, io.stat_no_follow(path), inputs)
@@ -52,7 +49,9 @@ pub fn save<E>(
   // Starting a draft removes whatever an interrupted save left under its name.
   if look_in(folder, hidden_name(name.bytes), path) is some(left_over) {
     for input in inputs {
-      if input.opened_as.is_same_file(left_over) { fail UnfinishedName { label: input.label } }
+      if input.opened_as.is_same_file(left_over) {
+        fail Refused { subject: input.subject, reason: :unfinished_name }
+      }
     }
   }
 
@@ -110,7 +109,7 @@ fn look_in(folder: OpenFile, name: [u8], path: Path) -> io.Stat? {
   }
 }
 
-fn confirm_replaceable(path: Path, occupant: io.Stat?, inputs: [Input]) {
+fn confirm_replaceable(path: Path, occupant: io.Stat?, inputs: [Identity]) {
   found = occupant else return
   if found.kind is not :file { fail io.error(path, :exists) }
   if inputs.any(input => input.opened_as.is_same_file(found)) {
@@ -129,9 +128,9 @@ fn publish(draft: io.File) {
 
 // A save to some other name, by another run, may remove this file too. That can be told only by its
 // real path, so `save` doesn't rely on this.
-pub fn refuse_if_removable(original: Path) {
+pub fn refuse_if_removable(original: Path, subject: Subject) {
   // There's none without /proc, and a file that was opened through /dev/fd may have lost its name.
   real_path = io.real_path(original) catch io.Error { reason: :missing, .. } { return }
   name = real_path.split('/').last() else panic("a split has at least one part")
-  if file_trees.is_unfinished(name) { fail UnfinishedName {} }
+  if file_trees.is_unfinished(name) { fail Refused { subject, reason: :unfinished_name } }
 }

@@ -43,7 +43,7 @@ fn Obstacle.put_at(self, path: Path) {
 test "nothing but a regular file that's no input is replaced, whenever it gets the name" {
   io.save("input", "precious")
   io.save("other", "unrelated")
-  inputs = [Input { opened_as: io.open("input").stat() }]
+  inputs = [Identity { subject: :only_file, opened_as: io.open("input").stat() }]
   (obstacle, is_late) = (each(Obstacle.all), each(false, true))
   if is_late { io.save("out", "old") } else { obstacle.put_at("out") }
   var before = io.stat_no_follow("out")
@@ -91,7 +91,7 @@ test "nor is it replaced if the folder is renamed during the save" {
   io.save("input", "precious")
   io.save("other", "unrelated")
   io.make_folders("new")
-  inputs = [Input { opened_as: io.open("input").stat() }]
+  inputs = [Identity { subject: :only_file, opened_as: io.open("input").stat() }]
   var before: io.Stat? = none
   is_saved = {
     save("new/out", :usual, :replace, inputs, (edit writer) => {
@@ -138,7 +138,7 @@ test "a folder that can't be synced, or can't be read, can still be saved in" {
 
 test "an input that's moved over the hidden file is neither removed nor given the name" {
   io.save("input", "precious")
-  inputs = [Input { opened_as: io.open("input").stat() }]
+  inputs = [Identity { subject: :only_file, opened_as: io.open("input").stat() }]
   var hidden = ""
   expect save("out", :usual, each(IfTaken.all), inputs, (edit writer) => {
     writer.add("new")

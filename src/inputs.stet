@@ -1,0 +1,69 @@
+// Opens the files that a command reads, and words the refusal of one.
+import io
+import ./backup { Backup }
+import ./output
+import ./tree_file { TreeFile, Unusable }
+
+// Which file a message is about. It needs naming only if the command was given two.
+pub type Subject = only_file | damaged(name: Text) | backup(name: Text)
+
+pub data Refused { subject: Subject, reason: Reason }
+
+pub type Reason = unreadable(io.Error) | unusable(Unusable) | unfinished_name
+
+pub fn Refused.text(self) -> Text {
+  kind = if @subject is :backup(_) { "backup " } else { "" }
+  name = match @subject {
+    :only_file => ""
+    :damaged(path) | :backup(path) => "\"{path}\": "
+  }
+
+  match @reason {
+    :unreadable(failure) => "{kind}{failure}"  // An io.Error always names its file.
+    :unusable(why) => "{kind}{name}{why.text}"
+    :unfinished_name =>
+      "{kind}{name}a save may remove a file with that name as unfinished, so rename it first"
+  }
+}
+
+// What a rebuild reads.
+pub data Inputs { damaged: TreeFile, backup: Backup? }
+
+// Tells one of those files from all others, whatever names it goes by.
+pub data Identity { subject: Subject, opened_as: io.Stat }
+
+pub fn open_to_examine(path: Path) -> TreeFile { open_as(:only_file, path, is_for_rebuild: false) }
+
+pub fn open_to_rebuild(path: Path, backup_path: Path? = none) -> Inputs {
+  subject = damaged_subject(path.display(), has_backup: backup_path is not none)
+  damaged = open_as(subject, path, is_for_rebuild: true)
+  name = backup_path else return Inputs { damaged, backup: none }
+  candidate = open_as(:backup(name.display()), name, is_for_rebuild: true)
+  Inputs { backup: backup.accept(candidate, damaged), damaged }
+}
+
+pub fn Inputs.identities(self) -> List<Identity> {
+  subject = damaged_subject(@damaged.name(), has_backup: @backup is not none)
+  damaged = Identity { subject, opened_as: @damaged.opened_as }
+  backup = @backup else return [damaged]
+  [damaged, Identity { subject: :backup(backup.tree.name()), opened_as: backup.tree.opened_as }]
+}
+
+fn damaged_subject(name: Str, has_backup: Bool) -> Subject {
+  if has_backup { :damaged(name) } else { :only_file }
+}
+
+// Only a rebuild has the memory to pin its files, and only it saves a file while it needs them.
+fn open_as(subject: Subject, path: Path, is_for_rebuild: Bool) -> TreeFile {
+  {
+    tree = tree_file.open(path, is_pinned: is_for_rebuild)
+    if is_for_rebuild { output.refuse_if_removable(path, subject) }
+    tree
+  } catch e {
+    match e {
+      io.Error(failure) => fail Refused { subject, reason: :unreadable(failure) }
+      Unusable(why) => fail Refused { subject, reason: :unusable(why) }
+      Refused(refusal) => fail refusal
+    }
+  }
+}
