@@ -4,22 +4,20 @@ import file_changes
 import io
 import random
 import system { Disk }
-import unix { FileInfo, Metadata }
 import ./backup { Mismatch }
-import ./builder
 import ./checker
 import ./database { Fanout }
 import ./inputs { Refused }
-import ./layout
 import ./output { NameOfInput }
 import ./power_failure { TooFewWrites }
+import ./rebuild { rebuild }
 import ./records
 import ./report
-import ./salvage
+import ./status { confirm_printed, damage_found, success, trouble }
 import ./tree_file
 import ./workload
 
-// The only file that the program writes is a draft.
+// The only file that the program writes is the hidden file of a save, which std calls a draft.
 claim never uses files except [
   files.read,
   Disk.open_to_change,
@@ -33,8 +31,8 @@ claim never uses files except [
   io.File.sync,
 ]
 
-// A draft can't replace anything without `rebuild --force`. Even then it can't replace a link, and
-// takes no owner or mode from the old file.
+// The hidden file can't replace anything without `rebuild --force`. Even then it can't replace a
+// link, and takes no owner or mode from the old file.
 claim before Disk.draft_in_turn(_, _, overwrite, _) {
   overwrite is :nothing
     or (overwrite is :any_file and any cli.read<Command>(_, _, _, _, _) returned command {
@@ -42,7 +40,7 @@ claim before Disk.draft_in_turn(_, _, overwrite, _) {
     })
 }
 
-// It gets its name only once all of it has been written, and is on the disk.
+// The hidden file is renamed only once all of it has been written, and is on the disk.
 claim before Disk.publish(_, _, _) {
   file_changes.write_from returned _
     and after file_changes.write_from returned _ { io.File.sync returned _ }
@@ -91,10 +89,6 @@ const printable = ascii_set_where(c => c is ' '..='~' and c != '%')
 const name_of_input_text =
   "it already exists, and the file to rebuild or its backup is never replaced"
 
-const success: u8 = 0
-const damage_found: u8 = 1
-const trouble: u8 = 2
-
 fn make(options: Make, out: Path) -> u8 {
   var rng = random.new(options.seed)
   synced = workload.load(options.records, options.fanout, edit rng)
@@ -116,91 +110,6 @@ fn check_file(path: Path, options: Check) -> u8 {
   if found.is_healthy() { success } else { damage_found }
 }
 
-fn rebuild(path: Path, out: Path, backup_path: Path? = none, is_forced: Bool = false) -> u8 {
-  // The new file's pages have every record of the leaf that wins that record's key, and no other.
-  claim every contents: List<u8>, kept: List<u8> {
-    if succeeds and io.holds(path.display(), contents) and backup_holds(backup_path, kept) {
-      every record: layout.Record {
-        builder.was_written(record) == layout.is_salvageable(contents, kept, record)
-      }
-    }
-  }
-
-  // None is written over. That only happens to the first page, which `start` adds with no records.
-  claim before file_changes.Writer.add(_, bytes) { bytes.size == 4096 }
-  claim before builder.start(_) { not file_changes.Writer.add called }
-  claim before file_changes.Writer.rewrite(_, at, bytes) {
-    at == 0 and bytes.size == 4096 and not layout.says_leaf(bytes)
-  }
-
-  // The new file is its owner's alone from the start, and nothing in the program can change a mode.
-  claim before Disk.draft_in_turn(_, _, _, mode) { mode == 0o600 }
-
-  // Only a finished rebuild replaces a file, and only if it's forced. It first looks at what has
-  // the name by then, in the very folder that holds the draft, wherever that has been moved. That
-  // mustn't be anything but a regular file, nor one that it has opened.
-  claim before Disk.open_to_change(at) { at is :path(name) and name.display() == out.display() }
-  claim before Disk.draft_in_turn(_, name, overwrite, _) {
-    out.name()?.bytes == name and (is_forced or overwrite is :nothing)
-  }
-
-  claim before Disk.publish(_, _, _) { salvage.Plan.write returned _ }
-  claim before Disk.publish(_, _, _) {
-    if is_forced {
-      every Disk.draft_in_turn(folder, name, _, _) returned _ {
-        after io.File.sync returned _ { may_go(folder.entry(name), even_if_not_file: false) }
-      }
-    }
-  }
-
-  // Starting the draft removes what has the hidden name, so that mustn't be one of them either.
-  claim before Disk.draft_in_turn(folder, name, _, _) {
-    may_go(folder.entry(output.hidden_name(name)), even_if_not_file: true)
-  }
-
-  opened = inputs.open_to_rebuild(path, backup_path)
-  plan = salvage.plan(opened.damaged, opened.backup)
-  var tally = salvage.Tally { records: 0, from_backup: 0 }
-  if_taken: output.IfTaken = if is_forced { :replace } else { :refuse }
-  output.save(out, :owner_only, if_taken, opened.identities(), (edit writer) => {
-    // The new file shows no sign of its doubts, so it mustn't exist until they've been listed.
-    for range in plan.doubtful { Console.print("{range.keys}: {range.doubt.text()}") }
-    confirm_printed()
-    tally = plan.write(opened.damaged, opened.backup, edit writer)
-  })
-
-  as_of = if opened.damaged.newest_stamp is some(stamp) { " as of stamp {stamp}" } else { "" }
-  taken = if opened.backup is none {
-    ""
-  } else {
-    ", {tally.from_backup.with_commas()} from the backup"
-  }
-
-  doubts = plan.doubtful.size.with_noun("doubtful range", "doubtful ranges")
-  Console.print("rebuilt: {tally.records.with_noun("record", "records")}{as_of}{taken}, {doubts}")
-  if plan.doubtful.is_empty() { success } else { damage_found }
-}
-
-spec fn may_go(place: system.At, even_if_not_file: Bool) -> Bool {
-  any FileInfo.stat(at, follow) returned found {
-    at == place and not follow and match found {
-      :ok(file) => (even_if_not_file or file.kind is :file) and is_no_input(file)
-      :failed(reason) => reason is :missing
-    }
-  }
-}
-
-spec fn is_no_input(file: Metadata) -> Bool {
-  every tree_file.open(_) returned input {
-    (input.opened_as.device, input.opened_as.inode) != (file.device, file.inode)
-  }
-}
-
-// Having no backup is like having an empty one.
-spec fn backup_holds(backup_path: Path?, kept: [u8]) -> Bool {
-  if backup_path is some(name) { io.holds(name.display(), kept) } else { kept.is_empty() }
-}
-
 fn dump(path: Path) -> u8 {
   tree = inputs.open_to_examine(path)
   if not checker.diagnose(tree, report.brief).is_healthy() {
@@ -212,10 +121,6 @@ fn dump(path: Path) -> u8 {
   }))
 
   success
-}
-
-fn confirm_printed() {
-  if Stdout.flush() is :failed(reason) { fail io.Error { path: "standard output", reason } }
 }
 
 fn run() -> u8 {
