@@ -1,7 +1,7 @@
 // Opens the files that a command reads, and words the refusal of one.
+import file_trees
 import io
 import ./backup { Backup }
-import ./output
 import ./tree_file { TreeFile, Unusable }
 
 // Which file a message is about. It needs naming only if the command was given two.
@@ -53,17 +53,28 @@ fn damaged_subject(name: Str, has_backup: Bool) -> Subject {
   if has_backup { :damaged(name) } else { :only_file }
 }
 
-// Only a rebuild has the memory to pin its files, and only it saves a file while it needs them.
+// Only a rebuild pins its files, since `check` has no memory to spare for that. An unfinished name
+// stops only a rebuild too, since looking at such a file puts it at no risk.
 fn open_as(subject: Subject, path: Path, is_for_rebuild: Bool) -> TreeFile {
-  {
-    tree = tree_file.open(path, is_pinned: is_for_rebuild)
-    if is_for_rebuild { output.refuse_if_removable(path, subject) }
-    tree
+  (tree, is_unfinished) = {
+    (tree_file.open(path, is_pinned: is_for_rebuild), is_for_rebuild and has_unfinished_name(path))
   } catch e {
     match e {
       io.Error(failure) => fail Refused { subject, reason: :unreadable(failure) }
       Unusable(why) => fail Refused { subject, reason: :unusable(why) }
-      Refused(refusal) => fail refusal
     }
   }
+
+  if is_unfinished { fail Refused { subject, reason: :unfinished_name } }
+  tree
+}
+
+// The danger: the input is named like the hidden file of some save, so the next save to that name
+// would remove it as a leftover, even if another run makes it. This goes by the input's real path,
+// which can't always be found, so `safeguards` checks this run's own hidden name without it.
+fn has_unfinished_name(input: Path) -> Bool {
+  // There's no real path without /proc, or for a file in /dev/fd that has lost its name.
+  real_path = io.real_path(input) catch io.Error { reason: :missing, .. } { return false }
+  name = real_path.split('/').last() else panic("a split has at least one part")
+  file_trees.is_unfinished(name)
 }

@@ -8,11 +8,12 @@ import ./backup { Mismatch }
 import ./checker
 import ./database { Fanout }
 import ./inputs { Refused }
-import ./output { NameOfInput }
+import ./output
 import ./power_failure { TooFewWrites }
 import ./rebuild { rebuild }
 import ./records
 import ./report
+import ./safeguards { NameOfInput }
 import ./status { confirm_printed, damage_found, success, trouble }
 import ./tree_file
 import ./workload
@@ -86,9 +87,6 @@ Make is cli.Cli { out as "-o --out FILE" }
 // The bytes of a value that dump prints as they are.
 const printable = ascii_set_where(c => c is ' '..='~' and c != '%')
 
-const name_of_input_text =
-  "it already exists, and the file to rebuild or its backup is never replaced"
-
 fn make(options: Make, out: Path) -> u8 {
   var rng = random.new(options.seed)
   synced = workload.load(options.records, options.fanout, edit rng)
@@ -145,7 +143,7 @@ fn main() -> u8 {
   } catch e {
     message = match e {
       io.Error(failure) => "{failure}"
-      NameOfInput(name) => "\"{name.path}\": {name_of_input_text}"
+      NameOfInput(name) => name.text()
       Refused(refusal) => refusal.text()
       Mismatch(why) => "wrong backup: {why.text()}"
       TooFewWrites(failure) =>

@@ -7,6 +7,7 @@ import ./builder
 import ./inputs { Inputs }
 import ./layout
 import ./output
+import ./safeguards
 import ./salvage { Tally }
 import ./status { confirm_printed, damage_found, success }
 import ./tree_file
@@ -81,7 +82,7 @@ pub fn rebuild(path: Path, out: Path, backup_path: Path? = none, is_forced: Bool
   // Creating the hidden file removes what has its name. So the rebuild first looks there, and has
   // to find neither the damaged file nor the backup.
   claim before Disk.draft_in_turn(folder, name, _, _) {
-    may_go(folder.entry(output.hidden_name(name)), even_if_not_file: true)
+    may_go(folder.entry(safeguards.hidden_name(name)), even_if_not_file: true)
   }
 
   run_steps(path, out, backup_path, is_forced)
