@@ -3,12 +3,13 @@ import bitset { BitSet }
 import io
 import ./checker
 import ./layout { page_of }
+import ./overlaps { Contender }
 import ./page { Link }
 import ./report
 import ./tree_file { TreeFile }
 
-// Why a backup is the wrong one. The first that fits is given. Salvage looks for the last, since it
-// depends on which leaves can be trusted.
+// Why a backup is the wrong one. The first that fits is given. `accept` looks for the first three,
+// and `refuse_if_contradicting` for the last, which has to wait until the leaves have been judged.
 pub type Mismatch =
   | unhealthy
   | too_late(stamp: Int)
@@ -34,40 +35,34 @@ pub type Backup {
   pub readonly own_pages: BitSet,
 }
 
-// Every read of the backup so far has agreed with these contents, which are empty if there's none.
-pub spec fn holds(earlier: Backup?, kept: [u8]) -> Bool {
-  match earlier {
-    some(backup) => backup.tree.holds(kept)
-    none => kept.is_empty()
-  }
-}
-
 // It knows the backup's intact leaves, and leaves out none but those that the damaged file has too.
-pub spec fn Backup.is_for(self, contents: [u8], kept: [u8]) -> Bool {
-  @tree.knows_leaves(kept) and layout.leaves_agree(contents, kept) and @shares_rest(contents, kept)
+pub spec fn Backup.is_for(self, file_bytes: [u8], backup_bytes: [u8]) -> Bool {
+  @tree.knows_leaves(backup_bytes)
+    and layout.leaves_agree(file_bytes, backup_bytes)
+    and @shares_rest(file_bytes, backup_bytes)
 }
 
-spec fn Backup.shares_rest(self, contents: [u8], kept: [u8]) -> Bool {
+spec fn Backup.shares_rest(self, file_bytes: [u8], backup_bytes: [u8]) -> Bool {
   every number: Int {
-    if layout.has_intact_leaf(kept, number) and not @own_pages.has(number) {
-      page_of(contents, number) == page_of(kept, number)
+    if layout.has_intact_leaf(backup_bytes, number) and not @own_pages.has(number) {
+      page_of(file_bytes, number) == page_of(backup_bytes, number)
     }
   }
 }
 
 // Fails with the first mismatch that it finds.
-pub fn accept(take tree: TreeFile, damaged: TreeFile) -> Backup {
+pub fn accept(take candidate: TreeFile, damaged: TreeFile) -> Backup {
   claim never uses files except [files.read]
-  claim if succeeds { result.tree.name() == (old tree).name() }
-  claim every contents: List<u8>, kept: List<u8> {
-    if succeeds and damaged.is_for(contents) and (old tree).is_for(kept) {
-      result.is_for(contents, kept)
+  claim if succeeds { result.tree.name() == (old candidate).name() }
+  claim every file_bytes: List<u8>, backup_bytes: List<u8> {
+    if succeeds and damaged.is_for(file_bytes) and (old candidate).is_for(backup_bytes) {
+      result.is_for(file_bytes, backup_bytes)
     }
   }
 
-  if not checker.diagnose(tree, report.brief).is_healthy() { fail Mismatch.unhealthy }
-  stamp = tree.intact_head(0).stamp
-  var backup = Backup { stamp, own_pages: copy tree.intact, tree }
+  if not checker.diagnose(candidate, report.brief).is_healthy() { fail Mismatch.unhealthy }
+  stamp = candidate.intact_head(0).stamp
+  var backup = Backup { stamp, own_pages: copy candidate.intact, tree: candidate }
   if not (damaged.newest_stamp is some(newest) and newest >= stamp) {
     backup.refuse(:too_late(stamp), damaged)
   }
@@ -80,18 +75,22 @@ pub fn accept(take tree: TreeFile, damaged: TreeFile) -> Backup {
 fn Backup.drop_shared_pages(edit self, damaged: TreeFile) {
   proved require every number: Int { @own_pages.has(number) == @tree.intact.has(number) }
   claim identical(@tree, old @tree)
-  claim every contents: List<u8>, kept: List<u8> {
-    if succeeds and damaged.is_for(contents) and @tree.is_for(kept) { @is_for(contents, kept) }
+  claim every file_bytes: List<u8>, backup_bytes: List<u8> {
+    if succeeds and damaged.is_for(file_bytes) and @tree.is_for(backup_bytes) {
+      @is_for(file_bytes, backup_bytes)
+    }
   }
 
   for number in 0..damaged.page_count() {
-    invariant every contents: List<u8>, kept: List<u8> {
-      if damaged.is_for(contents) and @tree.is_for(kept) { @shares_rest(contents, kept) }
+    invariant every file_bytes: List<u8>, backup_bytes: List<u8> {
+      if damaged.is_for(file_bytes) and @tree.is_for(backup_bytes) {
+        @shares_rest(file_bytes, backup_bytes)
+      }
     }
 
-    invariant every contents: List<u8>, kept: List<u8> {
-      if damaged.is_for(contents) and @tree.is_for(kept) {
-        every done in 0..number { layout.agree_on(contents, kept, done) }
+    invariant every file_bytes: List<u8>, backup_bytes: List<u8> {
+      if damaged.is_for(file_bytes) and @tree.is_for(backup_bytes) {
+        every done in 0..number { layout.agree_on(file_bytes, backup_bytes, done) }
       }
     }
 
@@ -103,13 +102,32 @@ fn Backup.drop_shared_pages(edit self, damaged: TreeFile) {
   }
 }
 
+// Refuses the backup if it would change or cast doubt on a key that's trusted without it. That's
+// when one of its own leaves would beat or tie with one of the damaged file's trusted leaves.
+pub fn Backup.refuse_if_contradicting(
+  self,
+  damaged: TreeFile,
+  trusted: [Contender],
+  take own_leaves: List<Contender>,
+) {
+  // A healthy file's leaves don't overlap, so each of these wins all its keys.
+  rivals = overlaps.settle(own_leaves)
+  for leaf in trusted {
+    for overlap in overlaps.touching(rivals, leaf.keys) {
+      if overlap.winner is some(rival) and rival.stamp >= leaf.stamp {
+        @refuse(:contradicts(trusted: leaf.page, rival: rival.page), damaged)
+      }
+    }
+  }
+}
+
 // Whether the page that the link expects is one that only the backup has.
 pub fn Backup.has_target(self, link: Link) -> Bool {
   @own_pages.has(link.page) and link.matches(@tree.intact_head(link.page))
 }
 
 // A file that's being written to can make a true backup look wrong, so that's ruled out first.
-pub fn Backup.refuse(self, mismatch: Mismatch, damaged: TreeFile) {
+fn Backup.refuse(self, mismatch: Mismatch, damaged: TreeFile) {
   claim fails
 
   damaged.confirm_unchanged()
@@ -121,10 +139,10 @@ pub fn Backup.refuse(self, mismatch: Mismatch, damaged: TreeFile) {
 type Counterpart = same | different | lacking
 
 fn Backup.compare(self, damaged: TreeFile, number: Int) -> Counterpart {
-  claim every contents: List<u8>, kept: List<u8> {
-    if succeeds and damaged.is_for(contents) and @tree.is_for(kept) {
-      (result is :lacking or layout.agree_on(contents, kept, number))
-        and if result is :same { page_of(contents, number) == page_of(kept, number) }
+  claim every file_bytes: List<u8>, backup_bytes: List<u8> {
+    if succeeds and damaged.is_for(file_bytes) and @tree.is_for(backup_bytes) {
+      (result is :lacking or layout.agree_on(file_bytes, backup_bytes, number))
+        and if result is :same { page_of(file_bytes, number) == page_of(backup_bytes, number) }
     }
   }
 

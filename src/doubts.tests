@@ -4,23 +4,22 @@ import random
 import system { FakeDisk }
 import ./backup { Mismatch }
 import ./forgeries
+import ./inputs
 import ./page { KeyRange }
 import ./plain { Place, Sheet, key_end }
 import ./salvage { Doubt, Doubtful }
-import ./tree_file
 import ./trials { Source, trial }
 
 with Fs, Disk, FileInfo, FileControl = FakeDisk.new()
 
 fn listed_doubts(file: [u8]) -> List<Doubtful> {
   Fs.files["damaged"] = copy file
-  salvage.plan(tree_file.open("damaged")).doubtful
+  salvage.plan(inputs.open_to_rebuild("damaged")).doubtful
 }
 
 fn listed_with_backup(file: [u8], earlier: [u8]) -> List<Doubtful> {
   (Fs.files["damaged"], Fs.files["backup"]) = (copy file, copy earlier)
-  damaged = tree_file.open("damaged")
-  salvage.plan(damaged, backup.accept(tree_file.open("backup"), damaged)).doubtful
+  salvage.plan(inputs.open_to_rebuild("damaged", "backup")).doubtful
 }
 
 fn overlap(a: Place, b: Place) -> Bool { a.low < b.high and b.low < a.high }

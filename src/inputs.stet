@@ -2,6 +2,7 @@
 import file_trees
 import io
 import ./backup { Backup }
+import ./origin { Origin }
 import ./tree_file { TreeFile, Unusable }
 
 // Which file a message is about. It needs naming only if the command was given two.
@@ -29,6 +30,23 @@ pub fn Refused.text(self) -> Text {
 // What a rebuild reads.
 pub data Inputs { damaged: TreeFile, backup: Backup? }
 
+// Every read so far has agreed with these bytes. Having no backup is like having an empty one.
+pub spec fn Inputs.holds(self, file_bytes: [u8], backup_bytes: [u8]) -> Bool {
+  @damaged.holds(file_bytes) and match @backup {
+    some(backup) => backup.tree.holds(backup_bytes)
+    none => backup_bytes.is_empty()
+  }
+}
+
+// The files have these bytes, and were examined with them.
+pub spec fn Inputs.is_for(self, file_bytes: [u8], backup_bytes: [u8]) -> Bool {
+  @holds(file_bytes, backup_bytes)
+    and @damaged.knows_leaves(file_bytes)
+    and if @backup is some(backup) { backup.is_for(file_bytes, backup_bytes) }
+}
+
+pub spec fn Inputs.has(self, origin: Origin) -> Bool { origin is :file or @backup is not none }
+
 // Tells one of those files from all others, whatever names it goes by.
 pub data Identity { subject: Subject, opened_as: io.Stat }
 
@@ -40,6 +58,18 @@ pub fn open_to_rebuild(path: Path, backup_path: Path? = none) -> Inputs {
   name = backup_path else return Inputs { damaged, backup: none }
   candidate = open_as(:backup(name.display()), name, is_for_rebuild: true)
   Inputs { backup: backup.accept(candidate, damaged), damaged }
+}
+
+// Returns the file that a page with this origin is in.
+pub fn Inputs.tree_of(self, origin: Origin) -> read TreeFile {
+  proved require @has(origin)
+
+  if origin is :backup and @backup is some(backup) { backup.tree } else { @damaged }
+}
+
+pub fn Inputs.confirm_unchanged(self) {
+  @damaged.confirm_unchanged()
+  if @backup is some(backup) { backup.tree.confirm_unchanged() }
 }
 
 pub fn Inputs.identities(self) -> List<Identity> {

@@ -14,14 +14,14 @@ import ./tree_file
 
 fn run_steps(path: Path, out: Path, backup_path: Path?, is_forced: Bool) -> u8 {
   opened = inputs.open_to_rebuild(path, backup_path)
-  plan = salvage.plan(opened.damaged, opened.backup)
+  plan = salvage.plan(opened)
   var tally = Tally { records: 0, from_backup: 0 }
   if_taken: output.IfTaken = if is_forced { :replace } else { :refuse }
   output.save(out, :owner_only, if_taken, opened.identities(), (edit writer) => {
     // The new file shows no sign of its doubts, so it mustn't exist until they've been listed.
     for range in plan.doubtful { Console.print("{range.keys}: {range.doubt.text()}") }
     confirm_printed()
-    tally = plan.write(opened.damaged, opened.backup, edit writer)
+    tally = plan.write(edit writer)
   })
 
   Console.print(summary(opened, tally, plan.doubtful.size))
@@ -40,10 +40,12 @@ fn summary(opened: Inputs, tally: Tally, doubt_count: Int) -> Text {
 // Runs those steps, and returns the exit code. The claims are here so that they cover every step.
 pub fn rebuild(path: Path, out: Path, backup_path: Path? = none, is_forced: Bool = false) -> u8 {
   // The new file's pages have every record of the leaf that wins that record's key, and no other.
-  claim every contents: List<u8>, kept: List<u8> {
-    if succeeds and io.holds(path.display(), contents) and backup_holds(backup_path, kept) {
+  claim every file_bytes: List<u8>, backup_bytes: List<u8> {
+    if succeeds
+        and io.holds(path.display(), file_bytes)
+        and backup_holds(backup_path, backup_bytes) {
       every record: layout.Record {
-        builder.was_written(record) == layout.is_salvageable(contents, kept, record)
+        builder.was_written(record) == layout.is_salvageable(file_bytes, backup_bytes, record)
       }
     }
   }
@@ -105,6 +107,10 @@ spec fn is_no_input(file: Metadata) -> Bool {
 }
 
 // Having no backup is like having an empty one.
-spec fn backup_holds(backup_path: Path?, kept: [u8]) -> Bool {
-  if backup_path is some(name) { io.holds(name.display(), kept) } else { kept.is_empty() }
+spec fn backup_holds(backup_path: Path?, backup_bytes: [u8]) -> Bool {
+  if backup_path is some(name) {
+    io.holds(name.display(), backup_bytes)
+  } else {
+    backup_bytes.is_empty()
+  }
 }

@@ -1,8 +1,9 @@
 // Chooses the leaves to rebuild a file from, and says which keys are in doubt.
 import bitset { BitSet }
 import file_changes { Writer }
-import ./backup { Backup, Mismatch }
+import ./backup { Backup }
 import ./builder
+import ./inputs { Inputs }
 import ./layout { page_of }
 import ./origin { Origin, PageSet }
 import ./overlaps { Contender, Span }
@@ -25,9 +26,14 @@ pub fn Doubt.text(self) -> Text {
 pub data Doubtful { keys: KeyRange, doubt: Doubt }
 
 pub type Plan {
+  inputs: read Inputs,
   spans: List<Span>,
   pub readonly doubtful: List<Doubtful>,  // In key order.
 }
+  // No leaf is to be copied from a backup unless there is one.
+  claim every span in @spans {
+    if span.winner is some(leaf) { @inputs.has(leaf.origin) }
+  }
 
 // How many records a fresh file has, and how many of those are from leaves that only the backup
 // has.
@@ -39,34 +45,26 @@ type Evidence {
   tied: PageSet,
   behind: BitSet,           // The file's pages that are older than some link to them expects.
   lost_writes: List<Span>,  // The leaves that an intact page names, but that aren't in the file.
-  backup_stamp: Int?,
 }
 
 // The spans cover every key, and each has the leaf that wins its keys in a file and a backup with
 // these contents.
-pub spec fn Plan.is_for(self, contents: [u8], kept: [u8]) -> Bool {
+pub spec fn Plan.is_for(self, file_bytes: [u8], backup_bytes: [u8]) -> Bool {
   overlaps.runs_up_to(@spans, page.key_end)
-    and layout.leaves_agree(contents, kept)
-    and every span in @spans { is_right(span, contents, kept) }
+    and layout.leaves_agree(file_bytes, backup_bytes)
+    and every span in @spans { is_right(span, file_bytes, backup_bytes) }
 }
 
-spec fn is_right(span: Span, contents: [u8], kept: [u8]) -> Bool {
+spec fn is_right(span: Span, file_bytes: [u8], backup_bytes: [u8]) -> Bool {
   every key in span.keys.low..span.keys.high {
     match span.winner {
       some(leaf) => match leaf.origin {
-        :file => layout.wins_key(contents, kept, leaf.page, key)
-        :backup => layout.wins_key(kept, contents, leaf.page, key)
+        :file => layout.wins_key(file_bytes, backup_bytes, leaf.page, key)
+        :backup => layout.wins_key(backup_bytes, file_bytes, leaf.page, key)
       }
-      none => layout.is_unclaimed(contents, kept, key)
+      none => layout.is_unclaimed(file_bytes, backup_bytes, key)
     }
   }
-}
-
-// The file and its backup have these contents, and were examined with them.
-spec fn are_known(tree: TreeFile, earlier: Backup?, contents: [u8], kept: [u8]) -> Bool {
-  tree.is_for(contents)
-    and backup.holds(earlier, kept)
-    and if earlier is some(backup) { backup.is_for(contents, kept) }
 }
 
 // The key is in one of the ranges that have this doubt.
@@ -82,41 +80,56 @@ spec fn is_given_up(spans: [Span], key: Int) -> Bool {
   }
 }
 
-pub fn plan(tree: TreeFile, earlier: Backup? = none) -> Plan {
+// It also refuses a backup that contradicts the damaged file, which takes the leaves of both to
+// see.
+pub fn plan(inputs: Inputs) -> Plan {
   claim never uses files except [files.read]
-  claim every contents: List<u8>, kept: List<u8> {
-    if succeeds and are_known(tree, earlier, contents, kept) { result.is_for(contents, kept) }
+  claim if succeeds { identical(result.inputs, inputs) }
+  claim every file_bytes: List<u8>, backup_bytes: List<u8> {
+    if succeeds and inputs.is_for(file_bytes, backup_bytes) {
+      result.is_for(file_bytes, backup_bytes)
+    }
   }
 
   // A key is listed as lost just if no intact leaf claims it.
-  claim every contents: List<u8>, kept: List<u8> {
-    if succeeds and are_known(tree, earlier, contents, kept) {
+  claim every file_bytes: List<u8>, backup_bytes: List<u8> {
+    if succeeds and inputs.is_for(file_bytes, backup_bytes) {
       every key in 0..page.key_end {
-        is_listed(result.doubtful, :lost, key) == layout.is_unclaimed(contents, kept, key)
+        is_listed(result.doubtful, :lost, key) == layout.is_unclaimed(file_bytes, backup_bytes, key)
       }
     }
   }
 
-  var leaves = leaves_of_both(tree, earlier)
-  evidence = gather_evidence(tree, earlier, edit leaves)
+  var leaves = leaves_of_both(inputs)
+  if inputs.backup is some(backup) {
+    trusted = trusted_alone(inputs.damaged, leaves.filter(leaf => leaf.origin is :file))
+    own_leaves = leaves.filter(leaf => leaf.origin is :backup)
+    backup.refuse_if_contradicting(inputs.damaged, trusted, own_leaves)
+  }
+
+  evidence = gather_evidence(inputs.damaged, inputs.backup, edit leaves)
   spans = choose(leaves)
-  doubtful = doubtful_ranges(spans, evidence)
-  Plan { spans, doubtful }
+  doubtful = doubtful_ranges(spans, evidence, inputs.backup)
+  Plan { inputs, spans, doubtful }
 }
 
 // The winners among these leaves are the winners in the files that they're from.
 fn choose(take leaves: List<Contender>) -> List<Span> {
   claim overlaps.runs_up_to(result, page.key_end)
-  claim every contents: List<u8>, kept: List<u8> {
-    if are_leaves_of(old leaves, contents, kept) {
-      every span in result { is_right(span, contents, kept) }
+  claim every span in result {
+    if span.winner is some(leaf) { (old leaves).has(leaf) }
+  }
+
+  claim every file_bytes: List<u8>, backup_bytes: List<u8> {
+    if are_leaves_of(old leaves, file_bytes, backup_bytes) {
+      every span in result { is_right(span, file_bytes, backup_bytes) }
     }
   }
 
-  claim every contents: List<u8>, kept: List<u8> {
-    if are_leaves_of(old leaves, contents, kept) {
+  claim every file_bytes: List<u8>, backup_bytes: List<u8> {
+    if are_leaves_of(old leaves, file_bytes, backup_bytes) {
       every key in 0..page.key_end {
-        is_given_up(result, key) == layout.is_unclaimed(contents, kept, key)
+        is_given_up(result, key) == layout.is_unclaimed(file_bytes, backup_bytes, key)
       }
     }
   }
@@ -124,28 +137,30 @@ fn choose(take leaves: List<Contender>) -> List<Span> {
   overlaps.settle(leaves)
 }
 
-// Refuses a backup that would change or cast doubt on a key that's trusted without it.
-fn leaves_of_both(tree: TreeFile, earlier: Backup?) -> List<Contender> {
-  claim every contents: List<u8>, kept: List<u8> {
-    if succeeds and are_known(tree, earlier, contents, kept) {
-      are_leaves_of(result, contents, kept)
+// Returns the damaged file's intact leaves, and then those that only the backup has.
+fn leaves_of_both(inputs: Inputs) -> List<Contender> {
+  claim if succeeds {
+    every leaf in result { inputs.has(leaf.origin) }
+  }
+
+  claim every file_bytes: List<u8>, backup_bytes: List<u8> {
+    if succeeds and inputs.is_for(file_bytes, backup_bytes) {
+      are_leaves_of(result, file_bytes, backup_bytes)
     }
   }
 
-  leaves = intact_leaves(tree, :file)
-  backup = earlier else return leaves
-  spares = intact_leaves(backup.tree, :backup).filter(leaf => backup.own_pages.has(leaf.page))
-  if find_contradiction(tree, leaves, spares) is some(mismatch) { backup.refuse(mismatch, tree) }
-  leaves + spares
+  leaves = intact_leaves(inputs.damaged, :file)
+  backup = inputs.backup else return leaves
+  leaves + intact_leaves(backup.tree, :backup).filter(leaf => backup.own_pages.has(leaf.page))
 }
 
 // Each is an intact leaf of the file that it names, and every intact leaf of either is among them.
-spec fn are_leaves_of(leaves: [Contender], contents: [u8], kept: [u8]) -> Bool {
+spec fn are_leaves_of(leaves: [Contender], file_bytes: [u8], backup_bytes: [u8]) -> Bool {
   (every leaf in leaves {
-    if leaf.origin is :file { describes(leaf, contents) } else { describes(leaf, kept) }
+    if leaf.origin is :file { describes(leaf, file_bytes) } else { describes(leaf, backup_bytes) }
   })
-    and has_all(leaves, contents)
-    and has_all(leaves, kept)
+    and has_all(leaves, file_bytes)
+    and has_all(leaves, backup_bytes)
 }
 
 spec fn has_all(leaves: [Contender], contents: [u8]) -> Bool {
@@ -163,35 +178,18 @@ spec fn describes(leaf: Contender, contents: [u8]) -> Bool {
     and leaf.keys.high == layout.high_of(page_of(contents, leaf.page))
 }
 
-// Looks for a leaf that the file alone would trust, and that one of the backup's would beat or tie.
-fn find_contradiction(
-  tree: TreeFile,
-  take leaves: List<Contender>,
-  spares: [Contender],
-) -> Mismatch? {
-  alone = gather_evidence(tree, none, edit leaves)
-
-  // A healthy file's leaves don't overlap, so each of these wins all its keys.
-  rivals = overlaps.settle(copy spares)
-  for span in overlaps.settle(leaves) {
-    leaf = span.winner else continue
-    if alone.doubt_about(span) is not none { continue }
-    for overlap in overlaps.touching(rivals, leaf.keys) {
-      if overlap.winner is some(rival) and rival.stamp >= leaf.stamp {
-        return :contradicts(trusted: leaf.page, rival: rival.page)
-      }
-    }
-  }
-
-  none
+// Returns the damaged file's leaves that would be trusted with no backup, in key order.
+fn trusted_alone(damaged: TreeFile, take leaves: List<Contender>) -> List<Contender> {
+  evidence = gather_evidence(damaged, none, edit leaves)
+  overlaps.settle(leaves).filter_map(span => if evidence.trusts(span) { span.winner } else { none })
 }
 
 // It reorders the leaves.
-fn gather_evidence(tree: TreeFile, earlier: Backup?, edit leaves: [Contender]) -> Evidence {
+fn gather_evidence(damaged: TreeFile, backup: Backup?, edit leaves: [Contender]) -> Evidence {
   claim is_permutation(leaves, old leaves)
 
   var behind = BitSet.new(), lost_writes = List<Contender>()
-  current = trace.current_pages(tree, earlier, (_, link, target) => {
+  current = trace.current_pages(damaged, backup, (_, link, target) => {
     if target is some(found) and found.stamp < link.stamp { behind.add(link.page) }
     is_there = target is some(head) and link.matches(head)
     if not is_there and link.role is :node(0, keys) {
@@ -204,26 +202,29 @@ fn gather_evidence(tree: TreeFile, earlier: Backup?, edit leaves: [Contender]) -
     tied: overlaps.tied_pages(edit leaves),
     behind,
     lost_writes: overlaps.settle(lost_writes),
-    backup_stamp: earlier?.stamp,
   }
 }
 
-fn intact_leaves(tree: TreeFile, origin: Origin) -> List<Contender> {
+fn intact_leaves(source: TreeFile, origin: Origin) -> List<Contender> {
+  claim if succeeds {
+    every leaf in result { leaf.origin == origin }
+  }
+
   claim every contents: List<u8> {
-    if succeeds and tree.holds(contents) and tree.knows_leaves(contents) {
-      are_leaves_below(result, origin, tree.page_count(), contents)
+    if succeeds and source.holds(contents) and source.knows_leaves(contents) {
+      are_leaves_below(result, origin, source.page_count(), contents)
     }
   }
 
   var leaves = List<Contender>()
-  for number in 0..tree.page_count() {
+  for number in 0..source.page_count() {
     invariant every contents: List<u8> {
-      if tree.holds(contents) and tree.knows_leaves(contents) {
+      if source.holds(contents) and source.knows_leaves(contents) {
         are_leaves_below(leaves, origin, number, contents)
       }
     }
 
-    if tree.head(number) is some(head) and head.role is :node(0, keys) {
+    if source.head(number) is some(head) and head.role is :node(0, keys) {
       leaves.push(Contender { keys, stamp: head.stamp, page: u32(number), origin })
     }
   }
@@ -241,26 +242,23 @@ spec fn are_leaves_below(leaves: [Contender], origin: Origin, end: Int, contents
     }
 }
 
-// Writes the fresh file, from the files that the plan was made for.
-pub fn Plan.write(self, tree: TreeFile, earlier: Backup?, edit out: Writer) -> Tally {
-  claim every contents: List<u8>, kept: List<u8> {
-    if succeeds
-        and tree.holds(contents)
-        and backup.holds(earlier, kept)
-        and @is_for(contents, kept) {
+// Writes the fresh file.
+pub fn Plan.write(self, edit out: Writer) -> Tally {
+  claim every file_bytes: List<u8>, backup_bytes: List<u8> {
+    if succeeds and @inputs.holds(file_bytes, backup_bytes) and @is_for(file_bytes, backup_bytes) {
       every record: layout.Record {
-        builder.was_written(record) == layout.is_salvageable(contents, kept, record)
+        builder.was_written(record) == layout.is_salvageable(file_bytes, backup_bytes, record)
       }
     }
   }
 
   var fresh = builder.start(edit out), from_backup = 0
   for done, span in @spans {
-    invariant every contents: List<u8>, kept: List<u8> {
-      if tree.holds(contents) and backup.holds(earlier, kept) and @is_for(contents, kept) {
+    invariant every file_bytes: List<u8>, backup_bytes: List<u8> {
+      if @inputs.holds(file_bytes, backup_bytes) and @is_for(file_bytes, backup_bytes) {
         every record: layout.Record {
           (builder.was_written(record) or fresh.holds(record))
-            == (layout.is_salvageable(contents, kept, record)
+            == (layout.is_salvageable(file_bytes, backup_bytes, record)
               and done > 0
               and record.key < @spans[done - 1].keys.high)
         }
@@ -268,30 +266,24 @@ pub fn Plan.write(self, tree: TreeFile, earlier: Backup?, edit out: Writer) -> T
     }
 
     leaf = span.winner else continue
-    match leaf.origin {
-      :file => tree.with_page(leaf.page, source => fresh.copy_records(source, span.keys, edit out))
-      :backup => {
-        backup = earlier else panic("the plan was made with a backup")
-        count_before = fresh.record_count
-        backup.tree.with_page(leaf.page, source => fresh.copy_records(source, span.keys, edit out))
-        from_backup += fresh.record_count - count_before
-      }
-    }
+    count_before = fresh.record_count
+    source = @inputs.tree_of(leaf.origin)
+    source.with_page(leaf.page, intact => fresh.copy_records(intact, span.keys, edit out))
+    if leaf.origin is :backup { from_backup += fresh.record_count - count_before }
   }
 
   tally = Tally { records: fresh.record_count, from_backup }
   fresh.finish(edit out)
-  tree.confirm_unchanged()
-  if earlier is some(backup) { backup.tree.confirm_unchanged() }
+  @inputs.confirm_unchanged()
   tally
 }
 
-fn doubtful_ranges(spans: [Span], evidence: Evidence) -> List<Doubtful> {
+fn doubtful_ranges(spans: [Span], evidence: Evidence, backup: Backup?) -> List<Doubtful> {
   claim every key: Int { is_listed(result, :lost, key) == is_given_up(spans, key) }
 
   var ranges = List<Doubtful>()
   for span in spans {
-    doubt = evidence.doubt_about(span) else continue
+    doubt = evidence.doubt_about(span, backup) else continue
     if edit ranges.last() is some(last)
         and last.doubt == doubt
         and last.keys.high == span.keys.low {
@@ -304,18 +296,26 @@ fn doubtful_ranges(spans: [Span], evidence: Evidence) -> List<Doubtful> {
   ranges
 }
 
-fn Evidence.doubt_about(self, span: Span) -> Doubt? {
+// Whether the span's leaf is known to be the database's last word on its keys.
+fn Evidence.trusts(self, span: Span) -> Bool {
+  leaf = span.winner else return false
+  @current.has(leaf.origin, leaf.page)
+    and not @tied.has(leaf.origin, leaf.page)
+    and not is_overtaken(leaf, span)
+}
+
+// If a later leaf has taken some of its keys, then this one should have been written too.
+fn is_overtaken(leaf: Contender, won: Span) -> Bool { won.keys != leaf.keys }
+
+// A leaf is the backup's only if there is a backup, as the claim on Plan says.
+fn Evidence.doubt_about(self, span: Span, backup: Backup?) -> Doubt? {
   claim (result == :lost) == (span.winner is none)
 
   leaf = span.winner else return :lost
-  is_tied = @tied.has(leaf.origin, leaf.page)
-
-  // If a later leaf has taken some of its keys, then this one should have been written too.
-  is_overtaken = span.keys != leaf.keys
-  if @current.has(leaf.origin, leaf.page) and not is_tied and not is_overtaken { return none }
-  if leaf.origin is :backup { return :restored(@backup_stamp else panic("it has a leaf")) }
-  if is_tied { return :tied }
-  if is_overtaken { return :outdated }
+  if @trusts(span) { return none }
+  if (leaf.origin, backup?.stamp) is (:backup, some(stamp)) { return :restored(stamp) }
+  if @tied.has(leaf.origin, leaf.page) { return :tied }
+  if is_overtaken(leaf, span) { return :outdated }
   is_superseded = overlaps.touching(@lost_writes, leaf.keys)
     .any(lost => lost.winner is some(write) and write.stamp > leaf.stamp)
   if is_superseded or @behind.has(leaf.page) { :outdated } else { :unconfirmed }

@@ -2,6 +2,7 @@ import file_changes
 import io
 import random
 import system { FakeDisk }
+import ./backup { Mismatch }
 import ./checker
 import ./forgeries
 import ./page { Head, key_end }
@@ -20,17 +21,11 @@ data Rebuilt { records: List<Record>, doubtful: List<Doubtful>, from_backup: Int
 // Also checks that the fresh file is healthy.
 fn rebuild(bytes: [u8], backup_bytes: [u8]? = none) -> Rebuilt {
   Fs.files["damaged"] = copy bytes
-  damaged = tree_file.open("damaged")
-  var earlier: Backup? = none, tally = Tally { records: 0, from_backup: 0 }
-  if backup_bytes is some(kept) {
-    Fs.files["backup"] = copy kept
-    earlier = backup.accept(tree_file.open("backup"), damaged)
-  }
-
-  chosen = plan(damaged, earlier)
-  file_changes.save_by_writer("fresh", true, (edit out) => {
-    tally = chosen.write(damaged, earlier, edit out)
-  })
+  if backup_bytes is some(it) { Fs.files["backup"] = copy it }
+  opened = inputs.open_to_rebuild("damaged", if backup_bytes is none { none } else { "backup" })
+  chosen = plan(opened)
+  var tally = Tally { records: 0, from_backup: 0 }
+  file_changes.save_by_writer("fresh", true, (edit out) => { tally = chosen.write(edit out) })
 
   fresh = tree_file.open("fresh")
   expect checker.diagnose(fresh, report.full).is_healthy()
@@ -267,11 +262,11 @@ test "from a forged file too, each record is the latest of an intact leaf" (seed
 
 test "a leaf that goes bad after it was chosen isn't copied" {
   Fs.files["damaged"] = file_with([])
-  damaged = tree_file.open("damaged")
-  chosen = plan(damaged)
+  opened = Inputs { damaged: tree_file.open("damaged"), backup: none }
+  chosen = plan(opened)
   io.open_to_write("damaged").write_at(2 * 4096 + 60, "?")
   expect file_changes.save_by_writer("fresh", true, (edit out) => {
-    _ = chosen.write(damaged, none, edit out)
+    _ = chosen.write(edit out)
   }) fails io.Error { reason: :changed, .. }
 
   expect not io.exists("fresh")

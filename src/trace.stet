@@ -9,30 +9,33 @@ import ./page { Head, Link }
 import ./tree_file { TreeFile }
 
 // Calls visit once for each link of an intact page, with the number of the page that holds it, and
-// the head of its target in `tree` if that's intact. In a healthy file, the leaves come in key
+// the head of its target in `damaged` if that's intact. In a healthy file, the leaves come in key
 // order.
-pub fn current_pages(tree: TreeFile, earlier: Backup?, visit: fn(Int, Link, Head?)) -> PageSet
-    fails io.Error {
+pub fn current_pages(
+  damaged: TreeFile,
+  backup_if_any: Backup?,
+  visit: fn(Int, Link, Head?),
+) -> PageSet fails io.Error {
   var walk = Walk {}
-  for start in tree.newest_pages() {
-    walk.reach(tree, :file, start)
-    walk.follow_links(tree, earlier, visit)
+  for start in damaged.newest_pages() {
+    walk.reach(damaged, :file, start)
+    walk.follow_links(damaged, backup_if_any, visit)
   }
 
-  if earlier is some(backup) {
+  if backup_if_any is some(backup) {
     // If it has the newest stamp, then its header does, and leads to all its other pages.
-    if backup.stamp == tree.newest_stamp and backup.own_pages.has(0) {
+    if backup.stamp == damaged.newest_stamp and backup.own_pages.has(0) {
       walk.reach(backup.tree, :backup, 0)
-      walk.follow_links(tree, earlier, visit)
+      walk.follow_links(damaged, backup_if_any, visit)
     }
 
     for holder in backup.own_pages.iter() {
-      if not walk.current.in_backup.has(holder) { visit_links(backup.tree, holder, tree, visit) }
+      if not walk.current.in_backup.has(holder) { visit_links(backup.tree, holder, damaged, visit) }
     }
   }
 
-  for holder in tree.intact.iter() {
-    if not walk.current.in_file.has(holder) { visit_links(tree, holder, tree, visit) }
+  for holder in damaged.intact.iter() {
+    if not walk.current.in_file.has(holder) { visit_links(damaged, holder, damaged, visit) }
   }
 
   walk.current
@@ -46,19 +49,24 @@ fn Walk.reach(edit self, source: TreeFile, origin: Origin, number: Size, is_leaf
   }
 }
 
-fn Walk.follow_links(edit self, tree: TreeFile, earlier: Backup?, visit: fn(Int, Link, Head?)) {
+fn Walk.follow_links(
+  edit self,
+  damaged: TreeFile,
+  backup_if_any: Backup?,
+  visit: fn(Int, Link, Head?),
+) {
   while @to_follow.pop() is some((holder, link)) {
-    target = tree.head(link.page)
+    target = damaged.head(link.page)
     visit(holder, link, target)
     if target is some(head) and link.matches(head) {
-      @reach(tree, :file, link.page, link.role.is_leaf())
-    } else if earlier is some(backup) and backup.has_target(link) {
+      @reach(damaged, :file, link.page, link.role.is_leaf())
+    } else if backup_if_any is some(backup) and backup.has_target(link) {
       @reach(backup.tree, :backup, link.page, link.role.is_leaf())
     }
   }
 }
 
-fn visit_links(source: TreeFile, holder: Int, tree: TreeFile, visit: fn(Int, Link, Head?)) {
+fn visit_links(source: TreeFile, holder: Int, damaged: TreeFile, visit: fn(Int, Link, Head?)) {
   if source.intact_head(holder).role.is_leaf() { return }
-  for link in source.links(holder) { visit(holder, link, tree.head(link.page)) }
+  for link in source.links(holder) { visit(holder, link, damaged.head(link.page)) }
 }

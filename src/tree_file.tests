@@ -5,6 +5,7 @@ import system { FakeDisk }
 import ./backup
 import ./checker
 import ./forgeries
+import ./inputs { Inputs }
 import ./output
 import ./page { Head }
 import ./plain
@@ -43,15 +44,15 @@ test "a dump is refused wherever a pointer is turned while it's under way" {
 test "whatever is written to an open file, each job refuses it" (seed: u32) {
   var rng = random.new(seed), file = trial(each(Source.all), seed, 0, 0).file
   Fs.files["tree"] = file
-  tree = open("tree")
-  plan = salvage.plan(tree)
+  opened = Inputs { damaged: open("tree"), backup: none }
+  plan = salvage.plan(opened)
   forgeries.forge(edit file, 12, edit rng)
   write_later(0, file)
 
-  expect checker.diagnose(tree, report.brief) fails io.Error { reason: :changed, .. }
-  expect write(tree, plan) fails io.Error { reason: :changed, .. }
-  expect rebuild(tree) fails io.Error { reason: :changed, .. }
-  expect dump(tree) fails io.Error { reason: :changed, .. }
+  expect checker.diagnose(opened.damaged, report.brief) fails io.Error { reason: :changed, .. }
+  expect write(plan) fails io.Error { reason: :changed, .. }
+  expect plan_and_write(opened) fails io.Error { reason: :changed, .. }
+  expect dump(opened.damaged) fails io.Error { reason: :changed, .. }
   expect io.list_names(".") == ["tree"]
 }
 
@@ -73,19 +74,17 @@ test "whatever is written to an open backup, and whenever, it's refused by name"
 fn rebuild_while_backup_changes(bytes: [u8], step: Int) {
   (damaged, tree) = (open("damaged"), open("tree"))
   if step == 0 { write_later(0, bytes) }
-  earlier: backup.Backup? = backup.accept(tree, damaged)
+  opened = Inputs { backup: backup.accept(tree, damaged), damaged }
   if step == 1 { write_later(0, bytes) }
-  plan = salvage.plan(damaged, earlier)
+  plan = salvage.plan(opened)
   if step == 2 { write_later(0, bytes) }
-  output.save("fresh", :owner_only, :refuse, (edit out) => {
-    _ = plan.write(damaged, earlier, edit out)
-  })
+  write(plan)
 }
 
-fn rebuild(tree: TreeFile) { write(tree, salvage.plan(tree)) }
+fn plan_and_write(opened: Inputs) { write(salvage.plan(opened)) }
 
-fn write(tree: TreeFile, plan: salvage.Plan) {
-  output.save("fresh", :owner_only, :refuse, (edit out) => { _ = plan.write(tree, none, edit out) })
+fn write(plan: salvage.Plan) {
+  output.save("fresh", :owner_only, :refuse, (edit out) => { _ = plan.write(edit out) })
 }
 
 fn dump(tree: TreeFile) {
