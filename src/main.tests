@@ -5,7 +5,7 @@ import server/scenarios {
   CommandResult, start_command, check_all_or_nothing, check_concurrent, read_file, read_file_bytes,
   main_host, run_command, write_file,
 }
-import system { FakeDisk, FakeStdout }
+import system { FakeDisk, FakeEnv, FakeLog, FakeStdout }
 import ./meddler { Meddler, Write }
 import ./page { Head }
 import ./trials { Source, trial }
@@ -72,8 +72,7 @@ test "check refuses what isn't a tree file" with scenarios {
   with_tool(() => {
     write_file("empty", "")
     write_file("notes.txt", "xPFD1\n")
-    expect run_command("check {each("notes", "empty", "notes.txt")}")
-      == refusal("that isn't a tree file: none of its pages starts like one")
+    expect run_command("check {each("notes", "empty", "notes.txt")}") == refusal(no_tree_file)
     expect run_command("check nothing") == refusal("\"nothing\": no such file or folder")
   })
 }
@@ -341,10 +340,11 @@ test "one read error refuses the whole file, whichever read it is"
 
 const crash = "--records 16 --fanout 4 --seed 9"
 
+// Makes crashed.db, after eight changes, and three true backups of it from earlier in the day.
 fn make_crash_and_backups() {
   expect run_command("make -o crashed.db {crash} --changes 8 --torn 1 --stale 1")
     == CommandResult { stdout: "left page 1 stale\nleft page 9 torn\nmade 13 pages\n" }
-  for (name, changes) in [("night.db", 0), ("noon.db", 3)] {
+  for (name, changes) in [("night.db", 0), ("noon.db", 3), ("afternoon.db", 4)] {
     expect run_command("make -o {name} {crash} --changes {changes}")
       == CommandResult { stdout: "made 12 pages\n" }
   }
@@ -446,7 +446,7 @@ test "a backup is refused for whatever the file would be, and the message says w
     for name in ["good", left_over] { write_file(name, file_with([])) }
     for (name, reason) in [
       ("nothing", "no such file or folder"),
-      ("notes", "that isn't a tree file: none of its pages starts like one"),
+      ("notes", no_tree_file),
       (left_over, "a save may remove a file with that name as unfinished, so rename it first"),
     ] {
       expect run_command("rebuild good --backup {name} -o new")
@@ -582,9 +582,8 @@ test "a forced rebuild replaces an earlier try, and a refused one keeps it" with
 
     expect run_command("rebuild crashed.db --backup night.db -o fresh.db --force")
       == CommandResult { exit_code: 1, stdout: filled_report }
-    no_tree = "that isn't a tree file: none of its pages starts like one"
     expect run_command("rebuild crashed.db --backup tries/notes.txt -o fresh.db --force")
-      == refusal("backup \"tries/notes.txt\": {no_tree}")
+      == refusal("backup \"tries/notes.txt\": {no_tree_file}")
     expect run_command("rebuild crashed.db --backup crashed.db -o fresh.db --force")
       == refusal("wrong backup: it isn't healthy")
     expect run_command("dump fresh.db") == CommandResult { stdout: filled_records() }
@@ -753,67 +752,71 @@ test "whatever is written to its inputs, and whenever, a rebuild uses one versio
   struck = trial(each(Source.all), seed, 3, 4)
   Fs.files["today"] = copy struck.file
   Fs.files["night"] = struck.past.file_at(struck.backup_moment(edit rng))
-  (target, has_backup) = each(("today", false), ("today", true), ("night", true))
+  (target, backup) = each(("today", ""), ("today", "--backup night"), ("night", "--backup night"))
+  command = "rebuild today {backup} -o new"
   file = io.read("./{target}")
   var counter = Meddler { writes: [] }
-  with Disk = edit counter { _ = try_rebuild(has_backup) }
+  with Disk = edit counter { _ = try_command(command) }
 
   var writer = Meddler {
     writes: meddler.any_writes(target, file, struck, counter.read_count, edit rng),
   }
 
-  found = with Disk = edit writer { try_rebuild(has_backup) }
+  found = with Disk = edit writer { try_command(command) }
   if writer.has_mixed {
-    expect found == :refused("\"{target}\": it has changed since it was read")
+    expect found.is_refusal(changed(target))
   } else {
     // It's then just like a rebuild of a file that holds what was read, and is left alone.
     inode = io.open("./{target}").stat().inode
     Fs.files[target] = writer.first_seen.get(inode) else panic("it was read")
-    expect found == try_rebuild(has_backup)
+    expect found == try_command(command)
+    expect (found.new_file is none) == (found.result.exit_code == 2)
   }
 }
 
-type Outcome = rebuilt(printed: List<u8>, file: List<u8>) | refused(Text)
+data Outcome { result: CommandResult, new_file: List<u8>? }
 
-fn try_rebuild(has_backup: Bool) -> Outcome {
-  var printer = FakeStdout.new()
-  with Stdout, Console = edit printer {
-    _ = rebuild("today", "new", if has_backup { "night" } else { none }) catch e {
-      expect io.list_names(".") == ["night", "today"]
-      return :refused(match e {
-        io.Error(failure) => "{failure}"
-        Mismatch(why) => why.text()
-        Refused(refusal) => refusal.text()
-        else => fail e
-      })
-    }
+// Runs the real main on the test's own disk, which a scenario wouldn't let a Meddler wrap. It takes
+// away any file called "new" that the command made, and expects it to leave no other.
+fn try_command(command: Str) -> Outcome {
+  names = io.list_names(".")
+  arguments = command.words().map(word => "{word}")
+  var printer = FakeStdout.new(), log = FakeLog.new()
+  exit_code = with Env = FakeEnv { arguments, trusts_arguments: true },
+      Stdout, Console = edit printer,
+      Log = edit log {
+    main()
   }
 
-  file = io.read("new")
+  new_file = if io.exists("new") { io.read("new") } else { none }
   io.remove("new")
-  :rebuilt(printer.out, file)
+  expect io.list_names(".") == names
+  stderr = log.lines.map(line => "{line}\n").join("")
+  Outcome {
+    result: CommandResult { exit_code, stdout: printer.out.utf8_lossy(), stderr },
+    new_file,
+  }
 }
 
-// The files of the owner's cases for options that are given twice, and for folders.
-fn make_today_and_noon() {
-  write_file("night.db", "not a tree file\n")
-  write_file("tries/notes.txt", "first try\n")
-  expect run_command("make -o today.db {crash} --changes 8 --torn 1 --stale 1")
-    == CommandResult { stdout: "left page 1 stale\nleft page 9 torn\nmade 13 pages\n" }
-  expect run_command("make -o noon.db {crash} --changes 4")
-    == CommandResult { stdout: "made 12 pages\n" }
+// Whatever it had printed by then, the command was refused with this message, and made no file.
+fn Outcome.is_refusal(self, message: Str) -> Bool {
+  @new_file is none and CommandResult { ..@result, stdout: "" } == refusal(message)
 }
+
+fn changed(name: Str) -> Text { "\"{name}\": it has changed since it was read" }
+
+const no_tree_file = "that isn't a tree file: none of its pages starts like one"
 
 fn list_files() -> List<io.Entry> { main_host().run_function(() => io.list(".")) }
 
 test "an option that takes a value is refused if it's given twice" with scenarios {
   with_tool(() => {
-    make_today_and_noon()
+    make_crash_and_backups()
     var cases: List<(Text, Text)> = [
-      ("rebuild today.db --backup night.db --backup noon.db -o night.db --force", "--backup"),
-      ("rebuild today.db --backup noon.db --backup=noon.db -o fresh.db", "--backup"),
-      ("rebuild today.db --backup noon.db -o fresh.db --out other.db", "--out"),
-      ("rebuild today.db -o fresh.db -ofresh.db", "--out"),
+      ("rebuild crashed.db --backup notes --backup afternoon.db -o notes --force", "--backup"),
+      ("rebuild crashed.db --backup afternoon.db --backup=afternoon.db -o fresh.db", "--backup"),
+      ("rebuild crashed.db --backup afternoon.db -o fresh.db --out other.db", "--out"),
+      ("rebuild crashed.db -o fresh.db -ofresh.db", "--out"),
       ("make --out fresh.db -o fresh.db", "--out"),
     ]
 
@@ -828,21 +831,22 @@ test "an option that takes a value is refused if it's given twice" with scenario
     }
 
     expect list_files() == before
-    expect run_command("rebuild today.db --backup noon.db -o fresh.db") == CommandResult {
+    expect run_command("rebuild crashed.db --backup afternoon.db -o fresh.db") == CommandResult {
       exit_code: 1,
       stdout: "keys 100 to 110: restored (taken from the backup, as of stamp 20)\n"
         + "rebuilt: 21 records as of stamp 24, 6 from the backup, 1 doubtful range\n",
     }
 
     // One that takes no value may be repeated.
-    expect run_command("rebuild noon.db -o fresh.db --force --force").exit_code == 0
+    expect run_command("rebuild afternoon.db -o fresh.db --force --force").exit_code == 0
     expect run_command("check fresh.db --all --all").exit_code == 0
   })
 }
 
 test "a folder is refused as a folder, and a pipe as a pipe" with scenarios {
   with_tool(() => {
-    make_today_and_noon()
+    make_crash_and_backups()
+    write_file("tries/notes.txt", "first try\n")
     main_host().run_function(() => file_details.make_pipe("pipe", 0o600))
     before = list_files()
     for (name, what) in [
@@ -854,12 +858,12 @@ test "a folder is refused as a folder, and a pipe as a pipe" with scenarios {
         "check",
         "dump",
         "rebuild -o fresh.db",
-        "rebuild -o fresh.db --backup noon.db",
+        "rebuild -o fresh.db --backup afternoon.db",
       ] {
         expect run_command("{command} {name}") == refusal("\"{name}\": it's {what}")
       }
 
-      expect run_command("rebuild today.db --backup {name} -o fresh.db")
+      expect run_command("rebuild crashed.db --backup {name} -o fresh.db")
         == refusal("backup \"{name}\": it's {what}")
     }
 
@@ -873,27 +877,23 @@ test "check and dump refuse a file in which a torn page is written over a branch
   file = file_with_torn([2])
   Fs.files["live"] = copy file
   later = concat([file[..4 * 4096], file[2 * 4096..3 * 4096], file[5 * 4096..]])
-  _ = check_file("live", Check { all: false })
+  _ = try_command("check live")
   after_reads = each(0..Disk.read_at_yielding.calls.size)
   write = Write { after_reads, name: "live", contents: later, is_mapped: false }
   with Disk = Meddler { writes: [write] } {
-    expect examine("live", each(Examination.all)) fails io.Error { reason: :changed, .. }
+    expect try_command(each(examinations)).is_refusal(changed("live"))
   }
 }
 
-type Examination = check | check_all | dump
-
-fn examine(path: Path, how: Examination) -> u8 {
-  if how is :dump { dump(path) } else { check_file(path, Check { all: how is :check_all }) }
-}
+const examinations = ["check live", "check live --all", "dump live"]
 
 test "whatever is written to a file, and whenever, check and dump finish or refuse it" (seed: u32)
     with Fs, Disk, FileInfo, FileControl = FakeDisk.new(), Stdout, Console = FakeStdout.new() {
   var rng = random.new(seed), counter = Meddler { writes: [] }
   most_damage = if rng.chance(0.3) { 0 } else { 8 }
-  (struck, how) = (trial(each(Source.all), seed, most_damage, most_damage), each(Examination.all))
+  (struck, command) = (trial(each(Source.all), seed, most_damage, most_damage), each(examinations))
   Fs.files["live"] = copy struck.file
-  with Disk = edit counter { _ = try_examining(how) }
+  with Disk = edit counter { _ = try_command(command) }
 
   for _ in 0..8 {
     Fs.files["live"] = copy struck.file
@@ -905,36 +905,15 @@ test "whatever is written to a file, and whenever, check and dump finish or refu
     }
 
     var writer = Meddler { writes }
-    found = with Disk = edit writer { try_examining(how) }
-    if found is :changed {
+    found = with Disk = edit writer { try_command(command) }
+    if found.is_refusal(changed("live")) {
       expect writer.has_mixed or not is_mapped
     } else {
-      expect is_mapped or found is :no_tree_file
+      expect found.is_refusal(no_tree_file) or (is_mapped and found.result.exit_code != 2)
       Fs.files["live"] = writer.first_seen.values()[0]
-      expect writer.has_mixed or found == try_examining(how)
+      expect writer.has_mixed or found == try_command(command)
     }
   }
-}
-
-type Finding = finished(code: u8, printed: List<u8>) | changed | no_tree_file
-
-fn try_examining(how: Examination) -> Finding {
-  var printer = FakeStdout.new()
-  code = with Stdout, Console = edit printer {
-    examine("live", how) catch e {
-      match e {
-        io.Error(failure) if failure.reason is :changed => return :changed
-        Refused(refusal) => match refusal.reason {
-          :unreadable(failure) if failure.reason is :changed => return :changed
-          :unusable(:not_a_tree_file) => return :no_tree_file
-          else => fail e
-        }
-        else => fail e
-      }
-    }
-  }
-
-  :finished(code, printer.out)
 }
 
 const deep_crash = "--records 24 --fanout 4 --seed 33"
