@@ -1,26 +1,84 @@
-// These tests run the real main on a simulated machine.
+// Helpers that run the real main on a simulated machine, which other test files share. Then come
+// the tests of make, check, dump and the options.
 import file_details
-import random
-import server/scenarios {
-  CommandResult, start_command, check_all_or_nothing, check_concurrent, read_file, read_file_bytes,
-  main_host, run_command, write_file,
-}
 import system { FakeDisk, FakeEnv, FakeLog, FakeStdout }
+import server/scenarios {
+  CommandResult, check_all_or_nothing, check_concurrent, main_host, read_file, read_file_bytes,
+  run_command, start_command, write_file,
+}
 import ./meddler { Meddler, Write }
 import ./page { Head }
-import ./trials { Source, trial }
 import ./samples {
   earlier_file, file_with, file_with_torn, forged, healthy_pages, leaf, middle_leaf, node,
 }
+import ./trials { Source, trial }
 
 const small = "--records 40 --changes 30 --fanout 4"
 
-fn with_tool(scene: fn()) {
+pub fn with_tool(scene: fn()) {
   scenarios.run(main, autostart: false, files: [("notes", "not a tree\n")], scene)
 }
 
-fn refusal(message: Str) -> CommandResult {
+pub fn refusal(message: Str) -> CommandResult {
   CommandResult { exit_code: 2, stderr: "pagedoc: {message}\n" }
+}
+
+pub const no_tree_file = "that isn't a tree file: none of its pages starts like one"
+
+pub const unfinished = "a save may remove a file with that name as unfinished, so rename it first"
+
+pub fn mode_of(path: Path) -> Int? { file_details.metadata(path, follow: false)?.mode }
+
+pub fn list_files() -> List<io.Entry> { main_host().run_function(() => io.list(".")) }
+
+pub const crash = "--records 16 --fanout 4 --seed 9"
+
+// Makes crashed.db, after eight changes, and three true backups of it from earlier in the day.
+pub fn make_crash_and_backups() {
+  expect run_command("make -o crashed.db {crash} --changes 8 --torn 1 --stale 1")
+    == CommandResult { stdout: "left page 1 stale\nleft page 9 torn\nmade 13 pages\n" }
+  for (name, changes) in [("night.db", 0), ("noon.db", 3), ("afternoon.db", 4)] {
+    expect run_command("make -o {name} {crash} --changes {changes}")
+      == CommandResult { stdout: "made 12 pages\n" }
+  }
+}
+
+pub const deep_crash = "--records 24 --fanout 4 --seed 33"
+
+pub fn make_deep_crash() {
+  expect run_command("make -o crashed.db {deep_crash} --changes 10 --torn 1 --stale 2")
+    == CommandResult {
+      stdout: "left page 19 stale\nleft page 21 stale\nleft page 22 torn\nmade 23 pages\n",
+    }
+}
+
+pub data Outcome { result: CommandResult, new_file: List<u8>? }
+
+// Runs the real main on the test's own disk, which a scenario wouldn't let a Meddler wrap. It takes
+// away any file called "new" that the command made, and expects it to leave no other.
+pub fn try_command(command: Str) -> Outcome {
+  names = io.list_names(".")
+  arguments = command.words().map(word => "{word}")
+  var printer = FakeStdout.new(), log = FakeLog.new()
+  exit_code = with Env = FakeEnv { arguments, trusts_arguments: true },
+      Stdout, Console = edit printer,
+      Log = edit log {
+    main()
+  }
+
+  new_file = if io.exists("new") { io.read("new") } else { none }
+  io.remove("new")
+  expect io.list_names(".") == names
+  stderr = log.lines.map(line => "{line}\n").join("")
+  Outcome {
+    result: CommandResult { exit_code, stdout: printer.out.utf8_lossy(), stderr },
+    new_file,
+  }
+}
+
+// Whatever it had printed by then, the command was refused with this message, and made no file.
+pub fn Outcome.is_refusal(self, message: Str) -> Bool {
+  @new_file is none and CommandResult { ..@result, stdout: "" } == refusal(message)
 }
 
 test "make gives the same file for the same seed" with scenarios {
@@ -68,75 +126,43 @@ const torn_leaf_report = """
 
   """
 
-test "check refuses what isn't a tree file" with scenarios {
+test "check lists five complaints for a cause and counts the rest, unless it's given --all"
+    with scenarios {
   with_tool(() => {
-    write_file("empty", "")
-    write_file("notes.txt", "xPFD1\n")
-    expect run_command("check {each("notes", "empty", "notes.txt")}") == refusal(no_tree_file)
-    expect run_command("check nothing") == refusal("\"nothing\": no such file or folder")
-  })
-}
-
-test "a file whose tail never reached the disk is checked and rebuilt" with scenarios {
-  with_tool(() => {
-    expect run_command("make -o crashed.db --records 73 --changes 5 --fanout 4 --seed 53 --torn 3")
-      == CommandResult {
-        stdout: "left page 0 torn\nleft page 44 torn\nleft page 64 torn\nmade 65 pages\n",
-      }
-
-    crashed = read_file_bytes("crashed.db") else panic("it was made")
-    expect crashed[64 * 4096..].starts_with([0, 0, 0, 0])
+    make_deep_crash()
     expect run_command("check crashed.db")
-      == CommandResult { exit_code: 1, stdout: lost_tail_report }
-    unconfirmed = "unconfirmed (taken from a leaf that no current page vouches for)"
-    expect run_command("rebuild crashed.db -o fresh.db") == CommandResult {
+      == CommandResult { exit_code: 1, stdout: deep_crash_report("and 1 more (see --all)") }
+    sixth = "nothing leads to page 19, the level 2 branch for keys from 80 up"
+    expect run_command("check crashed.db --all")
+      == CommandResult { exit_code: 1, stdout: deep_crash_report(sixth) }
+    expect run_command("dump crashed.db") == CommandResult {
       exit_code: 1,
-      stdout: "keys 200 to 239: {unconfirmed}\nkeys from 680 up: {unconfirmed}\n"
-        + "rebuilt: 76 records as of stamp 78, 2 doubtful ranges\n",
+      stderr: "pagedoc: that file is damaged, so rebuild it first\n",
     }
-
-    expect main_host().run_function(() => mode_of("fresh.db")) == 0o600
-    expect run_command("check fresh.db")
-      == CommandResult { stdout: "healthy: 2 pages, no complaints\n" }
   })
 }
 
-const lost_tail_report = """
-  page 0 is torn: only part of a write reached it
-    page 0 fails its checksum
-    nothing leads to page 45, the level 4 branch for all keys
-  page 44 is torn: only part of a write reached it
-    page 44 fails its checksum
-    page 46 can't reach the level 2 branch for keys 160 to 239 at page 44
-    nothing leads to page 40, the level 1 branch for keys 160 to 199
-    nothing leads to page 43, the level 1 branch for keys 200 to 239
-  page 64 is torn: only part of a write reached it
-    page 64 fails its checksum
-    page 60 can't reach the level 1 branch for keys from 680 up at page 64
-    nothing leads to page 58, the leaf for keys 680 to 699
-    nothing leads to page 62, the leaf for keys 700 to 710
-    nothing leads to page 63, the leaf for keys from 711 up
-  damaged: 65 pages, 11 complaints, 3 root causes
-
+fn deep_crash_report(sixth_line: Str) -> Text {
   """
+    page 19 is stale: its last write was lost
+      page 18 expects page 19 to have stamp 34, but it has 24
+      page 19 expects page 11 to have stamp 19, but it has 30
+      page 19 expects page 17 to have stamp 24, but it has 34
+      nothing leads to page 11, the level 1 branch for keys 80 to 119
+      nothing leads to page 17, the level 1 branch for keys from 160 up
+      {sixth_line}
+    page 21 is blank: no write reached it
+      page 21 is all zeros
+      page 11 can't reach the leaf for keys 84 to 99 at page 21
+      page 9 can't reach its previous leaf at page 21
+      page 20 can't reach its next leaf at page 21
+    page 22 is torn: only part of a write reached it
+      page 22 fails its checksum
+      page 17 can't reach the leaf for keys from 220 up at page 22
+      page 16 can't reach its next leaf at page 22
+    damaged: 23 pages, 13 complaints, 3 root causes
 
-test "a small file with a wiped header is checked and rebuilt" with scenarios {
-  with_tool(() => {
-    write_file("headless.db", "x".repeat(4096) + "PFD1")
-    expect run_command("check headless.db") == CommandResult {
-      exit_code: 1,
-      stdout: "page 0 is torn: only part of a write reached it\n  page 0 fails its checksum\n"
-        + "page 1 is cut off: the file ends too soon\n  page 1 is incomplete\n"
-        + "damaged: 2 pages, 2 complaints, 2 root causes\n",
-    }
-
-    expect run_command("rebuild headless.db -o fresh.db") == CommandResult {
-      exit_code: 1,
-      stdout: "all keys: lost (no intact leaf claims them)\nrebuilt: 0 records, 1 doubtful range\n",
-    }
-
-    expect main_host().run_function(() => mode_of("fresh.db")) == 0o600
-  })
+    """
 }
 
 test "dump prints a healthy file's records, and refuses a damaged one" with scenarios {
@@ -154,33 +180,55 @@ test "dump prints a healthy file's records, and refuses a damaged one" with scen
   })
 }
 
-test "rebuild lists its doubts, and leaves the original alone" with scenarios {
+test "only rebuild has --force" with scenarios {
   with_tool(() => {
-    write_file("bad", file_with_torn([2]))
-    expect run_command("rebuild bad -o new") == CommandResult {
-      exit_code: 1,
-      stdout: "keys 100 to 199: lost (no intact leaf claims them)\n"
-        + "rebuilt: 3 records as of stamp 9, 1 doubtful range\n",
-    }
-
-    expect run_command("dump new")
-      == CommandResult { stdout: "10\tfrom 1\n20\tfrom 1\n210\tfrom 3\n" }
-    expect run_command("rebuild new -o newer")
-      == CommandResult { stdout: "rebuilt: 3 records as of stamp 1, 0 doubtful ranges\n" }
-    expect run_command("rebuild bad -o bad") == refusal("\"bad\": it already exists")
-    expect read_file_bytes("bad") == file_with_torn([2])
+    expect run_command("rebuild --help").stdout.contains("--force")
+    expect not run_command("make --help").stdout.contains("--force")
+    expect run_command("make -o notes {small} --force").exit_code == 2
+    expect read_file("notes") == "not a tree\n"
   })
 }
 
-test "a file with no intact page is rebuilt as an empty one" with scenarios {
+test "an option that takes a value is refused if it's given twice" with scenarios {
   with_tool(() => {
-    write_file("bad", file_with_torn([0, 1, 2, 3, 4, 5, 6]))
-    expect run_command("rebuild bad -o new") == CommandResult {
-      exit_code: 1,
-      stdout: "all keys: lost (no intact leaf claims them)\nrebuilt: 0 records, 1 doubtful range\n",
+    make_crash_and_backups()
+    var cases: List<(Text, Text)> = [
+      ("rebuild crashed.db --backup notes --backup afternoon.db -o notes --force", "--backup"),
+      ("rebuild crashed.db --backup afternoon.db --backup=afternoon.db -o fresh.db", "--backup"),
+      ("rebuild crashed.db --backup afternoon.db -o fresh.db --out other.db", "--out"),
+      ("rebuild crashed.db -o fresh.db -ofresh.db", "--out"),
+      ("make --out fresh.db -o fresh.db", "--out"),
+    ]
+
+    for name in ["records", "changes", "torn", "stale", "fanout"] {
+      cases.push(("make --{name} 4 -o fresh.db --{name}=5", "--{name}"))
     }
 
-    expect run_command("dump new") == CommandResult {}
+    cases.push(("make -o fresh.db --seed 1 --seed 1", "--seed"))
+    before = list_files()
+    for (command, option) in cases {
+      expect run_command(command) == refusal("{option} was given twice (see --help)")
+    }
+
+    expect list_files() == before
+    expect run_command("rebuild crashed.db --backup afternoon.db -o fresh.db") == CommandResult {
+      exit_code: 1,
+      stdout: "keys 100 to 110: restored (taken from the backup, as of stamp 20)\n"
+        + "rebuilt: 21 records as of stamp 24, 6 from the backup, 1 doubtful range\n",
+    }
+
+    // One that takes no value may be repeated.
+    expect run_command("rebuild afternoon.db -o fresh.db --force --force").exit_code == 0
+    expect run_command("check fresh.db --all --all").exit_code == 0
+  })
+}
+
+test "check refuses what isn't a tree file" with scenarios {
+  with_tool(() => {
+    write_file("empty", "")
+    write_file("notes.txt", "xPFD1\n")
+    expect run_command("check {each("notes", "empty", "notes.txt")}") == refusal(no_tree_file)
+    expect run_command("check nothing") == refusal("\"nothing\": no such file or folder")
   })
 }
 
@@ -222,8 +270,7 @@ test "rebuild doesn't remove an original that an interrupted run left" with scen
   with_tool(() => {
     left_over = ".fresh.db.d9ebc1bd5bcb6e15.saving~"
     write_file(left_over, file_with_torn([0]))
-    expect run_command("rebuild {left_over} -o fresh.db")
-      == refusal("a save may remove a file with that name as unfinished, so rename it first")
+    expect run_command("rebuild {left_over} -o fresh.db") == refusal(unfinished)
     expect read_file_bytes(left_over) == file_with_torn([0])
   })
 }
@@ -259,7 +306,7 @@ test "nor does it remove one that was opened by another name, or a backup" with 
     )
 
     expect run_command("rebuild {inputs} -o o{each("", " --force")}")
-      == refusal("{label}a save may remove a file with that name as unfinished, so rename it first")
+      == refusal("{label}{unfinished}")
     expect read_file_bytes(left_over) == file_with([]) and read_file_bytes("o") is none
   })
 }
@@ -338,107 +385,6 @@ test "one read error refuses the whole file, whichever read it is"
   if calls_before == 60 { expect not Fs.failing_calls.is_empty() }
 }
 
-const crash = "--records 16 --fanout 4 --seed 9"
-
-// Makes crashed.db, after eight changes, and three true backups of it from earlier in the day.
-fn make_crash_and_backups() {
-  expect run_command("make -o crashed.db {crash} --changes 8 --torn 1 --stale 1")
-    == CommandResult { stdout: "left page 1 stale\nleft page 9 torn\nmade 13 pages\n" }
-  for (name, changes) in [("night.db", 0), ("noon.db", 3), ("afternoon.db", 4)] {
-    expect run_command("make -o {name} {crash} --changes {changes}")
-      == CommandResult { stdout: "made 12 pages\n" }
-  }
-}
-
-// What `rebuild` and then `dump` print for crashed.db with night.db.
-const filled_report = """
-  keys 0 to 19: outdated (taken from a leaf that missed a later write)
-  keys 100 to 110: restored (taken from the backup, as of stamp 16)
-  rebuilt: 19 records as of stamp 24, 2 from the backup, 2 doubtful ranges
-
-  """
-
-fn filled_records() -> Text {
-  written = List.filled_by(12, at => (10 * at, at + 1))
-    + [(111, 22), (112, 23), (113, 24), (120, 20), (130, 14), (140, 15), (150, 16)]
-  written.map(((key, stamp)) => "{key}\twritten at {stamp}\n").join("")
-}
-
-test "a backup fills the holes, and keeps the day's work" with scenarios {
-  with_tool(() => {
-    make_crash_and_backups()
-    before = ["crashed.db", "night.db"].map(name => read_file_bytes(name))
-    expect run_command("rebuild crashed.db --backup night.db -o fresh.db")
-      == CommandResult { exit_code: 1, stdout: filled_report }
-    expect run_command("dump fresh.db") == CommandResult { stdout: filled_records() }
-    expect main_host().run_function(() => mode_of("fresh.db")) == 0o600
-    expect ["crashed.db", "night.db"].map(name => read_file_bytes(name)) == before
-    expect run_command("rebuild crashed.db --backup noon.db -o fresher.db") == CommandResult {
-      exit_code: 1,
-      stdout: "keys 100 to 110: restored (taken from the backup, as of stamp 19)\n"
-        + "rebuilt: 21 records as of stamp 24, 6 from the backup, 1 doubtful range\n",
-    }
-  })
-}
-
-// README.md gives this as the limit of what can be refused.
-test "a stranger's backup can pass, and its records can come in with no doubt" with scenarios {
-  with_tool(() => {
-    make_crash_and_backups()
-    _ = run_command("make -o stranger.db --records 16 --changes 3 --fanout 4 --seed 2")
-    expect run_command("rebuild crashed.db --backup stranger.db -o mixed.db")
-      == run_command("rebuild crashed.db --backup noon.db -o fresher.db")
-    for (name, keys) in [("mixed.db", "0 10 11 12"), ("fresher.db", "0 1 2 10")] {
-      lines = run_command("dump {name}").stdout.lines()
-      expect lines[..4].map(line => line.cut('\t').0).join(" ") == keys
-    }
-  })
-}
-
-test "the count from the backup is given even if it's 0, and has commas" with scenarios {
-  with_tool(() => {
-    expect run_command("make -o whole --records 1200 --changes 0").exit_code == 0
-    expect run_command("rebuild whole --backup whole -o same") == CommandResult {
-      stdout: "rebuilt: 1,200 records as of stamp 1200, 0 from the backup, 0 doubtful ranges\n",
-    }
-
-    write_file("header", (read_file_bytes("whole") else panic("it was made"))[..4096])
-    expect run_command("rebuild header --backup whole -o new") == CommandResult {
-      stdout: "rebuilt: 1,200 records as of stamp 1200, 1,200 from the backup, 0 doubtful ranges\n",
-    }
-
-    expect read_file_bytes("new") == read_file_bytes("same")
-  })
-}
-
-test "the wrong backup is refused with its reason, and makes no file" with scenarios {
-  with_tool(() => {
-    make_crash_and_backups()
-    expect run_command("make -o other.db --records 16 --changes 0 --fanout 6 --seed 9")
-      == CommandResult { stdout: "made 7 pages\n" }
-    expect run_command("make -o later.db {crash} --changes 9").exit_code == 0
-    too_late = "no intact page of the file to rebuild is as late as its stamp, 25, "
-      + "so it may be the best copy that you have"
-    for (name, reason) in [
-      ("crashed.db", "it isn't healthy"),
-      ("later.db", too_late),
-      ("other.db", "it lacks a write to page 8 that it should have"),
-    ] {
-      expect run_command("rebuild crashed.db --backup {name} -o mixed.db")
-        == refusal("wrong backup: {reason}")
-    }
-
-    write_file("moved", samples.file_with_moved_leaf(6))
-    write_file("rival", samples.rival_file())
-    expect run_command("rebuild moved --backup rival -o mixed.db") == refusal(
-      "wrong backup: page 6 can be trusted without it, "
-        + "but its own page 2 claims some of the same keys, with a stamp as late or later"
-    )
-
-    expect read_file_bytes("mixed.db") is none
-  })
-}
-
 test "a backup is refused for whatever the file would be, and the message says which"
     with scenarios {
   with_tool(() => {
@@ -447,7 +393,7 @@ test "a backup is refused for whatever the file would be, and the message says w
     for (name, reason) in [
       ("nothing", "no such file or folder"),
       ("notes", no_tree_file),
-      (left_over, "a save may remove a file with that name as unfinished, so rename it first"),
+      (left_over, unfinished),
     ] {
       expect run_command("rebuild good --backup {name} -o new")
         == refusal("backup \"{name}\": {reason}")
@@ -498,8 +444,6 @@ test "whatever fails, a file that's rebuilt with a backup is whole or absent" wi
     check_all_or_nothing("rebuild bad --backup old -o new")
   })
 }
-
-fn mode_of(path: Path) -> Int? { file_details.metadata(path, follow: false)?.mode }
 
 test "a private file is rebuilt as a private one" with scenarios {
   with_tool(() => {
@@ -566,52 +510,6 @@ test "make gives the usual permissions" (umask: Mode) with scenarios {
   })
 }
 
-test "a forced rebuild replaces an earlier try, and a refused one keeps it" with scenarios {
-  with_tool(() => {
-    make_crash_and_backups()
-    write_file("fresh.db", "an earlier try\n")
-    write_file("tries/notes.txt", "not a backup\n")
-    expect run_command("rebuild crashed.db -o fresh.db")
-      == refusal("\"fresh.db\": it already exists")
-    expect run_command("rebuild crashed.db -o fresh.db --force") == CommandResult {
-      exit_code: 1,
-      stdout: "keys 0 to 19: outdated (taken from a leaf that missed a later write)\n"
-        + "keys 100 to 110: lost (no intact leaf claims them)\n"
-        + "rebuilt: 17 records as of stamp 24, 2 doubtful ranges\n",
-    }
-
-    expect run_command("rebuild crashed.db --backup night.db -o fresh.db --force")
-      == CommandResult { exit_code: 1, stdout: filled_report }
-    expect run_command("rebuild crashed.db --backup tries/notes.txt -o fresh.db --force")
-      == refusal("backup \"tries/notes.txt\": {no_tree_file}")
-    expect run_command("rebuild crashed.db --backup crashed.db -o fresh.db --force")
-      == refusal("wrong backup: it isn't healthy")
-    expect run_command("dump fresh.db") == CommandResult { stdout: filled_records() }
-    expect run_command("rebuild crashed.db -o tries --force")
-      == refusal("\"tries\": it already exists")
-  })
-}
-
-test "a forced rebuild is just like one to a free name" with scenarios {
-  with_tool(() => {
-    write_file("bad", file_with_torn([2]))
-    write_file("old", earlier_file(8, [110]))
-    command = each("rebuild bad", "rebuild bad --backup old", "rebuild old")
-    expected = run_command("{command} -o free")
-
-    // A copy of an input isn't that input.
-    write_file("copy", file_with_torn([2]))
-    write_file("longer", "x".repeat(100_000))
-    write_file("empty", "")
-    main_host().run_function(() => file_details.chmod("notes", 0o444))
-    for name in ["also_free", "copy", "longer", "empty", "notes"] {
-      expect run_command("{command} -o {name} --force") == expected
-      expect read_file_bytes(name) == read_file_bytes("free")
-      expect main_host().run_function(() => mode_of("./{name}")) == 0o600
-    }
-  })
-}
-
 test "--force never replaces the original or its backup, under any name" with scenarios {
   with_tool(() => {
     write_file("bad", file_with_torn([2]))
@@ -635,15 +533,6 @@ test "--force never replaces the original or its backup, under any name" with sc
 
     expect read_file_bytes("bad") == file_with_torn([2])
     expect read_file_bytes("old") == earlier_file(8, [110])
-  })
-}
-
-test "only rebuild has --force" with scenarios {
-  with_tool(() => {
-    expect run_command("rebuild --help").stdout.contains("--force")
-    expect not run_command("make --help").stdout.contains("--force")
-    expect run_command("make -o notes {small} --force").exit_code == 2
-    expect read_file("notes") == "not a tree\n"
   })
 }
 
@@ -774,74 +663,7 @@ test "whatever is written to its inputs, and whenever, a rebuild uses one versio
   }
 }
 
-data Outcome { result: CommandResult, new_file: List<u8>? }
-
-// Runs the real main on the test's own disk, which a scenario wouldn't let a Meddler wrap. It takes
-// away any file called "new" that the command made, and expects it to leave no other.
-fn try_command(command: Str) -> Outcome {
-  names = io.list_names(".")
-  arguments = command.words().map(word => "{word}")
-  var printer = FakeStdout.new(), log = FakeLog.new()
-  exit_code = with Env = FakeEnv { arguments, trusts_arguments: true },
-      Stdout, Console = edit printer,
-      Log = edit log {
-    main()
-  }
-
-  new_file = if io.exists("new") { io.read("new") } else { none }
-  io.remove("new")
-  expect io.list_names(".") == names
-  stderr = log.lines.map(line => "{line}\n").join("")
-  Outcome {
-    result: CommandResult { exit_code, stdout: printer.out.utf8_lossy(), stderr },
-    new_file,
-  }
-}
-
-// Whatever it had printed by then, the command was refused with this message, and made no file.
-fn Outcome.is_refusal(self, message: Str) -> Bool {
-  @new_file is none and CommandResult { ..@result, stdout: "" } == refusal(message)
-}
-
 fn changed(name: Str) -> Text { "\"{name}\": it has changed since it was read" }
-
-const no_tree_file = "that isn't a tree file: none of its pages starts like one"
-
-fn list_files() -> List<io.Entry> { main_host().run_function(() => io.list(".")) }
-
-test "an option that takes a value is refused if it's given twice" with scenarios {
-  with_tool(() => {
-    make_crash_and_backups()
-    var cases: List<(Text, Text)> = [
-      ("rebuild crashed.db --backup notes --backup afternoon.db -o notes --force", "--backup"),
-      ("rebuild crashed.db --backup afternoon.db --backup=afternoon.db -o fresh.db", "--backup"),
-      ("rebuild crashed.db --backup afternoon.db -o fresh.db --out other.db", "--out"),
-      ("rebuild crashed.db -o fresh.db -ofresh.db", "--out"),
-      ("make --out fresh.db -o fresh.db", "--out"),
-    ]
-
-    for name in ["records", "changes", "torn", "stale", "fanout"] {
-      cases.push(("make --{name} 4 -o fresh.db --{name}=5", "--{name}"))
-    }
-
-    cases.push(("make -o fresh.db --seed 1 --seed 1", "--seed"))
-    before = list_files()
-    for (command, option) in cases {
-      expect run_command(command) == refusal("{option} was given twice (see --help)")
-    }
-
-    expect list_files() == before
-    expect run_command("rebuild crashed.db --backup afternoon.db -o fresh.db") == CommandResult {
-      exit_code: 1,
-      stdout: "keys 100 to 110: restored (taken from the backup, as of stamp 20)\n"
-        + "rebuilt: 21 records as of stamp 24, 6 from the backup, 1 doubtful range\n",
-    }
-
-    // One that takes no value may be repeated.
-    expect run_command("rebuild afternoon.db -o fresh.db --force --force").exit_code == 0
-    expect run_command("check fresh.db --all --all").exit_code == 0
-  })
-}
 
 test "a folder is refused as a folder, and a pipe as a pipe" with scenarios {
   with_tool(() => {
@@ -916,73 +738,6 @@ test "whatever is written to a file, and whenever, check and dump finish or refu
   }
 }
 
-const deep_crash = "--records 24 --fanout 4 --seed 33"
-
-fn make_deep_crash() {
-  expect run_command("make -o crashed.db {deep_crash} --changes 10 --torn 1 --stale 2")
-    == CommandResult {
-      stdout: "left page 19 stale\nleft page 21 stale\nleft page 22 torn\nmade 23 pages\n",
-    }
-}
-
-test "check lists five complaints for a cause and counts the rest, unless it's given --all"
-    with scenarios {
-  with_tool(() => {
-    make_deep_crash()
-    expect run_command("check crashed.db")
-      == CommandResult { exit_code: 1, stdout: deep_crash_report("and 1 more (see --all)") }
-    sixth = "nothing leads to page 19, the level 2 branch for keys from 80 up"
-    expect run_command("check crashed.db --all")
-      == CommandResult { exit_code: 1, stdout: deep_crash_report(sixth) }
-    expect run_command("dump crashed.db") == CommandResult {
-      exit_code: 1,
-      stderr: "pagedoc: that file is damaged, so rebuild it first\n",
-    }
-  })
-}
-
-fn deep_crash_report(sixth_line: Str) -> Text {
-  """
-    page 19 is stale: its last write was lost
-      page 18 expects page 19 to have stamp 34, but it has 24
-      page 19 expects page 11 to have stamp 19, but it has 30
-      page 19 expects page 17 to have stamp 24, but it has 34
-      nothing leads to page 11, the level 1 branch for keys 80 to 119
-      nothing leads to page 17, the level 1 branch for keys from 160 up
-      {sixth_line}
-    page 21 is blank: no write reached it
-      page 21 is all zeros
-      page 11 can't reach the leaf for keys 84 to 99 at page 21
-      page 9 can't reach its previous leaf at page 21
-      page 20 can't reach its next leaf at page 21
-    page 22 is torn: only part of a write reached it
-      page 22 fails its checksum
-      page 17 can't reach the leaf for keys from 220 up at page 22
-      page 16 can't reach its next leaf at page 22
-    damaged: 23 pages, 13 complaints, 3 root causes
-
-    """
-}
-
-test "a backup that's later than the file is refused, though it can be its own backup"
-    with scenarios {
-  with_tool(() => {
-    make_deep_crash()
-    expect run_command("make -o later.db {deep_crash} --changes 11")
-      == CommandResult { stdout: "made 25 pages\n" }
-    before = list_files()
-    expect run_command("rebuild crashed.db --backup later.db -o fresh.db") == refusal(
-      "wrong backup: no intact page of the file to rebuild is as late as its stamp, 35, "
-        + "so it may be the best copy that you have"
-    )
-
-    expect list_files() == before
-    expect run_command("rebuild later.db --backup later.db -o same.db") == CommandResult {
-      stdout: "rebuilt: 32 records as of stamp 35, 0 from the backup, 0 doubtful ranges\n",
-    }
-  })
-}
-
 test "a backup with the hidden file's name is refused for that, before its health is judged"
     with scenarios {
   with_tool(() => {
@@ -990,9 +745,8 @@ test "a backup with the hidden file's name is refused for that, before its healt
     left_over = ".o.af63e24c8601f6be.saving~"
     write_file(left_over, "PFD1")
     before = list_files()
-    why = "a save may remove a file with that name as unfinished, so rename it first"
     expect run_command("rebuild crashed.db --backup {left_over} -o o")
-      == refusal("backup \"{left_over}\": {why}")
+      == refusal("backup \"{left_over}\": {unfinished}")
     expect list_files() == before and read_file(left_over) == "PFD1"
   })
 }
