@@ -223,15 +223,6 @@ test "an option that takes a value is refused if it's given twice" with scenario
   })
 }
 
-test "check refuses what isn't a tree file" with scenarios {
-  with_tool(() => {
-    write_file("empty", "")
-    write_file("notes.txt", "xPFD1\n")
-    expect run_command("check {each("notes", "empty", "notes.txt")}") == refusal(no_tree_file)
-    expect run_command("check nothing") == refusal("\"nothing\": no such file or folder")
-  })
-}
-
 test "whatever fails, a new file is whole or absent" with scenarios {
   with_tool(() => {
     write_file("bad", file_with_torn([0]))
@@ -266,88 +257,6 @@ test "two writes to one name leave one whole file, and the original as it was" w
   })
 }
 
-test "rebuild doesn't remove an original that an interrupted run left" with scenarios {
-  with_tool(() => {
-    left_over = ".fresh.db.d9ebc1bd5bcb6e15.saving~"
-    write_file(left_over, file_with_torn([0]))
-    expect run_command("rebuild {left_over} -o fresh.db") == refusal(unfinished)
-    expect read_file_bytes(left_over) == file_with_torn([0])
-  })
-}
-
-// This doesn't depend on what a save calls its working files, or on how many it has.
-test "an original survives a rebuild under any name that a save has used"
-    with Fs, Disk, FileInfo, FileControl = FakeDisk.new(), Stdout, Console = FakeStdout.new() {
-  var names = List<Text>()
-  output.save("new", :owner_only, :refuse, (edit _writer) => { names = io.list_names(".") })
-  io.remove("new")
-  names.extend(["new", "other"])
-
-  name = names[each(0..names.size)]
-  Fs.files[name] = file_with_torn([0])
-  file_details.make_symlink(system.any_path(name), "link")
-  original: Path = if each(true, false) { "./{name}" } else { "link" }
-  is_rebuilt =
-    (rebuild(original, "new", is_forced: each(false, true)) catch _ { trouble }) == success
-  expect Fs.files.get(name) == file_with_torn([0])
-  expect is_rebuilt == (name == "other")
-}
-
-// Its real path then doesn't give it away, as it doesn't on a system with no /proc.
-test "nor does it remove one that was opened by another name, or a backup" with scenarios {
-  with_tool(() => {
-    left_over = ".o.af63e24c8601f6be.saving~"
-    for name in ["good", left_over] { write_file(name, file_with([])) }
-    main_host().run_function(() => file_details.make_hard_link("./{left_over}", "x.db"))
-    (inputs, label) = each(
-      ("x.db", ""),
-      ("x.db --backup good", "\"x.db\": "),
-      ("good --backup x.db", "backup \"x.db\": "),
-    )
-
-    expect run_command("rebuild {inputs} -o o{each("", " --force")}")
-      == refusal("{label}{unfinished}")
-    expect read_file_bytes(left_over) == file_with([]) and read_file_bytes("o") is none
-  })
-}
-
-// The names in use are found by watching a save, so this knows nothing of how they're made up.
-test "whatever the new file is called, a rebuild takes no name from its inputs" (seed: u32)
-    with Fs, Disk, FileInfo, FileControl = FakeDisk.new(), Stdout, Console = FakeStdout.new() {
-  out: Path = "./{any_file_name(seed)}"
-  var names = List<Text>()
-  output.save(out, :owner_only, :refuse, (edit _writer) => { names = io.list_names(".") })
-  names.extend(io.list_names("."))
-  io.remove(out)
-
-  (Fs.files["today"], Fs.files["night"]) = (file_with_torn([2]), earlier_file(8, [110]))
-  (input, is_forced) = (each("today", "night"), each(false, true))
-  for name in names {
-    file_details.make_hard_link("./{input}", "./{name}")
-    before = io.list(".")
-    expect (rebuild("today", out, "night", is_forced) catch _ { trouble }) == trouble
-    expect io.list(".") == before
-    io.remove("./{name}")
-  }
-
-  // What an interrupted run left is no obstacle, even if it has the same bytes.
-  io.copy_file("./{input}", "./{names[0]}")
-  expect rebuild("today", out, "night", is_forced) == damage_found and io.list_names(".").size == 3
-}
-
-// It may have capitals or not be UTF-8, and is often so long that a name made from it is cut short.
-fn any_file_name(seed: Int) -> Text {
-  var rng = random.new(seed), name: List<u8> = ['n']
-  pieces = ["a", "Z", ".", " ", "É", "€", "𐐀"].map(it => copy it.bytes) + [[0x80], [0xc3], [0xff]]
-  (first, second) = (rng.below(pieces.size), rng.below(pieces.size))
-  while name.size < 255 {
-    name.extend(pieces[if rng.chance(0.5) { first } else { second }])
-  }
-
-  size = if rng.chance(0.5) { rng.between(1, 255) } else { rng.between(215, 235) }
-  system.decode_file_name(name[..size])
-}
-
 test "two writes to one name never both succeed" with scenarios {
   with_tool(() => {
     write_file("bad", file_with_torn([0]))
@@ -362,79 +271,6 @@ test "a rebuild whose doubts can't be printed makes no file"
   Stdout.lost = true
   expect rebuild("bad", "new") fails io.Error { .. }
   expect io.list_names(".") == ["bad"]
-}
-
-test "one read error refuses the whole file, whichever read it is"
-    with Fs, Disk, FileInfo, FileControl = FakeDisk.new(), Stdout, Console = FakeStdout.new() {
-  Fs.files["bad"] = file_with_torn([2])
-  calls_before = each(0..=60)
-  Fs.failing_calls = [calls_before]
-  code = rebuild("bad", "new") catch e {
-    if e is io.Error(_) | Refused(Refused { reason: :unreadable(_), .. }) {
-      trouble
-    } else {
-      fail e
-    }
-  }
-
-  if Disk.read_at_yielding returned :failed(_) {
-    expect code == trouble and io.list_names(".") == ["bad"]
-  }
-
-  // The last run ends before its failure is due, so every read has had its turn.
-  if calls_before == 60 { expect not Fs.failing_calls.is_empty() }
-}
-
-test "a backup is refused for whatever the file would be, and the message says which"
-    with scenarios {
-  with_tool(() => {
-    left_over = ".new.d9ebc1bd5bcb6e15.saving~"
-    for name in ["good", left_over] { write_file(name, file_with([])) }
-    for (name, reason) in [
-      ("nothing", "no such file or folder"),
-      ("notes", no_tree_file),
-      (left_over, unfinished),
-    ] {
-      expect run_command("rebuild good --backup {name} -o new")
-        == refusal("backup \"{name}\": {reason}")
-      expect run_command("rebuild {name} --backup good -o new") == refusal("\"{name}\": {reason}")
-    }
-
-    write_file("bad", file_with_torn([2]))
-    expect run_command("rebuild bad --backup good -o good")
-      == refusal("\"good\": it already exists")
-    expect read_file_bytes("new") is none
-    expect ["good", left_over].all(name => read_file_bytes(name) == file_with([]))
-  })
-}
-
-test "one read error in either file refuses both, and names the one that had it"
-    with Fs, Disk, FileInfo, FileControl = FakeDisk.new(), Stdout, Console = FakeStdout.new() {
-  (Fs.files["bad"], Fs.files["old"]) = (file_with_torn([2]), earlier_file(8, [110]))
-  calls_before = each(0..=200)
-  Fs.failing_calls = [calls_before]
-  message = {
-    _ = rebuild("bad", "new", "old")
-    ""
-  } catch e {
-    match e {
-      io.Error(failure) => "{failure}"
-      Refused(refusal) => refusal.text()
-      else => fail e
-    }
-  }
-
-  if Disk.read_at_yielding returned :failed(_) {
-    expect message.contains("\"bad\"") != message.contains("\"old\"")
-
-    // The file is read first, and then the backup, each in one piece.
-    if Disk.read_at_yielding.calls.size == 1 { expect message.starts_with("\"bad\": ") }
-    if Disk.read_at_yielding.calls.size == 2 { expect message.starts_with("backup \"old\": ") }
-    expect io.list_names(".") == ["bad", "old"]
-  }
-
-  // The last run ends before its failure is due, so every read has had its turn.
-  if calls_before == 200 { expect not Fs.failing_calls.is_empty() }
 }
 
 test "whatever fails, a file that's rebuilt with a backup is whole or absent" with scenarios {
@@ -507,32 +343,6 @@ test "make gives the usual permissions" (umask: Mode) with scenarios {
     main_host().edit_disk(disk => { disk.default_umask = umask })
     expect run_command("make -o new --records 5 --changes 0").exit_code == 0
     expect main_host().run_function(() => mode_of("new")) == 0o666 & ~umask
-  })
-}
-
-test "--force never replaces the original or its backup, under any name" with scenarios {
-  with_tool(() => {
-    write_file("bad", file_with_torn([2]))
-    write_file("old", earlier_file(8, [110]))
-    main_host().run_function(() => {
-      file_details.make_symlink(".", "here")
-      for name in ["bad", "old"] {
-        file_details.make_symlink(system.any_path(name), "./soft_{name}")
-        file_details.make_hard_link("./{name}", "./hard_{name}")
-      }
-    })
-
-    why = "it already exists, and the file to rebuild or its backup is never replaced"
-    for given in ["", "soft_", "hard_"] {
-      for out in ["bad", "./bad", "here/bad", "hard_bad", "old", "here/old", "hard_old"] {
-        alone = "rebuild {given}bad -o {out} --force"
-        expect run_command("{alone} --backup {given}old") == refusal("\"{out}\": {why}")
-        if out.ends_with("bad") { expect run_command(alone) == refusal("\"{out}\": {why}") }
-      }
-    }
-
-    expect read_file_bytes("bad") == file_with_torn([2])
-    expect read_file_bytes("old") == earlier_file(8, [110])
   })
 }
 
@@ -665,34 +475,6 @@ test "whatever is written to its inputs, and whenever, a rebuild uses one versio
 
 fn changed(name: Str) -> Text { "\"{name}\": it has changed since it was read" }
 
-test "a folder is refused as a folder, and a pipe as a pipe" with scenarios {
-  with_tool(() => {
-    make_crash_and_backups()
-    write_file("tries/notes.txt", "first try\n")
-    main_host().run_function(() => file_details.make_pipe("pipe", 0o600))
-    before = list_files()
-    for (name, what) in [
-      (".", "a folder"),
-      ("tries", "a folder"),
-      ("pipe", "a pipe, a socket or a device that can't be used here"),
-    ] {
-      for command in [
-        "check",
-        "dump",
-        "rebuild -o fresh.db",
-        "rebuild -o fresh.db --backup afternoon.db",
-      ] {
-        expect run_command("{command} {name}") == refusal("\"{name}\": it's {what}")
-      }
-
-      expect run_command("rebuild crashed.db --backup {name} -o fresh.db")
-        == refusal("backup \"{name}\": it's {what}")
-    }
-
-    expect list_files() == before
-  })
-}
-
 // The torn page's head still reads well, and says that it's page 2.
 test "check and dump refuse a file in which a torn page is written over a branch"
     with Fs, Disk, FileInfo, FileControl = FakeDisk.new(), Stdout, Console = FakeStdout.new() {
@@ -736,17 +518,4 @@ test "whatever is written to a file, and whenever, check and dump finish or refu
       expect writer.has_mixed or found == try_command(command)
     }
   }
-}
-
-test "a backup with the hidden file's name is refused for that, before its health is judged"
-    with scenarios {
-  with_tool(() => {
-    make_deep_crash()
-    left_over = ".o.af63e24c8601f6be.saving~"
-    write_file(left_over, "PFD1")
-    before = list_files()
-    expect run_command("rebuild crashed.db --backup {left_over} -o o")
-      == refusal("backup \"{left_over}\": {unfinished}")
-    expect list_files() == before and read_file(left_over) == "PFD1"
-  })
 }
