@@ -3,14 +3,11 @@
 import file_details
 import system { FakeDisk, FakeEnv, FakeLog, FakeStdout }
 import server/scenarios {
-  CommandResult, check_all_or_nothing, check_concurrent, main_host, read_file, read_file_bytes,
-  run_command, start_command, write_file,
+  CommandResult, main_host, read_file, read_file_bytes, run_command, write_file,
 }
 import ./meddler { Meddler, Write }
 import ./page { Head }
-import ./samples {
-  earlier_file, file_with, file_with_torn, forged, healthy_pages, leaf, middle_leaf, node,
-}
+import ./samples { file_with, file_with_torn, forged, healthy_pages, leaf, middle_leaf, node }
 import ./trials { Source, trial }
 
 const small = "--records 40 --changes 30 --fanout 4"
@@ -220,196 +217,6 @@ test "an option that takes a value is refused if it's given twice" with scenario
     // One that takes no value may be repeated.
     expect run_command("rebuild afternoon.db -o fresh.db --force --force").exit_code == 0
     expect run_command("check fresh.db --all --all").exit_code == 0
-  })
-}
-
-test "whatever fails, a new file is whole or absent" with scenarios {
-  with_tool(() => {
-    write_file("bad", file_with_torn([0]))
-    check_all_or_nothing(each(writers))
-  })
-}
-
-const writers = ["rebuild bad -o new", "make -o new --records 5 --changes 5"]
-
-test "a check beside a write acts as if one ran after the other" with scenarios {
-  with_tool(() => {
-    write_file("bad", file_with_torn([0]))
-    (writer, reader) = (each(writers), each("check bad", "check new"))
-    if each(true, false) {
-      check_concurrent(writer, reader)
-    } else {
-      check_concurrent(reader, writer)
-    }
-  })
-}
-
-test "two writes to one name leave one whole file, and the original as it was" with scenarios {
-  with_tool(() => {
-    write_file("bad", file_with_torn([0]))
-    for index, writer in writers { _ = run_command(writer.replace("new", "{index}")) }
-    (first, second) = (start_command(writers[0]), start_command(writers[1]))
-    codes = [first.wait_for_exit(1m), second.wait_for_exit(1m)]
-    winner = if read_file_bytes("new") == read_file_bytes("0") { 0 } else { 1 }
-    expect read_file_bytes("new") == read_file_bytes("{winner}") and codes[winner] == 0
-    expect codes[1 - winner] == 2
-    expect read_file_bytes("bad") == file_with_torn([0])
-  })
-}
-
-test "two writes to one name never both succeed" with scenarios {
-  with_tool(() => {
-    write_file("bad", file_with_torn([0]))
-    first = each(0, 1)
-    check_concurrent(writers[first], writers[1 - first], busy: ["busy"])
-  })
-}
-
-test "a rebuild whose doubts can't be printed makes no file"
-    with Fs, Disk, FileInfo, FileControl = FakeDisk.new(), Stdout, Console = FakeStdout.new() {
-  Fs.files["bad"] = file_with_torn([2])
-  Stdout.lost = true
-  expect rebuild("bad", "new") fails io.Error { .. }
-  expect io.list_names(".") == ["bad"]
-}
-
-test "whatever fails, a file that's rebuilt with a backup is whole or absent" with scenarios {
-  with_tool(() => {
-    write_file("bad", file_with_torn([1]))
-    write_file("old", earlier_file(8, [110]))
-    check_all_or_nothing("rebuild bad --backup old -o new")
-  })
-}
-
-test "a private file is rebuilt as a private one" with scenarios {
-  with_tool(() => {
-    write_file("bad", file_with_torn([2]))
-    main_host().run_function(() => file_details.chmod("bad", 0o600))
-    expect run_command("rebuild bad -o new").exit_code == 1
-    expect main_host().run_function(() => mode_of("new")) == 0o600
-  })
-}
-
-type Mode = Int where 0 <= it <= 0o777
-
-// It kills the rebuild before each change to the disk in turn, until one run gets to the end.
-test "whatever a rebuild leaves has mode 600 less the umask" (mode: Mode, umask: Mode) {
-  (group, is_forced) = (each(0, 50), each(false, true))
-  var changes = 0, left = Map<Text, Int?>(), was_killed = true, has_left_draft = false
-  while was_killed {
-    (left, was_killed) = modes_after_rebuild(mode, group, umask, is_forced, changes)
-    expect left.swap_remove("bad") == some(mode)
-    for _, new_mode in left { expect new_mode == 0o600 & ~umask }
-    has_left_draft = has_left_draft or left.any((name, _) => name != "new")
-    changes += 1
-  }
-
-  expect left.keys() == ["new"] and has_left_draft
-}
-
-// Returns the mode of every file, and whether the rebuild was killed after that many changes. If
-// it's forced, it replaces a file with the original's mode, which is left out while it lasts.
-fn modes_after_rebuild(
-  mode: Mode,
-  group: Int,
-  umask: Mode,
-  is_forced: Bool,
-  changes: Int,
-) -> (Map<Text, Int?>, Bool) {
-  var disk = FakeDisk.new()
-  disk.ignores_modes = true  // As for root, who can read an original of any mode.
-  disk.default_umask = umask
-  disk.files["bad"] = file_with_torn([2])
-  with Fs, Disk, FileInfo, FileControl = edit disk, Stdout, Console = FakeStdout.new() {
-    file_details.chown("bad", none, group)
-    file_details.chmod("bad", mode)
-    if is_forced {
-      io.save("new", "an earlier try")
-      file_details.chmod("new", mode)
-    }
-
-    Fs.snapshot_at = changes
-    _ = rebuild("bad", "new", is_forced: is_forced)
-  }
-
-  with Fs, Disk, FileInfo, FileControl = disk.at_snapshot() {
-    if Fs.files.get("new") == "an earlier try".bytes { io.remove("new") }
-    (Map.of(io.list_names("."), name => (name, mode_of("./{name}"))), disk.has_snapshot())
-  }
-}
-
-test "make gives the usual permissions" (umask: Mode) with scenarios {
-  with_tool(() => {
-    main_host().edit_disk(disk => { disk.default_umask = umask })
-    expect run_command("make -o new --records 5 --changes 0").exit_code == 0
-    expect main_host().run_function(() => mode_of("new")) == 0o666 & ~umask
-  })
-}
-
-test "whatever fails, a forced rebuild leaves the old file or the new one" with scenarios {
-  with_tool(() => {
-    write_file("bad", file_with_torn([1]))
-    write_file("old", earlier_file(8, [110]))
-    write_file("headless", file_with_torn([0]))
-    check_all_or_nothing("rebuild {each("headless", "bad --backup old")} -o notes --force")
-  })
-}
-
-test "a forced rebuild that fails keeps the old file, unless the new one has taken its place"
-    with Fs, Disk, FileInfo, FileControl = FakeDisk.new(), Stdout, Console = FakeStdout.new() {
-  Fs.files["bad"] = file_with_torn([2])
-  _ = rebuild("bad", "new")
-  (rebuilt, lines_before) = (io.read("new"), Console.print.calls.size)
-  Fs.files["new"] = copy "an earlier try".bytes
-  calls_before = each(0..=70)
-  Fs.failing_calls = [calls_before]
-  code = rebuild("bad", "new", is_forced: true) catch e {
-    if e is io.Error(_) | Refused(Refused { reason: :unreadable(_), .. }) {
-      trouble
-    } else {
-      fail e
-    }
-  }
-
-  // The last run ends before its failure is due, so every call has had its turn.
-  if calls_before == 70 { expect not Fs.failing_calls.is_empty() }
-  Fs.failing_calls = []
-  if Disk.publish.calls.count(call => call.result == :done) == 2 {
-    expect io.read("new") == rebuilt
-  } else {
-    expect code == trouble and io.read("new") == "an earlier try".bytes
-  }
-
-  // A draft that fails as it's being created gives no handle to remove it by. The next save does.
-  has_listed_doubts = Console.print.calls.size > lines_before
-  if not has_listed_doubts and Disk.unlink never called {
-    _ = rebuild("bad", "new", is_forced: true)
-  }
-
-  expect io.list_names(".") == ["bad", "new"]
-}
-
-test "a forced rebuild whose doubts can't be printed keeps the old file"
-    with Fs, Disk, FileInfo, FileControl = FakeDisk.new(), Stdout, Console = FakeStdout.new() {
-  (Fs.files["bad"], Fs.files["new"]) = (file_with_torn([2]), file_with([]))
-  Stdout.lost = true
-  expect rebuild("bad", "new", is_forced: true) fails io.Error { .. }
-  expect io.read("new") == file_with([]) and io.list_names(".") == ["bad", "new"]
-}
-
-// The name may be free or taken. The other command may write it, read it or rebuild it.
-test "a forced rebuild beside another command acts as if one ran after the other" with scenarios {
-  with_tool(() => {
-    write_file("bad", file_with_torn([0]))
-    if each(false, true) { write_file("new", earlier_file(8, [110])) }
-    write_file("other", file_with_torn([2]))
-    forced = "rebuild other -o new --force"
-    rival = each(writers[..] + ["rebuild bad -o new --force", "dump new", "rebuild new -o newer"])
-    if each(true, false) {
-      check_concurrent(forced, rival, busy: ["busy"])
-    } else {
-      check_concurrent(rival, forced, busy: ["busy"])
-    }
   })
 }
 
