@@ -1,9 +1,10 @@
 import random
 import system { FakeDisk }
 import ./forgeries
+import ./meddler
 import ./page { Head }
 import ./plain
-import ./samples { earlier_file, file_with, file_with_torn, forged, leaf, middle_leaf, node }
+import ./samples { checksum_twin, earlier_file, file_with, file_with_torn, leaf, middle_leaf, node }
 import ./trials { Source, trial }
 
 with Fs, Disk, FileInfo, FileControl = FakeDisk.new()
@@ -43,11 +44,8 @@ test "a backup has to have each write up to its stamp, or a later one to that pa
   expect mismatch_of(file_with([(7, past_its_end)]), backup) == :lacks_write(7)
 }
 
-// Flipping the bits of the checksum's own polynomial leaves the checksum as it was.
 test "pages with the same checksum and other bytes aren't the same" {
-  var twin = leaf(middle_leaf, [110, 120])
-  for index, bits in [0xf1, 0x76, 0xec, 0x05, 0x01] { twin[58 + index] ^= u8(bits) }
-  expect forged(twin, 0, []) == twin
+  twin = checksum_twin(leaf(middle_leaf, [110, 120]))
   expect mismatch_of(file_with([(2, twin)]), file_with([])) == :lacks_write(2)
 }
 
@@ -86,7 +84,7 @@ test "any backup is refused for just the first reason that fits" (seed: u32) {
 test "a true backup isn't blamed for a write to the file while they're compared" {
   (Fs.files["damaged"], Fs.files["backup"]) = (file_with([]), earlier_file(8, [110]))
   (damaged, tree) = (tree_file.open("damaged"), tree_file.open("backup"))
-  Fs.time += 1_000_000_000
-  io.open_to_write("damaged").write_at(2 * 4096, leaf(Head { ..middle_leaf, stamp: 8 }, []))
+  later = file_with([(2, leaf(Head { ..middle_leaf, stamp: 8 }, []))])
+  meddler.write_now("damaged", later, is_mapped: false)
   expect accept(tree, damaged) fails io.Error { path: "damaged", reason: :changed, .. }
 }

@@ -3,6 +3,7 @@ import random
 import system { FakeDisk }
 import ./draft
 import ./forgeries
+import ./meddler
 import ./plain { Sheet }
 import ./samples {
   branch, file_with, file_with_torn, forged, healthy_pages, leaf, middle_leaf, node,
@@ -57,7 +58,7 @@ test "a brief report counts the causes that it doesn't keep" {
 test "a file that's written to during the check is refused" {
   Fs.files["tree"] = file_with([])
   tree = tree_file.open("tree")
-  io.open_to_write("tree").add("more")
+  meddler.write_now("tree", concat([file_with([]), "more"]), is_mapped: true)
   expect diagnose(tree, report.full) fails io.Error { reason: :changed, .. }
 }
 

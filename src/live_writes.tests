@@ -6,7 +6,7 @@ import ./main { no_tree_file, try_command }
 import ./meddler { Meddler, Write }
 import ./page { Head }
 import ./rebuild { rebuild }
-import ./samples { file_with, file_with_torn, leaf, middle_leaf, node }
+import ./samples { checksum_twin, file_with, file_with_torn, leaf, middle_leaf, node }
 import ./trials { Source, trial }
 
 fn changed(name: Str) -> Text { "\"{name}\": it has changed since it was read" }
@@ -32,12 +32,10 @@ test "a rebuild is refused if a leaf splits before it's copied, though the file'
   expect io.list_names(".") == ["live", "quiet"]
 }
 
-// These five bytes are CRC-32C's polynomial, so flipping their bits leaves the checksum as it was.
 test "so is one whose leaf gets another value, with the same head and checksum"
     with Fs, Disk, FileInfo, FileControl = FakeDisk.new(), Stdout, Console = FakeStdout.new() {
-  var later = file_with([])
-  Fs.files["live"] = copy later
-  for index, bits in [u8(0xf1), 0x76, 0xec, 0x05, 0x01] { later[2 * 4096 + 58 + index] ^= bits }
+  Fs.files["live"] = file_with([])
+  later = file_with([(2, checksum_twin(leaf(middle_leaf, [110, 120])))])
   expect page.decode(2, later[2 * 4096..3 * 4096]).head == middle_leaf
   with Disk = Meddler { writes: [Write { after_reads: 1, name: "live", contents: later }] } {
     expect rebuild("live", "new") fails io.Error { path: "live", reason: :changed, .. }

@@ -1,4 +1,5 @@
-// Writes to files between the program's reads.
+// Every write that a test makes to a file during a run: between two steps by `write_now`, or
+// between any two reads by a Meddler.
 import file_details
 import io
 import random { Rng }
@@ -6,8 +7,18 @@ import system { Disk, OpenFile }
 import ./forgeries
 import ./trials { Trial }
 
-// The file gets these contents once this many reads have been made. A mapped write leaves its
-// modification time alone.
+// Gives the file these contents, in place. A mapped write leaves its modification time alone.
+pub fn write_now(name: Str, contents: [u8], is_mapped: Bool) {
+  path: Path = "./{name}"
+  file = io.open_to_write(path)
+  var modified = file.stat().modified
+  if not is_mapped { modified.seconds += 1 }
+  file.write_at(0, contents)
+  file.resize(contents.size)
+  file_details.set_times(path, modified, modified)
+}
+
+// A write that's made once there have been this many reads.
 pub data Write { after_reads: Int, name: Text, contents: List<u8>, is_mapped: Bool = true }
 
 pub data Meddler {
@@ -53,7 +64,7 @@ pub Meddler is Disk {
   fn read_at_yielding(edit self, f: OpenFile, at: Int, edit into: [u8]) -> Disk.read_at_yielding {
     for write in @writes {
       if write.after_reads == @read_count {
-        write.make() catch e { panic("{e}") }
+        write_now(write.name, write.contents, write.is_mapped) catch e { panic("{e}") }
       }
     }
 
@@ -104,16 +115,6 @@ pub fn any_writes(
   }
 
   writes
-}
-
-fn Write.make(self) {
-  path: Path = "./{@name}"
-  file = io.open_to_write(path)
-  var modified = file.stat().modified
-  if not @is_mapped { modified.seconds += 1 }
-  file.write_at(0, @contents)
-  file.resize(@contents.size)
-  file_details.set_times(path, modified, modified)
 }
 
 // Whichever page is read next, it's this one, which may have another number or other fields.

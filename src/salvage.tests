@@ -5,13 +5,12 @@ import system { FakeDisk }
 import ./backup { Mismatch }
 import ./checker
 import ./forgeries
+import ./meddler
 import ./page { Head, key_end }
 import ./plain { Record }
 import ./records
 import ./report
-import ./samples {
-  branch, earlier_file, file_with, file_with_torn, forged, leaf, middle_leaf, node,
-}
+import ./samples { branch, earlier_file, file_with, file_with_torn, leaf, middle_leaf, node }
 import ./trials { Source, trial }
 
 with Fs, Disk, FileInfo, FileControl = FakeDisk.new()
@@ -237,17 +236,13 @@ fn undoubted(all: [Record], ranges: [Doubtful]) -> List<Record> {
   all.filter(record => not ranges.any(range => range.keys.low <= record.key < range.keys.high))
 }
 
-// Random damage never gets past a checksum, so this repairs it, to reach the code behind it.
 test "forged pages never crash the doctor, or get into a rebuilt file's structure" (seed: u32) {
   var rng = random.new(seed), file = trial(each(Source.all), seed, 1, 2).file
-  for _ in 0..1 + rng.below(6) {
-    start = rng.below(file.size / 4096) * 4096
-    byte = u8(rng.below(if rng.chance(0.5) { 8 } else { 256 }))
-    file[start..start + 4096].copy_from(forged(file[start..start + 4096], 4 + rng.below(104), [
-      byte,
-    ]))
-  }
+  for _ in 0..1 + rng.below(8) { forgeries.forge_byte(edit file, edit rng) }
 
+  // With no page that starts like a tree file's, it's refused as no tree file, as src/inputs.tests
+  // shows.
+  if not file.chunks(4096).any(bytes => bytes.starts_with("PFD1")) { return }
   Fs.files["forged"] = file
   is_healthy = checker.diagnose(tree_file.open("forged"), report.brief).is_healthy()
   rebuilt = rebuild(file)
@@ -264,7 +259,9 @@ test "a leaf that goes bad after it was chosen isn't copied" {
   Fs.files["damaged"] = file_with([])
   opened = Inputs { damaged: tree_file.open("damaged"), backup: none }
   chosen = plan(opened)
-  io.open_to_write("damaged").write_at(2 * 4096 + 60, "?")
+  var spoiled = file_with([])
+  spoiled[2 * 4096 + 60] = '?'
+  meddler.write_now("damaged", spoiled, is_mapped: true)
   expect file_changes.save_by_writer("fresh", true, (edit out) => {
     _ = chosen.write(edit out)
   }) fails io.Error { reason: :changed, .. }

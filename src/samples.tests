@@ -27,6 +27,15 @@ pub fn forged(original: [u8], at: Int, patch: [u8]) -> List<u8> {
   bytes
 }
 
+// The leaf, with other bytes in its first value, and the same head and checksum. The bits that are
+// flipped are CRC-32C's own polynomial, which the checksum can't see.
+pub fn checksum_twin(original: [u8]) -> List<u8> {
+  var twin = copy original
+  for index, bits in [u8(0xf1), 0x76, 0xec, 0x05, 0x01] { twin[58 + index] ^= bits }
+  expect forged(twin, 0, []) == twin
+  twin
+}
+
 // A healthy file, in which the change at stamp 9 wrote leaf 2:
 //
 //   header 0 ── branch 4 ─┬─ leaf 1, keys below 100

@@ -6,6 +6,7 @@ import ./backup
 import ./checker
 import ./forgeries
 import ./inputs { Inputs }
+import ./meddler { write_now }
 import ./output
 import ./page { Head }
 import ./plain
@@ -17,27 +18,24 @@ import ./trials { Source, trial }
 
 with Fs, Disk, FileInfo, FileControl = FakeDisk.new()
 
-fn write_later(at: Size, bytes: [u8]) {
-  Fs.time += 1_000_000_000
-  io.open_to_write("tree").write_at(at, bytes)
-}
-
 test "a dump is refused if a leaf splits while it's under way" {
   Fs.files["tree"] = file_with([])
   tree = open("tree")
-  write_later(2 * 4096, leaf(Head { ..middle_leaf, next: 7 }, [110]))
+  later = file_with([(2, leaf(Head { ..middle_leaf, next: 7 }, [110]))])
+  write_now("tree", later, is_mapped: false)
   expect records.each(tree, (_, _) => {}) fails io.Error { reason: :changed, .. }
 }
 
 // Page 7 is just past the end of the file.
 test "a dump is refused wherever a pointer is turned while it's under way" {
-  file = file_with([])
+  var file = file_with([])
   Fs.files["tree"] = file
   tree = open("tree")
   (holder, index) = each((0, 0), (4, 0), (4, 1), (4, 2))
   var sheet = plain.intact_sheet(file, holder) else panic("it's intact")
   sheet.pointers[index].page = each(0, 1, 2, 3, 4, 5, 6, 7, 8, page.max_page_count)
-  write_later(holder * 4096, sheet.bytes())
+  forgeries.put(edit file, sheet)
+  write_now("tree", file, is_mapped: false)
   expect dump(tree) fails io.Error { reason: :changed, .. }
 }
 
@@ -47,7 +45,7 @@ test "whatever is written to an open file, each job refuses it" (seed: u32) {
   opened = Inputs { damaged: open("tree"), backup: none }
   plan = salvage.plan(opened)
   forgeries.forge(edit file, 12, edit rng)
-  write_later(0, file)
+  write_now("tree", file, is_mapped: false)
 
   expect checker.diagnose(opened.damaged, report.brief) fails io.Error { reason: :changed, .. }
   expect write(plan) fails io.Error { reason: :changed, .. }
@@ -73,11 +71,11 @@ test "whatever is written to an open backup, and whenever, it's refused by name"
 
 fn rebuild_while_backup_changes(bytes: [u8], step: Int) {
   (damaged, tree) = (open("damaged"), open("tree"))
-  if step == 0 { write_later(0, bytes) }
+  if step == 0 { write_now("tree", bytes, is_mapped: false) }
   opened = Inputs { backup: backup.accept(tree, damaged), damaged }
-  if step == 1 { write_later(0, bytes) }
+  if step == 1 { write_now("tree", bytes, is_mapped: false) }
   plan = salvage.plan(opened)
-  if step == 2 { write_later(0, bytes) }
+  if step == 2 { write_now("tree", bytes, is_mapped: false) }
   write(plan)
 }
 
