@@ -5,19 +5,19 @@ import ./meddler
 import ./page { Head }
 import ./plain
 import ./samples { checksum_twin, earlier_file, file_with, file_with_torn, leaf, middle_leaf, node }
+import ./steps
 import ./trials { Source, trial }
 
 with Fs, Disk, FileInfo, FileControl = FakeDisk.new()
 
-fn mismatch_of(file: [u8], earlier: [u8]) -> Mismatch? {
-  (Fs.files["damaged"], Fs.files["backup"]) = (copy file, copy earlier)
-  _ = accept(tree_file.open("backup"), tree_file.open("damaged")) catch Mismatch(why) { return why }
+fn mismatch_of(file: [u8], backup_bytes: [u8]) -> Mismatch? {
+  _ = steps.open(file, backup_bytes) catch Mismatch(why) { return why }
   none
 }
 
 test "a backup's own pages are those that aren't the same in the file" {
-  (Fs.files["damaged"], Fs.files["backup"]) = (file_with_torn([3]), earlier_file(8, [110]))
-  backup = accept(tree_file.open("backup"), tree_file.open("damaged"))
+  opened = steps.open(file_with_torn([3]), earlier_file(8, [110]))
+  backup = opened.backup else panic("it was given one")
   expect backup.stamp == 8 and backup.own_pages.list() == [0, 2, 3, 4]
 }
 
@@ -57,13 +57,13 @@ test "a true backup is never refused" (seed: u32) {
 }
 
 // The reasons in NOTES.md, by the plain reader.
-fn mismatch_by_the_rules(file: [u8], earlier: [u8]) -> Mismatch? {
-  if plain.walk(earlier) is none { return :unhealthy }
-  (found, kept) = (plain.intact_sheets(file), plain.intact_sheets(earlier))
-  stamp = kept[0].stamp
+fn mismatch_by_the_rules(file: [u8], backup_bytes: [u8]) -> Mismatch? {
+  if plain.walk(backup_bytes) is none { return :unhealthy }
+  (found, in_backup) = (plain.intact_sheets(file), plain.intact_sheets(backup_bytes))
+  stamp = in_backup[0].stamp
   if not found.any(sheet => sheet.stamp >= stamp) { return :too_late(stamp) }
   for sheet in found.filter(sheet => sheet.stamp <= stamp) {
-    twin = kept.get(sheet.number) else return :lacks_write(sheet.number)
+    twin = in_backup.get(sheet.number) else return :lacks_write(sheet.number)
     if twin.stamp < sheet.stamp or (twin.stamp == sheet.stamp and twin.bytes() != sheet.bytes()) {
       return :lacks_write(sheet.number)
     }
@@ -76,15 +76,17 @@ test "any backup is refused for just the first reason that fits" (seed: u32) {
   var rng = random.new(seed), struck = trial(each(Source.all), seed, 6, 20)
   if each(false, true) { forgeries.forge(edit struck.file, 4, edit rng) }
   for _ in 0..3 {
-    earlier = struck.any_backup(edit rng)
-    expect mismatch_of(struck.file, earlier) == mismatch_by_the_rules(struck.file, earlier)
+    backup_bytes = struck.any_backup(edit rng)
+    expect mismatch_of(struck.file, backup_bytes)
+      == mismatch_by_the_rules(struck.file, backup_bytes)
   }
 }
 
 test "a true backup isn't blamed for a write to the file while they're compared" {
   (Fs.files["damaged"], Fs.files["backup"]) = (file_with([]), earlier_file(8, [110]))
-  (damaged, tree) = (tree_file.open("damaged"), tree_file.open("backup"))
+  is_pinned = steps.with_and_without_pins()
+  (damaged, candidate) = (tree_file.open("damaged", is_pinned), tree_file.open("backup", is_pinned))
   later = file_with([(2, leaf(Head { ..middle_leaf, stamp: 8 }, []))])
   meddler.write_now("damaged", later, is_mapped: false)
-  expect accept(tree, damaged) fails io.Error { path: "damaged", reason: :changed, .. }
+  expect accept(candidate, damaged) fails io.Error { path: "damaged", reason: :changed, .. }
 }

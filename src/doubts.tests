@@ -4,22 +4,16 @@ import random
 import system { FakeDisk }
 import ./backup { Mismatch }
 import ./forgeries
-import ./inputs
 import ./page { KeyRange }
 import ./plain { Place, Sheet, key_end }
 import ./salvage { Doubt, Doubtful }
+import ./steps
 import ./trials { Source, trial }
 
 with Fs, Disk, FileInfo, FileControl = FakeDisk.new()
 
-fn listed_doubts(file: [u8]) -> List<Doubtful> {
-  Fs.files["damaged"] = copy file
-  salvage.plan(inputs.open_to_rebuild("damaged")).doubtful
-}
-
-fn listed_with_backup(file: [u8], earlier: [u8]) -> List<Doubtful> {
-  (Fs.files["damaged"], Fs.files["backup"]) = (copy file, copy earlier)
-  salvage.plan(inputs.open_to_rebuild("damaged", "backup")).doubtful
+fn listed_doubts(file: [u8], backup_bytes: [u8]? = none) -> List<Doubtful> {
+  salvage.plan(steps.open(file, backup_bytes)).doubtful
 }
 
 fn overlap(a: Place, b: Place) -> Bool { a.low < b.high and b.low < a.high }
@@ -69,15 +63,15 @@ fn doubt_by_the_rules(sheets: [Sheet], current: [Sheet], key: Int) -> Doubt? {
   if is_shown_up { :outdated } else { :unconfirmed }
 }
 
-fn doubts_by_the_rules(file: [u8], earlier: [u8] = []) -> List<Doubtful> {
-  (own, sheets) = (plain.intact_sheets(file), plain.sheets_of_both(file, earlier))
+fn doubts_by_the_rules(file: [u8], backup_bytes: [u8] = []) -> List<Doubtful> {
+  (own, sheets) = (plain.intact_sheets(file), plain.sheets_of_both(file, backup_bytes))
   (current, starts) = (current_pages(sheets), run_starts(sheets))
   var words = starts.map(key => (key, doubt_by_the_rules(sheets, current, key)))
   for edit word in words {
     if word.1 is not none
         and plain.latest_leaf(sheets, word.0) is some(leaf)
         and not own.has(leaf) {
-      word.1 = :restored(plain.intact_sheets(earlier)[0].stamp)
+      word.1 = :restored(plain.intact_sheets(backup_bytes)[0].stamp)
     }
   }
 
@@ -109,29 +103,29 @@ test "so they are with a true backup" (seed: u32) {
   var rng = random.new(seed)
   (max_torn, max_stale) = each((3, 4), (20, 60))
   struck = trial(each(Source.all), seed, max_torn, max_stale)
-  earlier = struck.past.file_at(struck.backup_moment(edit rng))
-  expect listed_with_backup(struck.file, earlier) == doubts_by_the_rules(struck.file, earlier)
+  backup_bytes = struck.past.file_at(struck.backup_moment(edit rng))
+  expect listed_doubts(struck.file, backup_bytes) == doubts_by_the_rules(struck.file, backup_bytes)
 }
 
 test "so they are with any other backup, unless it contradicts a trusted leaf" (seed: u32) {
   var rng = random.new(seed), struck = trial(each(Source.all), seed, 20, 20)
   if each(false, true) { forgeries.forge(edit struck.file, 4, edit rng) }
   for _ in 0..3 {
-    earlier = struck.any_backup(edit rng)
-    listed = listed_with_backup(struck.file, earlier) catch Mismatch(why) {
-      if why is :contradicts(_, _) { expect why == first_contradiction(struck.file, earlier) }
+    backup_bytes = struck.any_backup(edit rng)
+    listed = listed_doubts(struck.file, backup_bytes) catch Mismatch(why) {
+      if why is :contradicts(_, _) { expect why == first_contradiction(struck.file, backup_bytes) }
       continue
     }
 
-    expect first_contradiction(struck.file, earlier) is none
-    expect listed == doubts_by_the_rules(struck.file, earlier)
+    expect first_contradiction(struck.file, backup_bytes) is none
+    expect listed == doubts_by_the_rules(struck.file, backup_bytes)
   }
 }
 
-fn first_contradiction(file: [u8], earlier: [u8]) -> Mismatch? {
+fn first_contradiction(file: [u8], backup_bytes: [u8]) -> Mismatch? {
   own = plain.intact_sheets(file)
   current = current_pages(own)
-  spares = plain.intact_sheets(earlier)
+  spares = plain.intact_sheets(backup_bytes)
     .filter(sheet => sheet.place.kind is :leaf and not own.has(sheet))
     .sorted_by(sheet => sheet.place.low)
   for key in run_starts(own).filter(key => doubt_by_the_rules(own, current, key) is none) {

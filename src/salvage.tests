@@ -1,4 +1,3 @@
-import file_changes
 import io
 import random
 import system { FakeDisk }
@@ -11,6 +10,7 @@ import ./plain { Record }
 import ./records
 import ./report
 import ./samples { branch, earlier_file, file_with, file_with_torn, leaf, middle_leaf, node }
+import ./steps
 import ./trials { Source, trial }
 
 with Fs, Disk, FileInfo, FileControl = FakeDisk.new()
@@ -19,12 +19,9 @@ data Rebuilt { records: List<Record>, doubtful: List<Doubtful>, from_backup: Int
 
 // Also checks that the fresh file is healthy.
 fn rebuild(bytes: [u8], backup_bytes: [u8]? = none) -> Rebuilt {
-  Fs.files["damaged"] = copy bytes
-  if backup_bytes is some(it) { Fs.files["backup"] = copy it }
-  opened = inputs.open_to_rebuild("damaged", if backup_bytes is none { none } else { "backup" })
+  opened = steps.open(bytes, backup_bytes)
   chosen = plan(opened)
-  var tally = Tally { records: 0, from_backup: 0 }
-  file_changes.save_by_writer("fresh", true, (edit out) => { tally = chosen.write(edit out) })
+  tally = steps.save(chosen)
 
   fresh = tree_file.open("fresh")
   expect checker.diagnose(fresh, report.full).is_healthy()
@@ -143,21 +140,21 @@ test "a stale leaf loses to a later one in the backup, and beats an earlier one"
 test "a backup is refused if it would beat or tie with a trusted leaf" {
   stamp = each(5, 6, 7)
   var file = samples.file_with_moved_leaf(stamp)
-  earlier = samples.rival_file()
+  backup_bytes = samples.rival_file()
   if stamp == 7 {
-    expect rebuild(file, earlier) == rebuild(file)
+    expect rebuild(file, backup_bytes) == rebuild(file)
   } else {
-    expect rebuild(file, earlier) fails Mismatch.contradicts(6, 2)
+    expect rebuild(file, backup_bytes) fails Mismatch.contradicts(6, 2)
   }
 
   // Under a torn root, that leaf isn't trusted, and a tie goes to the lower page.
   file[4 * 4096] ^= 1
-  expect rebuild(file, earlier).keys() == [10, 20, if stamp == 7 { 130 } else { 150 }, 210]
+  expect rebuild(file, backup_bytes).keys() == [10, 20, if stamp == 7 { 130 } else { 150 }, 210]
 }
 
 // The rest compare with plain models, which read the bytes as FORMAT.md says to.
-fn latest_records(file: [u8], earlier: [u8] = []) -> List<Record> {
-  sheets = plain.sheets_of_both(file, earlier)
+fn latest_records(file: [u8], backup_bytes: [u8] = []) -> List<Record> {
+  sheets = plain.sheets_of_both(file, backup_bytes)
   sheets
     .flat_map(leaf => leaf.records.filter(record => plain.latest_leaf(sheets, record.key) == leaf))
     .sorted_by(record => record.key)
@@ -188,10 +185,10 @@ test "with a true backup, no key is lost or older than it, and each is right unl
   (max_torn, max_stale) = if is_heavy { (20, 60) } else { (3, 4) }
   struck = trial(each(Source.all), seed, max_torn, max_stale)
   moment = struck.backup_moment(edit rng)
-  earlier = struck.past.file_at(moment)
-  rebuilt = rebuild(struck.file, earlier)
-  expect rebuilt.records == latest_records(struck.file, earlier)
-  expect rebuilt.from_backup == count_from_backup(struck.file, earlier)
+  backup_bytes = struck.past.file_at(moment)
+  rebuilt = rebuild(struck.file, backup_bytes)
+  expect rebuilt.records == latest_records(struck.file, backup_bytes)
+  expect rebuilt.from_backup == count_from_backup(struck.file, backup_bytes)
   expect not rebuilt.doubtful.any(range => range.doubt is :lost | :tied)
   expect undoubted(rebuilt.records, rebuilt.doubtful)
     == undoubted(struck.true_records, rebuilt.doubtful)
@@ -209,15 +206,15 @@ test "no backup changes or casts doubt on a key that's trusted without it" (seed
   if each(false, true) { forgeries.forge(edit struck.file, 4, edit rng) }
   alone = rebuild(struck.file)
   for _ in 0..3 {
-    earlier = struck.any_backup(edit rng)
-    helped = rebuild(struck.file, earlier) catch Mismatch(_) { continue }
+    backup_bytes = struck.any_backup(edit rng)
+    helped = rebuild(struck.file, backup_bytes) catch Mismatch(_) { continue }
     expect undoubted(helped.records, alone.doubtful) == undoubted(alone.records, alone.doubtful)
     for range in helped.doubtful {
       expect alone.doubtful.sum(other => shared_keys(range, other)) == shared_keys(range, range)
     }
 
-    expect helped.records == latest_records(struck.file, earlier)
-    expect helped.from_backup == count_from_backup(struck.file, earlier)
+    expect helped.records == latest_records(struck.file, backup_bytes)
+    expect helped.from_backup == count_from_backup(struck.file, backup_bytes)
   }
 }
 
@@ -225,9 +222,9 @@ fn shared_keys(a: Doubtful, b: Doubtful) -> Int {
   max(min(a.keys.high, b.keys.high) - max(a.keys.low, b.keys.low), 0)
 }
 
-fn count_from_backup(file: [u8], earlier: [u8]) -> Int {
-  (own, both) = (plain.intact_sheets(file), plain.sheets_of_both(file, earlier))
-  latest_records(file, earlier).count(record => {
+fn count_from_backup(file: [u8], backup_bytes: [u8]) -> Int {
+  (own, both) = (plain.intact_sheets(file), plain.sheets_of_both(file, backup_bytes))
+  latest_records(file, backup_bytes).count(record => {
     plain.latest_leaf(both, record.key) is some(leaf) and not own.has(leaf)
   })
 }
@@ -257,14 +254,12 @@ test "from a forged file too, each record is the latest of an intact leaf" (seed
 
 test "a leaf that goes bad after it was chosen isn't copied" {
   Fs.files["damaged"] = file_with([])
-  opened = Inputs { damaged: tree_file.open("damaged"), backup: none }
+  damaged = tree_file.open("damaged", is_pinned: steps.with_and_without_pins())
+  opened = Inputs { damaged, backup: none }
   chosen = plan(opened)
   var spoiled = file_with([])
   spoiled[2 * 4096 + 60] = '?'
   meddler.write_now("damaged", spoiled, is_mapped: true)
-  expect file_changes.save_by_writer("fresh", true, (edit out) => {
-    _ = chosen.write(edit out)
-  }) fails io.Error { reason: :changed, .. }
-
+  expect steps.save(chosen) fails io.Error { reason: :changed, .. }
   expect not io.exists("fresh")
 }

@@ -7,13 +7,13 @@ import ./checker
 import ./forgeries
 import ./inputs { Inputs }
 import ./meddler { write_now }
-import ./output
 import ./page { Head }
 import ./plain
 import ./records
 import ./report
 import ./salvage
 import ./samples { file_with, leaf, middle_leaf }
+import ./steps
 import ./trials { Source, trial }
 
 with Fs, Disk, FileInfo, FileControl = FakeDisk.new()
@@ -42,14 +42,14 @@ test "a dump is refused wherever a pointer is turned while it's under way" {
 test "whatever is written to an open file, each job refuses it" (seed: u32) {
   var rng = random.new(seed), file = trial(each(Source.all), seed, 0, 0).file
   Fs.files["tree"] = file
-  opened = Inputs { damaged: open("tree"), backup: none }
+  opened = Inputs { damaged: open("tree", steps.with_and_without_pins()), backup: none }
   plan = salvage.plan(opened)
   forgeries.forge(edit file, 12, edit rng)
   write_now("tree", file, is_mapped: false)
 
   expect checker.diagnose(opened.damaged, report.brief) fails io.Error { reason: :changed, .. }
-  expect write(plan) fails io.Error { reason: :changed, .. }
-  expect plan_and_write(opened) fails io.Error { reason: :changed, .. }
+  expect steps.save(plan) fails io.Error { reason: :changed, .. }
+  expect plan_and_save(opened) fails io.Error { reason: :changed, .. }
   expect dump(opened.damaged) fails io.Error { reason: :changed, .. }
   expect io.list_names(".") == ["tree"]
 }
@@ -57,10 +57,10 @@ test "whatever is written to an open file, each job refuses it" (seed: u32) {
 test "whatever is written to an open backup, and whenever, it's refused by name" (seed: u32) {
   var rng = random.new(seed)
   struck = trial(each(Source.all), seed, 3, 4)
-  var kept = struck.past.file_at(struck.backup_moment(edit rng))
-  (Fs.files["damaged"], Fs.files["tree"]) = (copy struck.file, copy kept)
-  forgeries.forge(edit kept, 12, edit rng)
-  expect rebuild_while_backup_changes(kept, each(0, 1, 2)) fails io.Error {
+  var backup_bytes = struck.past.file_at(struck.backup_moment(edit rng))
+  (Fs.files["damaged"], Fs.files["tree"]) = (copy struck.file, copy backup_bytes)
+  forgeries.forge(edit backup_bytes, 12, edit rng)
+  expect rebuild_while_backup_changes(backup_bytes, each(0, 1, 2)) fails io.Error {
     path: "tree",
     reason: :changed,
     ..,
@@ -69,21 +69,19 @@ test "whatever is written to an open backup, and whenever, it's refused by name"
   expect io.list_names(".") == ["damaged", "tree"]
 }
 
+// The first write comes between opening the backup and accepting it, so this opens the two by hand.
 fn rebuild_while_backup_changes(bytes: [u8], step: Int) {
-  (damaged, tree) = (open("damaged"), open("tree"))
+  is_pinned = steps.with_and_without_pins()
+  (damaged, candidate) = (open("damaged", is_pinned), open("tree", is_pinned))
   if step == 0 { write_now("tree", bytes, is_mapped: false) }
-  opened = Inputs { backup: backup.accept(tree, damaged), damaged }
+  opened = Inputs { backup: backup.accept(candidate, damaged), damaged }
   if step == 1 { write_now("tree", bytes, is_mapped: false) }
   plan = salvage.plan(opened)
   if step == 2 { write_now("tree", bytes, is_mapped: false) }
-  write(plan)
+  _ = steps.save(plan)
 }
 
-fn plan_and_write(opened: Inputs) { write(salvage.plan(opened)) }
-
-fn write(plan: salvage.Plan) {
-  output.save("fresh", :owner_only, :refuse, (edit out) => { _ = plan.write(edit out) })
-}
+fn plan_and_save(opened: Inputs) { _ = steps.save(salvage.plan(opened)) }
 
 fn dump(tree: TreeFile) {
   var last_key = -1
