@@ -43,7 +43,7 @@ test "a torn page is the only root cause" {
   expect causes(file_with_torn([number])) == [(number, :torn)]
 }
 
-test "other defects have verdicts of their own" {
+test "a page that's blank, corrupt or cut off gets that verdict" {
   expect causes(file_with([(2, List.filled(4096, u8(0)))])) == [(2, :blank)]
   expect causes(file_with([(2, leaf(middle_leaf, [120, 110]))])) == [(2, :corrupt)]
   expect causes(file_with([(3, leaf(middle_leaf, []))])) == [(3, :corrupt)]
@@ -121,7 +121,7 @@ test "a wrong range with the right stamp isn't blamed on the power" {
   )
 }
 
-test "a free list that loops, or leaves the file, isn't either" {
+test "a free list that loops, or leaves the file, isn't blamed on the power" {
   looping = file_with([(5, forged(healthy_pages()[5], 48, [5, 0, 0, 0, 3]))])
   expect complaints(looping, none)
     .has("page 5 expects page 5 to be the last free page, but it's free page 2 from the end")

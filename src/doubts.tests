@@ -93,13 +93,13 @@ test "after a power failure, the doubts are just those that the rules give" (see
   expect listed_doubts(file) == doubts_by_the_rules(file)
 }
 
-test "so they are in a forged file" (seed: u32) {
+test "in a forged file, the doubts are just those that the rules give" (seed: u32) {
   var rng = random.new(seed), file = trial(each(Source.all), seed, 2, 6).file
   forgeries.forge(edit file, 8, edit rng)
   if plain.intact_sheets(file).size > 0 { expect listed_doubts(file) == doubts_by_the_rules(file) }
 }
 
-test "so they are with a true backup" (seed: u32) {
+test "with a true backup, the doubts are just those that the rules give" (seed: u32) {
   var rng = random.new(seed)
   (max_torn, max_stale) = each((3, 4), (20, 60))
   struck = trial(each(Source.all), seed, max_torn, max_stale)
@@ -107,7 +107,9 @@ test "so they are with a true backup" (seed: u32) {
   expect listed_doubts(struck.file, backup_bytes) == doubts_by_the_rules(struck.file, backup_bytes)
 }
 
-test "so they are with any other backup, unless it contradicts a trusted leaf" (seed: u32) {
+test "any backup gives the doubts that the rules do, unless it contradicts a trusted leaf" (
+  seed: u32,
+) {
   var rng = random.new(seed), struck = trial(each(Source.all), seed, 20, 20)
   if each(false, true) { forgeries.forge(edit struck.file, 4, edit rng) }
   for _ in 0..3 {

@@ -40,7 +40,7 @@ test "a forged file is healthy just if a plain walk gets through it" (seed: u32)
   }
 }
 
-test "so is a small file, wherever one leaf's sibling links lead" {
+test "a file is healthy only while each leaf's sibling links lead to its true neighbors" {
   var file = file_with([])
   leaf = plain.intact_sheet(file, each(1..=3)) else panic("it's intact")
   (previous, next) = (each(0..=7), each(0..=7))

@@ -32,7 +32,7 @@ test "a rebuild is refused if a leaf splits before it's copied, though the file'
   expect io.list_names(".") == ["live", "quiet"]
 }
 
-test "so is one whose leaf gets another value, with the same head and checksum"
+test "a rebuild is refused if a leaf gets another value, with the same head and checksum"
     with Fs, Disk, FileInfo, FileControl = FakeDisk.new(), Stdout, Console = FakeStdout.new() {
   Fs.files["live"] = file_with([])
   later = file_with([(2, checksum_twin(leaf(middle_leaf, [110, 120])))])

@@ -87,7 +87,7 @@ fn replace_with_nothing(path: Path) {
 }
 
 // The path then leads nowhere, or to another folder, which has a file that may be replaced.
-test "nor is it replaced if the folder is renamed during the save" {
+test "no input, link, pipe or folder is replaced if the save's folder is renamed meanwhile" {
   io.save("input", "precious")
   io.save("other", "unrelated")
   io.make_folders("new")

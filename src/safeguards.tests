@@ -76,8 +76,9 @@ test "an original survives a rebuild under any name that a save has used"
   expect is_rebuilt == (name == "other")
 }
 
-// Its real path then doesn't give it away, as it doesn't on a system with no /proc.
-test "nor does it remove one that was opened by another name, or a backup" with scenarios {
+// The input's real path then doesn't give it away, as it doesn't on a system with no /proc.
+test "rebuild doesn't remove an input that's its hidden file, but was opened by another name"
+    with scenarios {
   with_tool(() => {
     left_over = ".o.af63e24c8601f6be.saving~"
     for name in ["good", left_over] { write_file(name, file_with([])) }

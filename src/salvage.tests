@@ -246,7 +246,7 @@ test "forged pages never crash the doctor, or get into a rebuilt file's structur
   if is_healthy { expect rebuilt.doubtful == [] }
 }
 
-test "from a forged file too, each record is the latest of an intact leaf" (seed: u32) {
+test "each record that's rebuilt from a forged file is the latest of an intact leaf" (seed: u32) {
   var rng = random.new(seed), file = trial(each(Source.all), seed, 1, 4).file
   forgeries.forge(edit file, 8, edit rng)
   if plain.intact_sheets(file).size > 0 { expect rebuild(file).records == latest_records(file) }
