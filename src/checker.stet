@@ -14,7 +14,9 @@ import ./report { Detail, Report, Verdict }
 import ./trace
 import ./tree_file { TreeFile }
 
-// Each batch of orphans has to look at every gap, so a huge file gets larger batches.
+// Orphans are explained a batch at a time, to bound the memory that they take. A batch's size makes
+// no difference to what's found. Each has to look at every gap, so a huge file gets larger batches.
+const usual_batch_size = 8192
 const most_batches = 512
 
 // What came of following every link once.
@@ -42,7 +44,7 @@ type Checker {
   all_stale: BitSet? = none,
 }
 
-pub fn diagnose(tree: TreeFile, detail: Detail) -> Report {
+pub fn diagnose(tree: TreeFile, detail: Detail, batch_size: Int = usual_batch_size) -> Report {
   claim never uses files except [files.read]
 
   var marks = Marks {}
@@ -63,7 +65,7 @@ pub fn diagnose(tree: TreeFile, detail: Detail) -> Report {
     if not marks.agrees_with_next.has(number) { checker.check_sibling(number, :next) }
   }
 
-  checker.check_orphans(marks.is_linked_to, max(detail.batch, tree.page_count() / most_batches))
+  checker.check_orphans(marks.is_linked_to, max(batch_size, tree.page_count() / most_batches))
   tree.confirm_unchanged()
   checker.report
 }

@@ -233,8 +233,10 @@ test "the size of a batch of orphans makes no difference to the report" (
   var rng = random.new(seed), file = trial(each(Source.all), seed, 12, 12).file
   if is_forged { forgeries.forge(edit file, 6, edit rng) }
   if not file.contains("PFD1") { return }
-  at_once = diagnose_bytes(file)
-  batched = diagnose_bytes(file, Detail { ..report.full, batch: 1 + rng.below(24) })
+  Fs.files["tree"] = file
+  tree = tree_file.open("tree")
+  at_once = diagnose(tree, report.full)
+  batched = diagnose(tree, report.full, batch_size: 1 + rng.below(24))
   expect batched.causes == at_once.causes and batched.unexplained == at_once.unexplained
 }
 

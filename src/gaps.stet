@@ -4,6 +4,11 @@
 import ./overlaps { Contender, Span }
 import ./page { PageNumber, Role }
 
+// How many orphans a batch has for each gap that's held. Using up the held gaps visits every
+// orphan, so each gap costs this many visits, however large the batch is. A lower number would be
+// faster, but would hold more gaps, and `check` may not use more memory to save time.
+const orphans_per_gap = 8
+
 data LevelGaps { level: Int, spans: List<Span> }
 data FreeGap { rank: Int, culprit: PageNumber }
 
@@ -21,7 +26,7 @@ pub type Search {
 }
 
 pub fn Search.new(orphans: [Role], batch_size: Int) -> Search {
-  Search { orphans: orphans.map(role => Orphan { role }), most_held: batch_size / 8 }
+  Search { orphans: orphans.map(role => Orphan { role }), most_held: batch_size / orphans_per_gap }
 }
 
 // Records that the culprit had this role at this stamp, but can't be followed.

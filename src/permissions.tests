@@ -21,16 +21,16 @@ type Mode = Int where 0 <= it <= 0o777
 // It kills the rebuild before each change to the disk in turn, until one run gets to the end.
 test "whatever a rebuild leaves has mode 600 less the umask" (mode: Mode, umask: Mode) {
   (group, is_forced) = (each(0, 50), each(false, true))
-  var changes = 0, left = Map<Text, Int?>(), was_killed = true, has_left_draft = false
+  var changes = 0, left = Map<Text, Int?>(), was_killed = true, has_left_hidden = false
   while was_killed {
     (left, was_killed) = modes_after_rebuild(mode, group, umask, is_forced, changes)
     expect left.swap_remove("bad") == some(mode)
     for _, new_mode in left { expect new_mode == 0o600 & ~umask }
-    has_left_draft = has_left_draft or left.any((name, _) => name != "new")
+    has_left_hidden = has_left_hidden or left.any((name, _) => name != "new")
     changes += 1
   }
 
-  expect left.keys() == ["new"] and has_left_draft
+  expect left.keys() == ["new"] and has_left_hidden
 }
 
 // Returns the mode of every file, and whether the rebuild was killed after that many changes. If

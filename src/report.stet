@@ -11,9 +11,8 @@ pub table Verdict | text: Str {
 }
 
 // How much of a report is kept for printing. The rest is only counted, so that even a file that's
-// all damage takes little memory. `batch` is how many orphans are explained at once, which makes no
-// difference to what's found.
-pub data Detail { causes: Int, complaints_each: Int, batch: Int = 8192 }
+// all damage takes little memory.
+pub data Detail { causes: Int, complaints_each: Int }
 
 pub const brief = Detail { causes: 1000, complaints_each: 5 }
 pub const full = Detail { causes: Int.max_value(), complaints_each: Int.max_value() }

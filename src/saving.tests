@@ -61,7 +61,7 @@ test "a forced rebuild that fails keeps the old file, unless the new one has tak
     expect code == trouble and io.read("new") == "an earlier try".bytes
   }
 
-  // A draft that fails as it's being created gives no handle to remove it by. The next save does.
+  // If creating the hidden file fails, there's no handle to remove it by. The next save removes it.
   has_listed_doubts = Console.print.calls.size > lines_before
   if not has_listed_doubts and Disk.unlink never called {
     _ = rebuild("bad", "new", is_forced: true)

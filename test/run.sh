@@ -24,7 +24,7 @@ mv out healthy.txt
 cp healthy.db damaged.db
 dd if=/dev/zero of=damaged.db bs=4096 count=1 conv=notrunc 2> err
 dd if=/dev/zero of=damaged.db bs=512 seek=16 count=1 conv=notrunc 2> err
-cp damaged.db backup.db
+cp damaged.db damaged.copy
 expect_exit 1 check damaged.db
 grep -q '^page 0 is blank' out
 grep -q '^page 2 is torn' out
@@ -45,7 +45,7 @@ for name in damaged.db ./damaged.db soft.db hard.db; do
   expect_exit 2 rebuild soft.db -o "$name" --force
   expect_exit 2 make -o "$name"
 done
-cmp damaged.db backup.db
+cmp damaged.db damaged.copy
 
 # Nor does any name for a backup, which needn't be writable.
 cp healthy.db night.db
