@@ -4,7 +4,7 @@ import io
 import ./checker
 import ./layout { page_of }
 import ./overlaps { Contender }
-import ./page { Link }
+import ./page { Pointer }
 import ./report
 import ./tree_file { TreeFile }
 
@@ -121,9 +121,9 @@ pub fn Backup.refuse_if_contradicting(
   }
 }
 
-// Whether the page that the link expects is one that only the backup has.
-pub fn Backup.has_target(self, link: Link) -> Bool {
-  @own_pages.has(link.page) and link.matches(@tree.intact_head(link.page))
+// Whether the page that the pointer expects is one that only the backup has.
+pub fn Backup.has_target(self, pointer: Pointer) -> Bool {
+  @own_pages.has(pointer.page) and pointer.matches(@tree.intact_head(pointer.page))
 }
 
 // A file that's being written to can make a true backup look wrong, so that's ruled out first.

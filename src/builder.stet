@@ -4,7 +4,7 @@
 import file_changes { Writer }
 import ./draft { Draft }
 import ./layout { Record, records_in }
-import ./page { Head, KeyRange, Link, Page, key_end, max_children, page_size }
+import ./page { Head, KeyRange, Page, Pointer, key_end, max_children, page_size }
 
 // A fresh file has no history.
 const stamp = 1
@@ -93,7 +93,7 @@ pub fn Builder.finish(take self, edit out: Writer) {
     lows = parent_lows
   }
 
-  root = Link { page: first_page, stamp, role: :node(level, page.all_keys) }
+  root = Pointer { page: first_page, stamp, role: :node(level, page.all_keys) }
   out.rewrite(0, draft.header_page(stamp, first_page + 1, root, none))
 }
 

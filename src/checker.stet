@@ -4,12 +4,12 @@
 // memory. An intact page was right when it was written, so when two of them disagree, the older
 // one has missed a write.
 //
-// Those local checks are enough. A link goes down one level or one rank, so if every link matches
-// and every page has one, then the header reaches each page, and by just one path.
+// Those local checks are enough. A pointer goes down one level or one rank, so if every pointer
+// matches and every page has one, then the header reaches each page, and by just one path.
 import bitset { BitSet }
 import ./complaint { Complaint, Side }
 import ./gaps
-import ./page { Head, Link, PageNumber }
+import ./page { Head, PageNumber, Pointer }
 import ./report { Detail, Report, Verdict }
 import ./trace
 import ./tree_file { TreeFile }
@@ -19,10 +19,10 @@ import ./tree_file { TreeFile }
 const usual_batch_size = 8192
 const most_batches = 512
 
-// What came of following every link once.
+// What came of following every pointer once.
 type Marks {
-  is_linked_to: BitSet = BitSet.new(),
-  has_broken_link: BitSet = BitSet.new(),
+  is_pointed_to: BitSet = BitSet.new(),
+  has_broken_pointer: BitSet = BitSet.new(),
 
   // Leaves that were met one after the other and agree, so that they needn't be read again.
   agrees_with_next: BitSet = BitSet.new(),
@@ -36,7 +36,7 @@ type Checker {
   declared_page_count: Int?,  // What the header says, if it's current.
   report: Report,
 
-  // Pages that link to a damaged branch or free page, and branches that are stale themselves.
+  // Pages that point to a damaged branch or free page, and branches that are stale themselves.
   before_gap: BitSet = BitSet.new(),
   stale_branches: BitSet = BitSet.new(),
 
@@ -51,30 +51,30 @@ pub fn diagnose(tree: TreeFile, detail: Detail, batch_size: Int = usual_batch_si
   current = trace.current_pages(
     tree,
     none,
-    (holder, link, target) => marks.add(holder, link, target),
+    (holder, pointer, target) => marks.add(holder, pointer, target),
   ).in_file
   declared_page_count = if current.has(0) { tree.declared_page_count() } else { none }
   report = Report.new(tree.page_count(), detail)
   var checker = Checker { tree, current, declared_page_count, report }
-  checker.all_stale = checker.find_all_stale(marks.has_broken_link)
+  checker.all_stale = checker.find_all_stale(marks.has_broken_pointer)
   checker.check_pages()
   checker.check_header()
-  for holder in marks.has_broken_link.iter() { checker.check_links(tree.intact_head(holder)) }
+  for holder in marks.has_broken_pointer.iter() { checker.check_pointers(tree.intact_head(holder)) }
   for number in tree.intact.iter() {
     if not marks.agrees_with_previous.has(number) { checker.check_sibling(number, :previous) }
     if not marks.agrees_with_next.has(number) { checker.check_sibling(number, :next) }
   }
 
-  checker.check_orphans(marks.is_linked_to, max(batch_size, tree.page_count() / most_batches))
+  checker.check_orphans(marks.is_pointed_to, max(batch_size, tree.page_count() / most_batches))
   tree.confirm_unchanged()
   checker.report
 }
 
-fn Marks.add(edit self, holder: Int, link: Link, target: Head?) {
-  if target is some(head) and link.matches(head) {
-    @is_linked_to.add(link.page)
+fn Marks.add(edit self, holder: Int, pointer: Pointer, target: Head?) {
+  if target is some(head) and pointer.matches(head) {
+    @is_pointed_to.add(pointer.page)
   } else {
-    @has_broken_link.add(holder)
+    @has_broken_pointer.add(holder)
   }
 
   if target is some(leaf) and leaf.role.is_leaf() {
@@ -94,15 +94,15 @@ fn are_neighbors(left: Head, right: Head) -> Bool {
 
 // With no gap, the current pages name every page that's in use. Any other has leaked, and has no
 // write to miss.
-fn Checker.find_all_stale(self, has_broken_link: BitSet) -> BitSet? {
+fn Checker.find_all_stale(self, has_broken_pointer: BitSet) -> BitSet? {
   if not @current.has(0) { return none }
   var stale = BitSet.new()
-  for holder in has_broken_link.iter() {
+  for holder in has_broken_pointer.iter() {
     if not @current.has(holder) { continue }
-    for link in @tree.links(holder) {
-      if @leads_to_gap(link) { return none }
-      if @tree.head(link.page) is some(target) and target.stamp < link.stamp {
-        stale.add(link.page)
+    for pointer in @tree.pointers(holder) {
+      if @leads_to_gap(pointer) { return none }
+      if @tree.head(pointer.page) is some(target) and target.stamp < pointer.stamp {
+        stale.add(pointer.page)
       }
     }
   }
@@ -138,15 +138,15 @@ fn Checker.check_header(edit self) {
   }
 }
 
-fn Checker.check_links(edit self, holder: Head) {
-  for link in @tree.links(holder.number) {
-    if @leads_to_gap(link) { @before_gap.add(holder.number) }
-    target = @tree.head(link.page) else {
-      @complain(:unusable_target(holder.number, link), @if_damaged(link.page))
+fn Checker.check_pointers(edit self, holder: Head) {
+  for pointer in @tree.pointers(holder.number) {
+    if @leads_to_gap(pointer) { @before_gap.add(holder.number) }
+    target = @tree.head(pointer.page) else {
+      @complain(:unusable_target(holder.number, pointer), @if_damaged(pointer.page))
       continue
     }
 
-    culprit = if target.stamp < link.stamp {
+    culprit = if target.stamp < pointer.stamp {
       @if_stale(target.number)
     } else if target.stamp > holder.stamp {
       @if_stale(holder.number)
@@ -154,21 +154,21 @@ fn Checker.check_links(edit self, holder: Head) {
       none
     }
 
-    if target.stamp != link.stamp {
-      @complain(:wrong_stamp(holder.number, link, target.stamp), culprit)
+    if target.stamp != pointer.stamp {
+      @complain(:wrong_stamp(holder.number, pointer, target.stamp), culprit)
     }
 
-    if target.role != link.role {
-      @complain(:wrong_role(holder.number, link, target.role), culprit)
+    if target.role != pointer.role {
+      @complain(:wrong_role(holder.number, pointer, target.role), culprit)
     }
   }
 }
 
-// Whether the link is to a damaged page that should have led to others.
-fn Checker.leads_to_gap(self, link: Link) -> Bool {
-  if link.role is :node(0, _) | :free(1) or @current.has(link.page) { return false }
-  target = @tree.head(link.page) else return @if_damaged(link.page) is not none
-  target.stamp < link.stamp
+// Whether the pointer is to a damaged page that should have led to others.
+fn Checker.leads_to_gap(self, pointer: Pointer) -> Bool {
+  if pointer.role is :node(0, _) | :free(1) or @current.has(pointer.page) { return false }
+  target = @tree.head(pointer.page) else return @if_damaged(pointer.page) is not none
+  target.stamp < pointer.stamp
 }
 
 fn Checker.check_sibling(edit self, number: Size, side: Side) {
@@ -200,7 +200,7 @@ fn Checker.check_sibling(edit self, number: Size, side: Side) {
 }
 
 // This comes last, since it explains each orphan by the damage that the other checks have found.
-fn Checker.check_orphans(edit self, is_linked_to: BitSet, batch_size: Int) {
+fn Checker.check_orphans(edit self, is_pointed_to: BitSet, batch_size: Int) {
   for number in @report.blamed.iter() {
     if @tree.head(number)?.role is some(:node(level, _)) and level > 0 {
       @stale_branches.add(number)
@@ -209,7 +209,7 @@ fn Checker.check_orphans(edit self, is_linked_to: BitSet, batch_size: Int) {
 
   var batch = List<Head>()
   for number in @tree.intact.iter_from(1) {
-    if not is_linked_to.has(number) { batch.push(@tree.intact_head(number)) }
+    if not is_pointed_to.has(number) { batch.push(@tree.intact_head(number)) }
     if batch.size >= batch_size {
       @explain_orphans(batch, batch_size)
       batch.clear()
@@ -223,8 +223,8 @@ fn Checker.check_orphans(edit self, is_linked_to: BitSet, batch_size: Int) {
 fn Checker.explain_orphans(edit self, orphans: [Head], batch_size: Int) {
   var search = gaps.Search.new(orphans.map(orphan => orphan.role), batch_size)
   for holder in @before_gap.iter() {
-    for link in @tree.links(holder) {
-      if @leads_to_gap(link) { search.add_gap(link.page, link.role, link.stamp) }
+    for pointer in @tree.pointers(holder) {
+      if @leads_to_gap(pointer) { search.add_gap(pointer.page, pointer.role, pointer.stamp) }
     }
   }
 

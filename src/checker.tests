@@ -84,7 +84,7 @@ test "a branch that's older than its child is stale" {
 }
 
 test "a header that's older than another page is stale" {
-  root = Link { page: 4, stamp: 7, role: node(1, 0, page.key_end) }
+  root = Pointer { page: 4, stamp: 7, role: node(1, 0, page.key_end) }
   bytes = file_with([(0, copy draft.header_page(7, 5, root, none)[..])])
   expect causes(bytes) == [(0, :stale)]
   expect complaints(bytes, 0) == [
@@ -173,8 +173,8 @@ test "an orphan goes under the nearest damaged branch above it" {
   // Two more levels go above page 4. Page 7 is the root, and both it and page 4 are torn.
   root = Head { number: 7, stamp: 9, role: node(3, 0, page.key_end) }
   middle = Head { number: 8, stamp: 9, role: node(2, 0, page.key_end) }
-  first_free = Link { page: 5, stamp: 3, role: :free(2) }
-  header = draft.header_page(9, 9, Link { page: 7, stamp: 9, role: root.role }, first_free)
+  first_free = Pointer { page: 5, stamp: 3, role: :free(2) }
+  header = draft.header_page(9, 9, Pointer { page: 7, stamp: 9, role: root.role }, first_free)
   var bytes = file_with([
     (0, copy header[..]),
     (7, branch(root, [(0, 8, 9)])),
@@ -187,7 +187,7 @@ test "an orphan goes under the nearest damaged branch above it" {
 }
 
 test "a page that's in neither the tree nor the free list isn't blamed on the power" {
-  root = Link { page: 4, stamp: 9, role: node(1, 0, page.key_end) }
+  root = Pointer { page: 4, stamp: 9, role: node(1, 0, page.key_end) }
   bytes = file_with([(0, copy draft.header_page(9, 7, root, none)[..])])
   expect causes(bytes) == []
   expect complaints(bytes, none) == ["nothing leads to page 5, free page 2 from the end"]
@@ -241,8 +241,8 @@ test "the size of a batch of orphans makes no difference to the report" (
 }
 
 test "a leaked page isn't called stale, even if it's a leaf or a leaf is torn" {
-  root = Link { page: 4, stamp: 9, role: node(1, 0, page.key_end) }
-  header = draft.header_page(9, 7, root, Link { page: 6, stamp: 2, role: :free(1) })
+  root = Pointer { page: 4, stamp: 9, role: node(1, 0, page.key_end) }
+  header = draft.header_page(9, 7, root, Pointer { page: 6, stamp: 2, role: :free(1) })
   leaked = each(leaf(Head { ..middle_leaf, number: 5, stamp: 1 }, []), healthy_pages()[5])
   var bytes = file_with([(0, copy header[..]), (5, leaked)])
   expect causes(bytes) == []

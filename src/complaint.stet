@@ -1,5 +1,5 @@
 // The things that can be wrong with a file, and how each is worded.
-import ./page { Defect, Head, Link, Role }
+import ./page { Defect, Head, Pointer, Role }
 
 pub type Side = previous | next
 
@@ -7,9 +7,9 @@ pub type Complaint =
   | defective(page: Int, defect: Defect)
   | header_behind(stamp: Int, newest: Int)
   | wrong_size(declared: Int, found: Int)
-  | unusable_target(holder: Int, link: Link)
-  | wrong_stamp(holder: Int, link: Link, found: Int)
-  | wrong_role(holder: Int, link: Link, found: Role)
+  | unusable_target(holder: Int, pointer: Pointer)
+  | wrong_stamp(holder: Int, pointer: Pointer, found: Int)
+  | wrong_role(holder: Int, pointer: Pointer, found: Role)
   | no_sibling(leaf: Int, side: Side)
   | unusable_sibling(leaf: Int, side: Side, sibling: Int)
   | wrong_sibling(leaf: Head, side: Side, sibling: Head)
@@ -22,13 +22,13 @@ pub fn Complaint.describe(self) -> Text {
       "the header has stamp {stamp}, but the file has writes up to {newest}"
     :wrong_size(declared, found) =>
       "the header counts {declared.with_noun("page", "pages")}, but the file has {found}"
-    :unusable_target(holder, link) =>
-      "page {holder} can't reach {role_text(link.role)} at page {link.page}"
-    :wrong_stamp(holder, link, found) =>
-      "page {holder} expects page {link.page} to have stamp {link.stamp}, but it has {found}"
-    :wrong_role(holder, link, found) => {
-      expected = role_text(link.role)
-      "page {holder} expects page {link.page} to be {expected}, but it's {role_text(found)}"
+    :unusable_target(holder, pointer) =>
+      "page {holder} can't reach {role_text(pointer.role)} at page {pointer.page}"
+    :wrong_stamp(holder, pointer, found) =>
+      "page {holder} expects page {pointer.page} to have stamp {pointer.stamp}, but it has {found}"
+    :wrong_role(holder, pointer, found) => {
+      expected = role_text(pointer.role)
+      "page {holder} expects page {pointer.page} to be {expected}, but it's {role_text(found)}"
     }
     :no_sibling(leaf, side) => "page {leaf} names no {side} leaf, but there should be one"
     :unusable_sibling(leaf, side, sibling) =>

@@ -1,7 +1,7 @@
 // A small B+ tree database, held in memory, whose pages make up the files that the doctor examines.
 // It splits and merges nodes and reuses free pages, as a real one would.
 import ./draft { Draft, PageBytes }
-import ./page { Head, KeyRange, Link, PageNumber, Role }
+import ./page { Head, KeyRange, PageNumber, Pointer, Role }
 
 // The most records in a leaf, or children in a branch. A hundred of the longest records fit.
 pub type Fanout = Int where 4 <= it <= 100
@@ -58,9 +58,9 @@ pub fn Database.apply(edit self, change: Change) {
 
 pub fn Database.encode(self, number: Int) -> PageBytes {
   node = @nodes[number]
-  next_free = if node.head.next == 0 { none } else { @link_to(node.head.next) }
+  next_free = if node.head.next == 0 { none } else { @pointer_to(node.head.next) }
   match node.head.role {
-    :header => draft.header_page(@stamp(), @nodes.size, @link_to(@root), next_free)
+    :header => draft.header_page(@stamp(), @nodes.size, @pointer_to(@root), next_free)
     :free(_) => draft.free_page(Head { ..node.head, next: 0 }, next_free)
     :node(level, _) => {
       var bytes = Draft.new()
@@ -77,8 +77,8 @@ pub fn Database.encode(self, number: Int) -> PageBytes {
   }
 }
 
-fn Database.link_to(self, number: PageNumber) -> Link {
-  Link { page: number, stamp: @stamp_of(number), role: @nodes[number].head.role }
+fn Database.pointer_to(self, number: PageNumber) -> Pointer {
+  Pointer { page: number, stamp: @stamp_of(number), role: @nodes[number].head.role }
 }
 
 // Marks each page from the root down to the key's leaf as written, and returns them in that order.

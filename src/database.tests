@@ -1,17 +1,18 @@
 import random
 import ./workload
 
-// Follows the encoded pages from a link, and collects the leaves, the records and every page seen.
+// Follows the encoded pages from a pointer, and collects the leaves, the records and every page
+// seen.
 data Found { pages: List<Int> = [], leaves: List<Head> = [], records: List<(Int, Text)> = [] }
 
-fn follow(database: Database, link: Link, edit found: Found) {
-  bytes = database.encode(link.page)
-  decoded = page.decode(link.page, bytes)
-  expect link.matches(decoded.head)
-  found.pages.push(link.page)
-  if link.role is :node(0, _) { found.leaves.push(decoded.head) }
+fn follow(database: Database, pointer: Pointer, edit found: Found) {
+  bytes = database.encode(pointer.page)
+  decoded = page.decode(pointer.page, bytes)
+  expect pointer.matches(decoded.head)
+  found.pages.push(pointer.page)
+  if pointer.role is :node(0, _) { found.leaves.push(decoded.head) }
   for (key, value) in decoded.records() { found.records.push((key, value.utf8_lossy())) }
-  for child in decoded.links() { follow(database, child, edit found) }
+  for child in decoded.pointers() { follow(database, child, edit found) }
 }
 
 test "the pages form a tree that holds what a plain map does" (seed: u32, record_count: u8) {
@@ -27,7 +28,7 @@ test "the pages form a tree that holds what a plain map does" (seed: u32, record
   }
 
   var found = Found {}
-  follow(database, database.link_to(0), edit found)
+  follow(database, database.pointer_to(0), edit found)
   expect found.records == model.map((key, value) => (key, value)).sorted()
   expect found.pages.sorted() == List.filled_by(database.page_count(), number => number)
   order = [0] + found.leaves.map(leaf => Int(leaf.number)) + [0]

@@ -1,7 +1,7 @@
 // Writes pages in the layout that the page module reads.
 import crc
 import ./layout { Record }
-import ./page { Head, Link, PageNumber, page_size }
+import ./page { Head, PageNumber, Pointer, page_size }
 
 pub type PageBytes = [u8; page_size]
 
@@ -87,7 +87,12 @@ pub fn Draft.finish(edit self, head: Head) -> PageBytes {
   replace(edit self, Draft {}).bytes
 }
 
-pub fn header_page(stamp: Int, page_count: PageNumber, root: Link, free_list: Link?) -> PageBytes {
+pub fn header_page(
+  stamp: Int,
+  page_count: PageNumber,
+  root: Pointer,
+  free_list: Pointer?,
+) -> PageBytes {
   :node(level, _) = root.role else panic("the root is a node")
   var draft = Draft {}
   draft.bytes[page.level_at] = u8(level)
@@ -102,9 +107,12 @@ pub fn header_page(stamp: Int, page_count: PageNumber, root: Link, free_list: Li
   draft.finish(Head { number: 0, stamp, role: :header })
 }
 
-pub fn free_page(head: Head, next: Link?) -> PageBytes {
+pub fn free_page(head: Head, next: Pointer?) -> PageBytes {
   var draft = Draft {}
-  if next is some(link) { draft.store_pointer(page.body_at, link.page, link.stamp) }
+  if next is some(pointer) {
+    draft.store_pointer(page.body_at, pointer.page, pointer.stamp)
+  }
+
   draft.finish(head)
 }
 

@@ -1,4 +1,4 @@
-// Tells which damaged page cut off each of a batch of orphans, which are pages that nothing links
+// Tells which damaged page cut off each of a batch of orphans, which are pages that nothing points
 // to. It's given every gap that damage has left in the tree or the free list, but holds only a few
 // at once, since there can be more of them than there are pages.
 import ./overlaps { Contender, Span }

@@ -5,7 +5,7 @@ import system { FakeEnv, FakeLog, FakeStdout }
 import server/scenarios {
   CommandResult, main_host, read_file, read_file_bytes, run_command, write_file,
 }
-import ./samples { file_with, file_with_torn, forged, healthy_pages, leaf }
+import ./samples { file_with, file_with_torn, forged, healthy_pages }
 
 const small = "--records 40 --changes 30 --fanout 4"
 

@@ -84,10 +84,13 @@ pub spec fn Head.is_read_from(self, bytes: [u8]) -> Bool {
 }
 
 // What one page expects of another: the header of the root and the first free page, a branch of
-// its children, and a free page of the next.
-pub data Link { page: PageNumber, stamp: Int, role: Role }
+// its children, and a free page of the next. Only the page and the stamp are stored, and the role
+// follows from the page that holds them. A leaf's links to its siblings aren't pointers.
+pub data Pointer { page: PageNumber, stamp: Int, role: Role }
 
-pub fn Link.matches(self, target: Head) -> Bool { @stamp == target.stamp and @role == target.role }
+pub fn Pointer.matches(self, target: Head) -> Bool {
+  @stamp == target.stamp and @role == target.role
+}
 
 // Why a page can't be trusted. The checksum passed in all but the first three.
 pub type Defect =
@@ -123,7 +126,7 @@ pub fn decode(number: Int, bytes: [u8]) -> Page fails Defect {
     body_end = check_records(bytes, keys)
     if not is_zero(bytes[body_end..checksum_at]) { fail Defect.bad_layout }
   } else {
-    scan_links(bytes, head, _ => {})
+    scan_pointers(bytes, head, _ => {})
   }
 
   if not has_zeros_where_unused(bytes, head.role) { fail Defect.bad_layout }
@@ -225,13 +228,13 @@ pub Records is Iterator {
   }
 }
 
-// Returns the page's links, with a branch's in key order. A leaf has none.
-pub fn Page.links(self) -> List<Link> fails Defect {
+// Returns the page's pointers, with a branch's in key order. A leaf has none.
+pub fn Page.pointers(self) -> List<Pointer> fails Defect {
   claim never panics
 
-  var links = List<Link>()
-  scan_links(@bytes, @head, link => links.push(link))
-  links
+  var pointers = List<Pointer>()
+  scan_pointers(@bytes, @head, pointer => pointers.push(pointer))
+  pointers
 }
 
 // Returns how many pages the header says that the file has, or none for any other page.
@@ -262,16 +265,18 @@ fn check_records(bytes: [u8], keys: KeyRange) -> Int fails Defect {
   at
 }
 
-fn scan_links(bytes: [u8], head: Head, visit: fn(Link)) fails Defect {
+fn scan_pointers(bytes: [u8], head: Head, visit: fn(Pointer)) fails Defect {
   require bytes.size == page_size
 
   match head.role {
     :header => {
-      visit(link_at(bytes, root_at, head, :node(bytes[level_at], all_keys)))
+      visit(pointer_at(bytes, root_at, head, :node(bytes[level_at], all_keys)))
       free_count = bytes.load_le32(rank_at)
-      if free_count > 0 { visit(link_at(bytes, free_list_at, head, :free(free_count))) }
+      if free_count > 0 {
+        visit(pointer_at(bytes, free_list_at, head, :free(free_count)))
+      }
     }
-    :free(rank) => if rank > 1 { visit(link_at(bytes, body_at, head, :free(rank - 1))) }
+    :free(rank) => if rank > 1 { visit(pointer_at(bytes, body_at, head, :free(rank - 1))) }
     :node(level, keys) => if level > 0 {
       count = Int(bytes.load_le16(count_at))
       if not (1 <= count <= max_children) { fail Defect.bad_layout }
@@ -282,20 +287,20 @@ fn scan_links(bytes: [u8], head: Head, visit: fn(Link)) fails Defect {
         if index == 0 and low != keys.low { fail Defect.bad_layout }
         high = if index + 1 < count { int_at(bytes, at + child_size) } else { keys.high }
         if high <= low { fail Defect.out_of_order(high) }
-        visit(link_at(bytes, at + 8, head, :node(level - 1, key_range(low, high))))
+        visit(pointer_at(bytes, at + 8, head, :node(level - 1, key_range(low, high))))
       }
     }
   }
 }
 
-fn link_at(bytes: [u8], at: Size, holder: Head, role: Role) -> Link fails Defect {
+fn pointer_at(bytes: [u8], at: Size, holder: Head, role: Role) -> Pointer fails Defect {
   require at + pointer_size <= bytes.size
 
-  link = Link { page: bytes.load_le32(at), stamp: int_at(bytes, at + 4), role }
+  pointer = Pointer { page: bytes.load_le32(at), stamp: int_at(bytes, at + 4), role }
 
   // No page can know of a write that came after its own.
-  if link.page == 0 or link.stamp > holder.stamp { fail Defect.bad_layout }
-  link
+  if pointer.page == 0 or pointer.stamp > holder.stamp { fail Defect.bad_layout }
+  pointer
 }
 
 fn key_range(low: Int, high: Int) -> KeyRange fails Defect {

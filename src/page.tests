@@ -19,26 +19,26 @@ test "a leaf reads back" {
   decoded = decode(7, bytes)
   records = decoded.records().map(((key, value)) => "{key} {value.utf8_lossy()}")
   expect decoded.head == leaf_head and records == ["10 from 7", "49 from 7"]
-  expect decoded.links() == []
+  expect decoded.pointers() == []
 }
 
 test "a branch divides its range among its children" {
-  expect decode(7, branch(branch_head, [(10, 1, 9), (30, 2, 5)])).links() == [
-    Link { page: 1, stamp: 9, role: node(1, 10, 30) },
-    Link { page: 2, stamp: 5, role: node(1, 30, 50) },
+  expect decode(7, branch(branch_head, [(10, 1, 9), (30, 2, 5)])).pointers() == [
+    Pointer { page: 1, stamp: 9, role: node(1, 10, 30) },
+    Pointer { page: 2, stamp: 5, role: node(1, 30, 50) },
   ]
 }
 
 test "the header and a free page read back" {
-  root = Link { page: 1, stamp: 9, role: node(3, 0, key_end) }
-  first_free = Link { page: 2, stamp: 4, role: :free(2) }
+  root = Pointer { page: 1, stamp: 9, role: node(3, 0, key_end) }
+  first_free = Pointer { page: 2, stamp: 4, role: :free(2) }
   header = draft.header_page(9, 6, root, first_free)
-  expect decode(0, header).links() == [root, first_free]
+  expect decode(0, header).pointers() == [root, first_free]
   expect decode(0, header).file_page_count() == 6
 
-  last_free = Link { page: 5, stamp: 3, role: :free(1) }
+  last_free = Pointer { page: 5, stamp: 3, role: :free(1) }
   free = draft.free_page(Head { number: 2, stamp: 4, role: :free(2) }, last_free)
-  expect decode(2, free).links() == [last_free]
+  expect decode(2, free).pointers() == [last_free]
 }
 
 test "a change to any byte fails the checksum" {

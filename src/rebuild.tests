@@ -5,7 +5,7 @@ import ./main {
   crash, deep_crash, list_files, make_crash_and_backups, make_deep_crash, mode_of, no_tree_file,
   refusal, with_tool,
 }
-import ./samples { earlier_file, file_with_torn, leaf }
+import ./samples { earlier_file, file_with_torn }
 
 test "rebuild lists its doubts, and leaves the original alone" with scenarios {
   with_tool(() => {

@@ -43,7 +43,7 @@ pub data Tally { records: Int, from_backup: Int }
 type Evidence {
   current: PageSet,
   tied: PageSet,
-  behind: BitSet,           // The file's pages that are older than some link to them expects.
+  behind: BitSet,           // The file's pages that are older than some pointer to them expects.
   lost_writes: List<Span>,  // The leaves that an intact page names, but that aren't in the file.
 }
 
@@ -189,11 +189,11 @@ fn gather_evidence(damaged: TreeFile, backup: Backup?, edit leaves: [Contender])
   claim is_permutation(leaves, old leaves)
 
   var behind = BitSet.new(), lost_writes = List<Contender>()
-  current = trace.current_pages(damaged, backup, (_, link, target) => {
-    if target is some(found) and found.stamp < link.stamp { behind.add(link.page) }
-    is_there = target is some(head) and link.matches(head)
-    if not is_there and link.role is :node(0, keys) {
-      lost_writes.push(Contender { keys, stamp: link.stamp, page: u32(link.page) })
+  current = trace.current_pages(damaged, backup, (_, pointer, target) => {
+    if target is some(found) and found.stamp < pointer.stamp { behind.add(pointer.page) }
+    is_there = target is some(head) and pointer.matches(head)
+    if not is_there and pointer.role is :node(0, keys) {
+      lost_writes.push(Contender { keys, stamp: pointer.stamp, page: u32(pointer.page) })
     }
   })
 

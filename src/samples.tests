@@ -1,7 +1,7 @@
 // Pages made by hand, for tests.
 import crc
 import ./draft { Draft }
-import ./page { Head, KeyRange, Link, Role }
+import ./page { Head, KeyRange, Pointer, Role }
 
 pub fn node(level: Int, low: Int, high: Int) -> Role { :node(level, KeyRange { low, high }) }
 
@@ -43,10 +43,10 @@ pub fn checksum_twin(original: [u8]) -> List<u8> {
 //       │                 └─ leaf 3, keys from 200
 //       └────── free 5 ── free 6
 pub fn healthy_pages() -> List<List<u8>> {
-  root = Link { page: 4, stamp: 9, role: node(1, 0, page.key_end) }
-  last_free = Link { page: 6, stamp: 2, role: :free(1) }
+  root = Pointer { page: 4, stamp: 9, role: node(1, 0, page.key_end) }
+  last_free = Pointer { page: 6, stamp: 2, role: :free(1) }
   [
-    copy draft.header_page(9, 7, root, Link { page: 5, stamp: 3, role: :free(2) })[..],
+    copy draft.header_page(9, 7, root, Pointer { page: 5, stamp: 3, role: :free(2) })[..],
     leaf(Head { number: 1, stamp: 5, role: node(0, 0, 100), next: 2 }, [10, 20]),
     leaf(middle_leaf, [110, 120]),
     leaf(Head { number: 3, stamp: 7, role: node(0, 200, page.key_end), previous: 2 }, [210]),
@@ -77,10 +77,10 @@ pub fn file_with_torn(numbers: [Int]) -> List<u8> {
 
 // That file as it was at stamp 8, when leaf 2 had this stamp and these keys.
 pub fn earlier_file(leaf_stamp: Int, keys: [Int]) -> List<u8> {
-  root = Link { page: 4, stamp: 8, role: node(1, 0, page.key_end) }
+  root = Pointer { page: 4, stamp: 8, role: node(1, 0, page.key_end) }
   children = [(0, 1, 5), (100, 2, leaf_stamp), (200, 3, 7)]
   file_with([
-    (0, copy draft.header_page(8, 7, root, Link { page: 5, stamp: 3, role: :free(2) })[..]),
+    (0, copy draft.header_page(8, 7, root, Pointer { page: 5, stamp: 3, role: :free(2) })[..]),
     (2, leaf(Head { ..middle_leaf, stamp: leaf_stamp }, keys)),
     (4, branch(Head { number: 4, stamp: 8, role: root.role }, children)),
   ])

@@ -3,7 +3,7 @@
 import bitset { BitSet }
 import io
 import ./layout { page_of }
-import ./page { Defect, Head, Link, Page, page_size }
+import ./page { Defect, Head, Page, Pointer, page_size }
 import ./pins { Pins }
 
 const pages_per_read = 64
@@ -166,20 +166,22 @@ pub fn TreeFile.with_page<T: Owned, E>(
   use(page.decode(number, bytes)) catch Defect(_) { fail @file.error(:changed) }
 }
 
-// Reads the page that a link leads to, in a file where every link was found to match.
-pub fn TreeFile.follow<E>(self, link: Link, use: fn(Page) fails E | Defect | io.Error)
+// Reads the page that a pointer leads to, in a file where every pointer was found to match.
+pub fn TreeFile.follow<E>(self, pointer: Pointer, use: fn(Page) fails E | Defect | io.Error)
     fails E | io.Error {
-  // Whatever has been written to the file, and wherever the link leads.
+  // Whatever has been written to the file, and wherever the pointer leads.
   claim never panics
 
-  if not @intact.has(link.page) { fail @file.error(:changed) }
-  @with_page(link.page, target => {
-    if not link.matches(target.head) { fail @file.error(:changed) }
+  if not @intact.has(pointer.page) { fail @file.error(:changed) }
+  @with_page(pointer.page, target => {
+    if not pointer.matches(target.head) { fail @file.error(:changed) }
     use(target)
   })
 }
 
-pub fn TreeFile.links(self, number: Int) -> List<Link> { @with_page(number, it => it.links()) }
+pub fn TreeFile.pointers(self, number: Int) -> List<Pointer> {
+  @with_page(number, it => it.pointers())
+}
 
 // Returns none unless the header is intact.
 pub fn TreeFile.declared_page_count(self) -> Size? {

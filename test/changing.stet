@@ -8,19 +8,19 @@ import /src/tree_file
 
 // Returns the number of the branch above the last leaf.
 fn last_branch(tree: tree_file.TreeFile) -> Int {
-  var link = tree.links(0)[0]
-  while link.role is :node(level, _) and level > 1 {
-    link = tree.links(link.page).last() else panic("a branch has children")
+  var pointer = tree.pointers(0)[0]
+  while pointer.role is :node(level, _) and level > 1 {
+    pointer = tree.pointers(pointer.page).last() else panic("a branch has children")
   }
 
-  link.page
+  pointer.page
 }
 
 fn point_past_end() {
   tree = tree_file.open("tree.db")
   number = last_branch(tree)
   var bytes = tree.with_page(number, branch => copy branch.bytes)
-  body_end = page.body_at + tree.links(number).size * page.child_size
+  body_end = page.body_at + tree.pointers(number).size * page.child_size
   bytes.store_le32(body_end - page.pointer_size, u32(tree.page_count()))
   bytes.store_le32(page.checksum_at, crc.crc32c(0, bytes[..page.checksum_at]))
   io.open_to_write("tree.db").write_at(number * page_size, bytes)

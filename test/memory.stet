@@ -5,7 +5,7 @@ import exec
 import file_changes { Writer }
 import io
 import /src/draft { Draft, PageBytes }
-import /src/page { Head, KeyRange, Link, Role, key_end }
+import /src/page { Head, KeyRange, Pointer, Role, key_end }
 
 // It needs eleven. The rest is room for growing sets, and for how roughly the system counts.
 const most_bits_per_page = 24
@@ -63,18 +63,18 @@ fn write_pages(leaf_count: Int, harm: Harm, edit out: Writer) -> Int {
   }
 
   free_count = leaf_count * 2 / 3
-  var next: Link? = none
+  var next: Pointer? = none
   for number in first..first + free_count {
     head = Head { number, stamp: harm.stamp_for(number), role: :free(number - first + 1) }
-    out.add(harm.apply(head, draft.free_page(head, next.map(it => Link {
+    out.add(harm.apply(head, draft.free_page(head, next.map(it => Pointer {
       ..it,
       stamp: head.stamp,
     }))))
 
-    next = Link { page: number, stamp: newest, role: head.role }
+    next = Pointer { page: number, stamp: newest, role: head.role }
   }
 
-  root = Link { page: first - 1, stamp: newest, role: :node(level - 1, page.all_keys) }
+  root = Pointer { page: first - 1, stamp: newest, role: :node(level - 1, page.all_keys) }
   out.rewrite(0, draft.header_page(newest, first + free_count, root, next))
   first + free_count
 }
