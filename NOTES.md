@@ -71,12 +71,12 @@
   was being read, that's reported in place of the second, third or fourth reason.
 
 ### Saving
-- `rebuild` lists the doubtful ranges before it writes the file. If it can't print them all, as on a
-  full disk or after `| head`, it makes no file.
+- `rebuild` lists the doubtful ranges before it writes the file, so a pipe that closes before they're
+  all printed, as with `| head`, leaves no file.
+- `make` refuses a name that's taken.
 - If another run is still saving under the new file's name, `make` and `rebuild` say that it's busy,
   even with `--force`.
-- `--force` judges what has the name before the doubts are listed, and again just before the rename.
-  So whatever is put there in between is replaced or refused by the same rules.
+- `--force` also replaces a regular file that's given the name during the rebuild.
 - If the new file's folder is moved during a save, the file goes into that folder, wherever it now
   is, and it's the name there that `--force` judges.
 - An interrupted `make` or `rebuild` leaves a hidden file, whose name ends in `.saving~`, until the
@@ -85,8 +85,7 @@
   name, if the system can tell it that path.
 
 ### The command line
-- An input is refused if none of its pages starts with `PFD1`, or if it isn't a regular file. The
-  message for a folder names it, and says that it's a folder.
-- `make` refuses a name that's taken.
+- An input that isn't a regular file is refused. The message for a folder names it, and says that
+  it's a folder.
 - In every command, an option that takes a value is refused if it's given twice, in either spelling,
   even with the same value. The message names it by its long form. A flag may be repeated.

@@ -56,7 +56,7 @@ test "a true backup is never refused" (seed: u32) {
   expect mismatch_of(struck.file, struck.past.file_at(struck.backup_moment(edit rng))) is none
 }
 
-// The reasons in NOTES.md, by the plain reader.
+// The first three reasons in README.md, as NOTES.md spells them out, by the plain reader.
 fn mismatch_by_the_rules(file: [u8], backup_bytes: [u8]) -> Mismatch? {
   if plain.walk(backup_bytes) is none { return :unhealthy }
   (found, in_backup) = (plain.intact_sheets(file), plain.intact_sheets(backup_bytes))
